@@ -1,0 +1,50 @@
+const header = "from,to,rise,length\n"
+
+fn refusal(text: Str) -> Text {
+  _ = Survey.read(text) catch e { return "{e}" }
+  "accepted"
+}
+
+test "marks are numbered as they appear, and readings keep their lines" {
+  survey = Survey.read("{header}BM1,Peñón,1.23456,80\n\n,,,\nA, BM1 ,-0.5,12.125\n")
+  expect survey.marks == ["BM1", "Peñón", "A"]
+  expect survey.readings == [
+    Reading { line: 2, from: 0, to: 1, rise: 1.23456, length: 80 },
+    Reading { line: 5, from: 2, to: 0, rise: -0.5, length: 12.125 },
+  ]
+}
+
+test "a Chilean spreadsheet's file reads the same" {
+  chilean = Survey.read("\u{feff}Length;From;To;Rise;Nota\r\n80,5;A;B;-1,250;con viento, sol\r\n")
+  expect chilean == Survey.read("{header}A,B,-1.25,80.5")
+}
+
+test "a point between semicolons is refused, since 1.500 may mean 1500" {
+  expect refusal("from;to;rise;length\nA;B;1,2;1.500")
+    == "length: has a point, but its decimal mark should be a comma, on line 2"
+}
+
+test "a decimal comma between commas is refused" {
+  expect refusal("{header}A,B,1,25,80")
+    == "a row has a different number of cells than the header, on line 2"
+}
+
+test "a file needs every column, but may have no readings" {
+  expect refusal("") == "the header has no column named from"
+  expect refusal("from,to,rise\n") == "the header has no column named length"
+  expect Survey.read(header).readings.is_empty()
+}
+
+test "a bad cell is refused with its line, and never rounded" {
+  not_a_rise = "rise: must be a number with at most 5 decimal places"
+  not_a_length = "length: must be above 0 and at most 1000000 m"
+  (row, message) = each(
+    (" ,B,1,80", "from: can't be blank"),
+    ("A,B,up,80", not_a_rise),
+    ("A,B,0.000001,80", not_a_rise),
+    ("A,B,100000.00001,80", "rise: must be from -100000 to 100000 m"),
+    ("A,B,1,0", not_a_length),
+    ("A,B,1,1000000.001", not_a_length),
+  )
+  expect refusal("{header}{row}") == "{message}, on line 2"
+}
