@@ -1,0 +1,52 @@
+// Small generated surveys, and a model that works out their loops by trying every set of readings.
+import ./loops { Loop, Route }
+import ./survey { Reading, Survey }
+
+// With few marks and few lengths, ties, repeated lines and separate parts are all common.
+pub type MarkNumber = Int where 0 <= it <= 6
+pub type Metres = Int where 1 <= it <= 9
+pub data Line { from: MarkNumber, to: MarkNumber, metres: Metres }
+pub type Sketch = List<Line> where it.size <= 12
+
+// A survey of the sketch in which every reading is perfect.
+pub fn survey_of(sketch: [Line]) -> Survey {
+  var text = "from,to,rise,length\n"
+  for line in sketch {
+    text.add("M{line.from},M{line.to},{line.to * line.to - line.from * line.from},{line.metres}\n")
+  }
+
+  Survey.read(text) catch e { panic("a sketch is a valid survey: {e}") }
+}
+
+pub fn walk_all(survey: Survey, routes: [Route]) -> List<Loop> {
+  routes.map(route => Loop.walk(survey, route) else panic("a route isn't a loop"))
+}
+
+// The model keeps a set of readings as the bits of a number.
+pub fn bits_of(route: Route) -> Int { route.readings.sum(reading => 1 << reading) }
+
+pub fn has_bit(bits: Int, reading: Int) -> Bool { ((bits >> reading) & 1) == 1 }
+
+// Every set of readings, the empty one too, that touches each mark an even number of times. Those
+// are the sets that can be walked as one loop or several.
+pub fn closed_sets(sketch: [Line]) -> List<Int> {
+  var sets = List<Int>()
+  for bits in 0..(1 << sketch.size) {
+    var odd_marks = 0
+    for reading, line in sketch {
+      if has_bit(bits, reading) { odd_marks ^= (1 << line.from) ^ (1 << line.to) }
+    }
+
+    if odd_marks == 0 { sets.push(bits) }
+  }
+
+  sets
+}
+
+// Every set that can be made by combining these, in order. A set appears twice if they aren't
+// independent.
+pub fn combinations(sets: [Int]) -> List<Int> {
+  var made: List<Int> = [0]
+  for bits in sets { made.append(made.map(earlier => earlier ^ bits)) }
+  made.sorted()
+}

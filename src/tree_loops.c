@@ -1,0 +1,82 @@
+// The old way to choose loops. It grows a spanning tree over each connected part of the survey,
+// paying no heed to lengths. Each reading that's left over makes a loop with the tree's path
+// between its marks, however far that wanders.
+#include "stet.h"
+
+enum { NO_READING = -1 };
+
+typedef struct {
+  IntList readings;  // the readings that touch this mark
+  bool is_reached;
+  int64_t depth;
+  int64_t up;  // the reading that leads toward the root, or NO_READING at a root
+} Mark;
+
+static int64_t other_end(Ends ends, int64_t mark) { return ends.from == mark ? ends.to : ends.from; }
+
+// Grows a tree from the root, breadth first. The queue has room for every mark.
+static void grow_tree(Mark *marks, const Ends *ends, int64_t root, int64_t *queue) {
+  size_t head = 0, tail = 0;
+  marks[root].is_reached = true;
+  marks[root].up = NO_READING;
+  queue[tail++] = root;
+
+  while (head < tail) {
+    int64_t at = queue[head++];
+    for (size_t i = 0; i < marks[at].readings.size; i++) {
+      int64_t reading = marks[at].readings.data[i];
+      int64_t next = other_end(ends[reading], at);
+      if (marks[next].is_reached) continue;
+      marks[next].is_reached = true;
+      marks[next].depth = marks[at].depth + 1;
+      marks[next].up = reading;
+      queue[tail++] = next;
+    }
+  }
+}
+
+// Crosses the reading, climbs the tree to where the two marks' branches meet, and comes back down.
+// `descent` has room for every mark.
+static Route close_loop(const Mark *marks, const Ends *ends, int64_t reading, int64_t *descent) {
+  Route route = {.start = ends[reading].from};
+  stet_push(&route.readings, reading);
+
+  int64_t ahead = ends[reading].to, behind = ends[reading].from;
+  size_t descent_size = 0;
+  while (ahead != behind) {
+    if (marks[ahead].depth >= marks[behind].depth) {
+      stet_push(&route.readings, marks[ahead].up);
+      ahead = other_end(ends[marks[ahead].up], ahead);
+    } else {
+      descent[descent_size++] = marks[behind].up;
+      behind = other_end(ends[marks[behind].up], behind);
+    }
+  }
+
+  while (descent_size > 0) stet_push(&route.readings, descent[--descent_size]);
+  return route;
+}
+
+static RouteList tree_loops_from_tree(int64_t mark_count, EndsList readings) {
+  const Ends *ends = readings.data;
+  int64_t reading_count = (int64_t)readings.size;
+  Mark *marks = stet_allocate(mark_count * sizeof *marks);
+  int64_t *scratch = stet_allocate(mark_count * sizeof *scratch);
+
+  for (int64_t reading = 0; reading < reading_count; reading++) {
+    stet_push(&marks[ends[reading].from].readings, reading);
+    stet_push(&marks[ends[reading].to].readings, reading);
+  }
+
+  for (int64_t root = 0; root < mark_count; root++) {
+    if (!marks[root].is_reached) grow_tree(marks, ends, root, scratch);
+  }
+
+  RouteList routes = {0};
+  for (int64_t reading = 0; reading < reading_count; reading++) {
+    bool is_in_tree = marks[ends[reading].from].up == reading || marks[ends[reading].to].up == reading;
+    if (!is_in_tree) stet_push(&routes, close_loop(marks, ends, reading, scratch));
+  }
+
+  return routes;
+}

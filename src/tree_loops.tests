@@ -1,0 +1,28 @@
+// These tests call the real C code, in its sandbox.
+import ./samples { Sketch }
+
+test "each reading outside the tree makes a loop through the tree" {
+  ladder = Survey.read("""
+    from,to,rise,length
+    A,D,0,10
+    A,B,0,10
+    D,E,0,10
+    B,E,0,10
+    B,C,0,10
+    E,F,0,10
+    C,F,0,10
+    """)
+  expect find(ladder) == [
+    Route { start: 2, readings: [3, 2, 0, 1] },
+    Route { start: 4, readings: [6, 5, 2, 0, 1, 4] },
+  ]
+}
+
+test "a survey with no readings has no loops" { expect find(samples.survey_of([])).is_empty() }
+
+test "tree loops close, and make every other loop in exactly one way" (sketch: Sketch) {
+  survey = samples.survey_of(sketch)
+  routes = find(survey)
+  expect samples.walk_all(survey, routes).all(found => found.misclosure == 0)
+  expect samples.combinations(routes.map(samples.bits_of)) == samples.closed_sets(sketch)
+}
