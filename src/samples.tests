@@ -50,3 +50,38 @@ pub fn combinations(sets: [Int]) -> List<Int> {
   for bits in sets { made.append(made.map(earlier => earlier ^ bits)) }
   made.sorted()
 }
+
+// The least total length, in metres, of any set that makes every loop. Independent sets form a
+// matroid, so it's enough to take each closed set, shortest first, that can't be made yet.
+pub fn least_total(sketch: [Line]) -> Int {
+  var chosen = List<Int>(), made = Set.of([0])
+  for bits in closed_sets(sketch).sorted_by(bits => metres_in(sketch, bits)) {
+    if made.has(bits) { continue }
+    chosen.push(bits)
+    made = Set.of(combinations(chosen))
+  }
+
+  chosen.sum(bits => metres_in(sketch, bits))
+}
+
+fn metres_in(sketch: [Line], bits: Int) -> Int {
+  var metres = 0
+  for reading, line in sketch {
+    if has_bit(bits, reading) { metres += line.metres }
+  }
+
+  metres
+}
+
+// A square grid of marks 10 m apart, in which every reading is perfect.
+pub fn grid(side: Size) -> Survey {
+  var text = "from,to,rise,length\n"
+  for y in 0..side {
+    for x in 0..side {
+      if x + 1 < side { text.add("{x}/{y},{x + 1}/{y},0.25,10\n") }
+      if y + 1 < side { text.add("{x}/{y},{x}/{y + 1},-0.5,10\n") }
+    }
+  }
+
+  Survey.read(text) catch e { panic("a grid is a valid survey: {e}") }
+}

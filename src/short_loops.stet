@@ -1,0 +1,104 @@
+// Chooses a minimum cycle basis, by de Pina's method.
+//
+// Each loop that's still to be found has a *witness*: a set of readings that every loop so far uses
+// an even number of. So does any combination of those loops, which makes a loop that uses an odd
+// number independent of them. Taking the shortest such loop each time gives the shortest full set.
+import graph { Network, Search, Step }
+import ./loops { Route }
+import ./reading_sets { ReadingSet }
+import ./survey { Survey }
+
+pub fn find(survey: Survey) -> List<Route> {
+  var finder = Finder.new(survey)
+  var witnesses = finder.first_witnesses(), routes = List<Route>()
+  while witnesses.pop() is some(witness) {
+    route = finder.shortest_odd_loop(witness)
+
+    // The new loop is odd for its own witness, so adding that to another odd one makes it even.
+    on_route = ReadingSet.of(route.readings)
+    for edit later in witnesses {
+      if later.shares_odd_count(on_route) { later.toggle_all(witness) }
+    }
+
+    routes.push(route)
+  }
+
+  routes
+}
+
+type Finder {
+  survey: read Survey,
+  network: Network,
+  millimetres: List<u32>,  // each reading's length
+  search: Search,          // kept between searches, so that each costs only as much as it visits
+}
+
+fn Finder.new(survey: Survey) -> Finder {
+  ends = survey.readings.map(reading => (Int(reading.from), Int(reading.to)))
+  Finder {
+    survey,
+    network: Network.undirected(survey.marks.size, ends) else panic("a survey is under 2^30 lines"),
+    millimetres: survey.readings.map(reading => u32(reading.length.units)),
+    search: Search.new(2 * survey.marks.size),
+  }
+}
+
+// Every loop uses some reading outside a spanning tree, so each of those starts a witness.
+fn Finder.first_witnesses(self) -> List<ReadingSet> {
+  var is_in_tree = List.filled(@millimetres.size, false)
+  for reading in @network.minimum_spanning_tree(@millimetres) { is_in_tree[reading] = true }
+
+  var witnesses = List<ReadingSet>()
+  for reading, in_tree in is_in_tree {
+    if not in_tree { witnesses.push(ReadingSet.of([reading])) }
+  }
+
+  witnesses
+}
+
+// The shortest loop that uses an odd number of the witness's readings. It has to use one of them,
+// so only their marks are tried as starts. A walk from one start may double back on itself, but the
+// shortest from any start can't, or cutting that part out would leave a shorter one.
+fn Finder.shortest_odd_loop(edit self, witness: ReadingSet) -> Route {
+  var best: Route? = none, best_length = Int.max_value()
+  for reading in witness.readings {
+    start = @survey.readings[reading].from
+    (route, length) = @odd_walk_from(start, witness, shorter_than: best_length) else continue
+    best = route
+    best_length = length
+  }
+
+  best else panic("a reading outside the tree makes an odd loop with the tree")
+}
+
+// Searches two copies of the survey, in which the witness's readings cross from one copy to the
+// other. A path between the two copies of a mark is then a closed walk that's odd.
+fn Finder.odd_walk_from(
+  edit self,
+  start: Size,
+  witness: ReadingSet,
+  shorter_than: Int,
+) -> (Route, Int)? {
+  goal = node(start, is_odd: true)
+  @search.start([Step { to: node(start, is_odd: false), cost: 0 }])
+  while @search.next() is some((at, length)) and length < shorter_than {
+    if at == goal {
+      path = @search.paths.path(goal) else panic("the search has reached the goal")
+      return (Route { start, readings: path.edges.map(edge => Size(edge)) }, length)
+    }
+
+    mark = at / 2
+    is_odd = at % 2 == 1
+    neighbors = @network.successors(mark)
+    for i, reading in @network.out_edges(mark) {
+      to = node(neighbors[i], is_odd: is_odd != witness.has(reading))
+      _ = @search.relax(Step { to, cost: @millimetres[reading], edge: reading })
+    }
+  }
+
+  none
+}
+
+fn node(mark: Size, is_odd: Bool) -> Size {
+  if is_odd { 2 * mark + 1 } else { 2 * mark }
+}
