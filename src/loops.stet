@@ -86,6 +86,35 @@ pub fn Loop.walk(survey: Survey, route: Route) -> Loop? {
 
 pub fn Loop.readings(self) -> List<Size> { @legs.map(leg => leg.reading) }
 
+pub spec fn Loop.has_reading(self, reading: Int) -> Bool {
+  any leg in @legs { leg.reading == reading }
+}
+
+pub spec fn any_has(set: [Loop], reading: Int) -> Bool {
+  any found in set { found.has_reading(reading) }
+}
+
+// The readings that are on at least one of these loops.
+pub fn readings_on(set: [Loop]) -> Set<Size> {
+  claim every reading: Size { result.has(reading) == any_has(set, reading) }
+
+  var readings = Set<Size>()
+  for at, found in set {
+    invariant every n: Size { readings.has(n) == any_has(set[..at], n) }
+
+    for i, leg in found.legs {
+      invariant every n: Size {
+        readings.has(n)
+          == (any_has(set[..at], n) or any done in found.legs[..i] { done.reading == n })
+      }
+
+      readings.add(leg.reading)
+    }
+  }
+
+  readings
+}
+
 // Each reading is exactly the difference between its marks' heights.
 spec fn is_perfect(readings: [Reading], heights: [Int]) -> Bool {
   every reading in readings {

@@ -80,6 +80,8 @@ fn Finder.odd_walk_from(
   shorter_than: Int,
 ) -> (Route, Int)? {
   goal = node(start, is_odd: true)
+
+  // allow(slow-guard): the list that's checked has one item.
   @search.start([Step { to: node(start, is_odd: false), cost: 0 }])
   while @search.next() is some((at, length)) and length < shorter_than {
     if at == goal {
