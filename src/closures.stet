@@ -1,0 +1,51 @@
+// Decides whether a loop comes back close enough to zero.
+import ./loops { Loop }
+import ./survey { Distance, Height }
+
+// This has the same units as a Height: hundredths of a millimetre.
+pub type Millimetres = Decimal(2)
+
+// What a loop of 1 km is allowed. Honest errors grow with the square root of the distance.
+pub type Tolerance = Millimetres where 0 <= it <= 10_000, "must be from 0 to 10000 mm"
+
+const millimetres_per_km = 1_000_000
+
+// Both sides are squared, so that there's no rounding.
+spec fn is_within(misclosure: Int, length: Distance, tolerance: Tolerance) -> Bool {
+  misclosure * misclosure * 1_000_000 <= tolerance.units * tolerance.units * length.units
+}
+
+// Rounds down, which changes no verdict, since a misclosure is a whole number of the same units.
+fn allowance_for(length: Distance, tolerance: Tolerance) -> Height {
+  require length >= 0
+  claim result >= 0
+  claim is_within(result.units, length, tolerance),
+    not is_within(result.units + 1, length, tolerance)
+
+  // The square may not fit in an Int, so this can't use `isqrt`, and finds the root by bisection.
+  squared = i128(tolerance.units) * tolerance.units * length.units / millimetres_per_km
+  var low = 0, high = 1 << 42
+  while high - low > 1 {
+    invariant 0 <= low < high <= 1 << 42, low * low <= squared < high * high
+
+    middle = (low + high) / 2
+    if i128(middle) * middle <= squared { low = middle } else { high = middle }
+  }
+
+  Height.units(low)
+}
+
+// A loop, its number in the report, and how far it may miss zero either way.
+pub data Closure { number: Size, path: read Loop, allowance: Height }
+
+pub fn Closure.new(number: Size, path: Loop, tolerance: Tolerance) -> Closure {
+  claim result.is_failed() == not is_within(path.misclosure.units, path.length, tolerance)
+
+  Closure { number, path, allowance: allowance_for(path.length, tolerance) }
+}
+
+pub fn Closure.is_failed(self) -> Bool { not -@allowance <= @path.misclosure <= @allowance }
+
+pub fn judge(set: [Loop], tolerance: Tolerance) -> List<Closure> {
+  List.filled_by(set.size, at => Closure(at + 1, set[at], tolerance))
+}
