@@ -1,22 +1,28 @@
-// short-loops [FILE]
+// short-loops [--tolerance MM] [FILE]
 //
 // Reads a height survey, and prints a report on its loops.
 import cli
 import io
 import system
+import ./closures { Tolerance }
+import ./comparison { Comparison }
+import ./report { Report }
 import ./survey { Survey }
 
 // Finds the shortest independent loops in a height survey, and the readings worth repeating.
 data Options {
-  file: cli.File?,  // CSV with the columns from, to, rise and length, in metres
+  file: cli.File?,            // CSV with the columns from, to, rise and length, in metres
+  tolerance: Tolerance = 12,  // allow each loop MM times the square root of its length in km
 }
 
-Options is cli.Cli { file as "FILE" }
+Options is cli.Cli { file as "FILE", tolerance as "--tolerance MM" }
 
-table Outcome | exit_code: u8 {
-  loops_close | 0
-  bad_input   | 2
-  output_lost | 3
+table Outcome     | exit_code: u8 {
+  no_repeats      | 0
+  repeats         | 1
+  bad_input       | 2
+  output_lost     | 3
+  old_loops_wrong | 4
 }
 
 type NotUtf8 {}
@@ -37,10 +43,15 @@ fn stop(outcome: Outcome, message: Str) -> u8 {
 fn main() -> u8 {
   options = cli.read<Options>("short-loops") catch e { return cli.report(e) }
   survey = read_survey(options.file) catch e { return stop(:bad_input, "{e}") }
-  text = "{survey.readings.size} readings between {survey.marks.size} marks\n"
-  io.with_stdout(add => add(text)) catch e {
+  compared = Comparison.of(survey) catch fault {
+    return stop(:old_loops_wrong, "the C module's loops are wrong: {fault.message}")
+  }
+
+  findings = Report.of(compared, options.tolerance)
+  io.with_stdout(add => add(findings.text)) catch e {
     return stop(:output_lost, "the report is incomplete: {e}")
   }
 
-  Outcome.loops_close.exit_code
+  outcome: Outcome = if findings.has_repeats { :repeats } else { :no_repeats }
+  outcome.exit_code
 }

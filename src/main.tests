@@ -1,6 +1,9 @@
 // These tests run the real main on a simulated machine.
 import server/scenarios { CommandResult, run_command, write_file }
+import ./tree_loops { TreeLoops }
 
+const site: Str = embed "../examples/site.csv"
+const site_report: Str = embed "../examples/site.txt"
 const triangle = "from,to,rise,length\nA,B,1,100\nB,C,1,100\nA,C,2,50\n"
 
 fn with_tool(scene: fn()) {
@@ -25,5 +28,31 @@ test "a survey that can't be read exits with 2, and prints no report" with scena
       == refused("the survey isn't UTF-8 text, so save it as CSV UTF-8")
     expect run_command("x") == refused("\"x\": no such file or folder")
     expect run_command("", input: "A,B,1,100") == refused("the header has no column named from")
+  })
+}
+
+test "a short loop finds the 8 mm blunder that the tree loops hide" with scenarios {
+  with_tool(() => {
+    expect run_command("", input: site) == CommandResult { exit_code: 1, stdout: site_report }
+  })
+}
+
+test "a looser tolerance lets that blunder pass" with scenarios {
+  with_tool(() => {
+    loose = run_command("--tolerance 25.3", input: site)
+    expect loose.exit_code == 0 and loose.stdout.contains("Readings to repeat: none\n\n")
+    expect run_command("--tolerance 25.29", input: site).exit_code == 1
+    expect run_command("--tolerance -1", input: site)
+      == refused("--tolerance: must be from 0 to 10000 mm (see --help)")
+  })
+}
+
+test "a wrong answer from C exits with 4, and prints no report" with scenarios {
+  TreeLoops.from_tree.answer_next([])
+  with_tool(() => {
+    expect run_command("triangle.csv") == CommandResult {
+      exit_code: 4,
+      stderr: "short-loops: the C module's loops are wrong: there are too many or too few\n",
+    }
   })
 }

@@ -1,0 +1,123 @@
+// The printed report. What to do next comes first, since the two sets of loops can be long.
+import unicode
+import ./blunders { Suspect }
+import ./closures { Closure, Millimetres, Tolerance }
+import ./comparison { Comparison }
+import ./loops { Loop }
+import ./survey { Distance, Height, Survey }
+
+pub data Report { text: Text, has_repeats: Bool }
+
+pub fn Report.of(compared: Comparison, tolerance: Tolerance) -> Report {
+  survey = compared.survey
+  tree = closures.judge(compared.tree, tolerance)
+  short = closures.judge(compared.short, tolerance)
+  suspects = blunders.suspects(short, survey.readings.size)
+
+  sections = [
+    summary(survey, tolerance, tree, short),
+    repeats_section(survey, suspects, tree),
+    unchecked_section(survey, compared.unchecked()),
+    loops_section(survey, :short, short),
+    loops_section(survey, :tree, tree),
+  ]
+  Report { text: sections.join("\n"), has_repeats: not suspects.is_empty() }
+}
+
+table Method | title: Str          | prefix: Str {
+  short      | "Short loops (new)" | "S"
+  tree       | "Tree loops (old)"  | "T"
+}
+
+fn summary(survey: Survey, tolerance: Tolerance, tree: [Closure], short: [Closure]) -> Text {
+  readings = survey.readings.size.with_noun("reading", "readings")
+  marks = survey.marks.size.with_noun("mark", "marks")
+  limit = tolerance.text().without_trailing_zeros()
+  header: List<Text> = ["", "loops", "total m", "longest m", "failed"]
+  totals = unicode.format_table(
+    [header, summary_row(:short, short), summary_row(:tree, tree)],
+    [:left, :right, :right, :right, :right],
+  )
+
+  "{readings} between {marks}. A loop is allowed {limit} mm x sqrt(km).\n\n{totals}"
+}
+
+fn summary_row(method: Method, set: [Closure]) -> List<Text> {
+  lengths = set.map(closure => closure.path.length)
+  longest = if lengths.max() is some(length) { metres(length) } else { "-" }
+  [method.title, "{set.size}", metres(lengths.sum()), longest, "{failed_count(set)}"]
+}
+
+fn failed_count(set: [Closure]) -> Size { set.count(closure => closure.is_failed()) }
+
+fn repeats_section(survey: Survey, suspects: [Suspect], tree: [Closure]) -> Text {
+  // The list of loops has no limit on its width, so it goes last, where it pads no other row.
+  var rows: List<List<Text>> = [["line", "from", "to", "likely error", "failed loops"]]
+  for suspect in suspects {
+    failed = suspect.failed_loops.map(number => "{Method.short.prefix}{number}").join(" ")
+    rows.push(reading_cells(survey, suspect.reading) + [likely_error(suspect), failed])
+  }
+
+  var text = section("Readings to repeat", rows, [:right])
+  if suspects.is_empty() and failed_count(tree) > 0 {
+    text.add("No short loop fails, but small errors add up along a tree loop. Check the level.\n")
+  }
+
+  text
+}
+
+fn likely_error(suspect: Suspect) -> Text {
+  range = suspect.error else return "unknown, as several may be wrong"
+  if range.low > 0 {
+    "rise is {millimetres(range.low)} to {millimetres(range.high)} mm too high"
+  } else {
+    "rise is {millimetres(-range.high)} to {millimetres(-range.low)} mm too low"
+  }
+}
+
+fn unchecked_section(survey: Survey, unchecked: [Size]) -> Text {
+  var rows: List<List<Text>> = [["line", "from", "to"]]
+  for reading in unchecked { rows.push(reading_cells(survey, reading)) }
+  section("Unchecked readings, which lie on no loop", rows, [:right])
+}
+
+fn reading_cells(survey: Survey, number: Size) -> List<Text> {
+  reading = survey.readings[number]
+  ["{reading.line}", survey.marks[reading.from], survey.marks[reading.to]]
+}
+
+fn loops_section(survey: Survey, method: Method, set: [Closure]) -> Text {
+  var rows: List<List<Text>> = [["loop", "length m", "off mm", "allowed mm", "result", "route"]]
+  for closure in set {
+    rows.push([
+      "{method.prefix}{closure.number}",
+      metres(closure.path.length),
+      "{millimetres(closure.path.misclosure)}",
+      "{millimetres(closure.allowance)}",
+      if closure.is_failed() { "FAIL" } else { "ok" },
+      route(survey, closure.path),
+    ])
+  }
+
+  section(method.title, rows, [:left, :right, :right, :right])
+}
+
+// The marks in turn. Two marks may have several readings, so each one's line goes between them.
+fn route(survey: Survey, path: Loop) -> Text {
+  var text = copy survey.marks[path.legs[0].from]
+  for leg in path.legs {
+    text.add(" ({survey.readings[leg.reading].line}) {survey.marks[leg.to]}")
+  }
+
+  text
+}
+
+// The first row is the header.
+fn section(title: Str, rows: [List<Text>], alignments: [unicode.Align]) -> Text {
+  if rows.size == 1 { return "{title}: none\n" }
+  "{title}: {rows.size - 1}\n{unicode.format_table(rows, alignments)}"
+}
+
+fn metres(distance: Distance) -> Text { distance.text().without_trailing_zeros() }
+
+fn millimetres(height: Height) -> Millimetres { Millimetres.units(height.units) }

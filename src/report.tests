@@ -1,0 +1,43 @@
+fn report_on(rows: Str) -> Report {
+  Report.of(Comparison.of(Survey.read("from,to,rise,length\n{rows}")), 12)
+}
+
+test "a survey with no loops is wholly unchecked" {
+  found = report_on("A,B,1,10\nB,C,1,10")
+  expect not found.has_repeats
+  expect found.text == """
+    2 readings between 3 marks. A loop is allowed 12 mm x sqrt(km).
+
+                       loops  total m  longest m  failed
+    Short loops (new)      0        0          -       0
+    Tree loops (old)       0        0          -       0
+
+    Readings to repeat: none
+
+    Unchecked readings, which lie on no loop: 2
+    line  from  to
+       2  A     B
+       3  B     C
+
+    Short loops (new): none
+
+    Tree loops (old): none
+
+    """
+}
+
+test "two bad readings side by side get no estimate" {
+  found = report_on("A,B,1.1,10\nA,B,1,20\nA,B,1.3,30")
+  expect found.text.contains("2  A     B   unknown, as several may be wrong  S1 S2\n")
+}
+
+// The two short loops miss by 2 mm of 2.07 each, and the tree's loop around both by 4 mm of 2.4.
+test "a tree loop that fails alone isn't passed over in silence" {
+  found = report_on("A,B,0.002,20\nA,B,0,10\nA,B,-0.002,20")
+  expect not found.has_repeats
+  expect found.text.contains("Readings to repeat: none\nNo short loop fails, but")
+}
+
+test "a mark's name can't send commands to the terminal" {
+  expect not report_on("A\u{1b}[2J,B,1,10\nB,A\u{1b}[2J,1,10").text.contains("\u{1b}")
+}
