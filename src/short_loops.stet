@@ -11,7 +11,10 @@ import ./survey { Survey }
 pub fn find(survey: Survey) -> List<Route> {
   var finder = Finder.new(survey)
   var witnesses = finder.first_witnesses(), routes = List<Route>()
-  while witnesses.pop() is some(witness) {
+
+  // Any order gives a shortest set, but a small witness needs the fewest searches.
+  while witnesses.find_min_by(witness => witness.readings.size) is some(smallest) {
+    witness = witnesses.swap_remove(smallest)
     route = finder.shortest_odd_loop(witness)
 
     // The new loop is odd for its own witness, so adding that to another odd one makes it even.
@@ -72,23 +75,19 @@ fn Finder.shortest_odd_loop(edit self, witness: ReadingSet) -> Route {
 }
 
 // Searches two copies of the survey, in which the witness's readings cross from one copy to the
-// other. A path between the two copies of a mark is then a closed walk that's odd.
+// other. Paths to both copies of a mark then join into a closed walk that's odd. The search only
+// has to go half the walk's length, since the two paths leave the start in opposite directions.
 fn Finder.odd_walk_from(
   edit self,
   start: Size,
   witness: ReadingSet,
   shorter_than: Int,
 ) -> (Route, Int)? {
-  goal = node(start, is_odd: true)
+  var meeting: Size? = none, best_length = shorter_than
 
   // allow(slow-guard): the list that's checked has one item.
   @search.start([Step { to: node(start, is_odd: false), cost: 0 }])
-  while @search.next() is some((at, length)) and length < shorter_than {
-    if at == goal {
-      path = @search.paths.path(goal) else panic("the search has reached the goal")
-      return (Route { start, readings: path.edges.map(edge => Size(edge)) }, length)
-    }
-
+  while @search.next() is some((at, length)) and 2 * length < best_length {
     mark = at / 2
     is_odd = at % 2 == 1
     neighbors = @network.successors(mark)
@@ -96,9 +95,22 @@ fn Finder.odd_walk_from(
       to = node(neighbors[i], is_odd: is_odd != witness.has(reading))
       _ = @search.relax(Step { to, cost: @millimetres[reading], edge: reading })
     }
+
+    // This follows the steps above, since a reading from a mark to itself reaches the other copy.
+    if @search.paths.cost(node(mark, not is_odd)) is some(back) and length + back < best_length {
+      meeting = mark
+      best_length = length + back
+    }
   }
 
-  none
+  far = try meeting
+  readings = @path_to(node(far, is_odd: false)) + @path_to(node(far, is_odd: true)).reversed()
+  (Route { start, readings }, best_length)
+}
+
+fn Finder.path_to(self, reached: Size) -> List<Size> {
+  path = @search.paths.path(reached) else panic("the search has reached this node")
+  path.edges.map(edge => Size(edge))
 }
 
 fn node(mark: Size, is_odd: Bool) -> Size {
