@@ -11,14 +11,60 @@ import ./survey { Height }
 // How much too high a reading's rise may be. It's empty if `low` is above `high`.
 pub data ErrorRange { low: Height, high: Height }
 
+spec fn ErrorRange.holds(self, error: Height) -> Bool { @low <= error <= @high }
+
 pub data Suspect {
   reading: Size,
   failed_loops: List<Size>,  // the numbers of the failed loops that it lies on
   error: ErrorRange?,        // none if no one reading explains its group
 }
 
+// Every loop that uses the reading would close if `error` were taken off its rise.
+spec fn would_close(closures: [Closure], reading: Int, error: Height) -> Bool {
+  every closure in closures { closes(closure, closure.path.legs, reading, error) }
+}
+
+spec fn closes(closure: Closure, legs: [Leg], reading: Int, error: Height) -> Bool {
+  every leg in legs {
+    if leg.reading == reading {
+      left =
+        closure.path.misclosure.units - (if leg.is_forward { error.units } else { -error.units })
+      -closure.allowance.units <= left <= closure.allowance.units
+    }
+  }
+}
+
+// Some loop fails, and none would if `error` were taken off this one reading.
+spec fn is_only_blunder(closures: [Closure], reading: Int, error: Height) -> Bool {
+  (any closure in closures { closure.is_failed() })
+    and (every closure in closures {
+      if closure.is_failed() { closure.path.has_reading(reading) }
+    })
+    and would_close(closures, reading, error)
+}
+
+spec fn is_named(found: [Suspect], reading: Int, error: Height) -> Bool {
+  any suspect in found {
+    suspect.reading == reading and suspect.error is some(range) and range.holds(error)
+  }
+}
+
 // Those on the most failed loops come first.
 pub fn suspects(closures: [Closure], reading_count: Size) -> List<Suspect> {
+  // A lone blunder is always named, with a range that holds its error.
+  claim every reading in 0..reading_count {
+    every error: Height {
+      if is_only_blunder(closures, reading, error) { is_named(result, reading, error) }
+    }
+  }
+
+  // Nobody is sent to repeat a reading whose loops all close.
+  claim every suspect in result {
+    any closure in closures {
+      closure.is_failed() and closure.path.has_reading(suspect.reading)
+    }
+  }
+
   failed = closures.filter(closure => closure.is_failed())
   crossings = loops_through(failed, reading_count)
   errors = error_ranges(closures, reading_count)
@@ -33,6 +79,16 @@ pub fn suspects(closures: [Closure], reading_count: Size) -> List<Suspect> {
 
   var found = List<Suspect>()
   for reading, through in crossings {
+    invariant every suspect in found {
+      suspect.reading < reading and crossings[suspect.reading].size > 0
+    }
+
+    invariant every done in 0..reading {
+      every error: Height {
+        if is_only_blunder(closures, done, error) { is_named(found, done, error) }
+      }
+    }
+
     first = through.first() else continue
     group = groups.labels[first]
     failed_loops = through.map(at => failed[at].number)
@@ -52,9 +108,34 @@ fn explains(group: [u32], through: [Size], error: ErrorRange) -> Bool {
 
 // For each reading, the positions of the loops that it lies on.
 fn loops_through(closures: [Closure], reading_count: Size) -> List<List<Size>> {
+  claim result.size == reading_count
+  claim every reading in 0..reading_count {
+    every n: Size {
+      result[reading].has(n) == (n < closures.size and closures[n].path.has_reading(reading))
+    }
+  }
+
   var crossings = List.filled(reading_count, List<Size>())
   for at, closure in closures {
-    for leg in closure.path.legs { crossings[leg.reading].push(at) }
+    invariant crossings.size == reading_count
+    invariant every reading in 0..reading_count {
+      every n: Size {
+        crossings[reading].has(n) == (n < at and closures[n].path.has_reading(reading))
+      }
+    }
+
+    for i, leg in closure.path.legs {
+      invariant crossings.size == reading_count
+      invariant every reading in 0..reading_count {
+        every n: Size {
+          crossings[reading].has(n)
+            == ((n < at and closures[n].path.has_reading(reading))
+              or (n == at and any done in closure.path.legs[..i] { done.reading == reading }))
+        }
+      }
+
+      crossings[leg.reading].push(at)
+    }
   }
 
   crossings
@@ -62,10 +143,33 @@ fn loops_through(closures: [Closure], reading_count: Size) -> List<List<Size>> {
 
 // For each reading, the errors whose removal would close all of its loops.
 fn error_ranges(closures: [Closure], reading_count: Size) -> List<ErrorRange> {
+  claim result.size == reading_count
+  claim every reading in 0..reading_count {
+    every error: Height {
+      result[reading].holds(error) == would_close(closures, reading, error)
+    }
+  }
+
   any_error = ErrorRange { low: Height.units(Int.min_value()), high: Height.units(Int.max_value()) }
   var ranges = List.filled(reading_count, any_error)
-  for closure in closures {
-    for leg in closure.path.legs {
+  for at, closure in closures {
+    invariant ranges.size == reading_count
+    invariant every reading in 0..reading_count {
+      every error: Height {
+        ranges[reading].holds(error) == would_close(closures[..at], reading, error)
+      }
+    }
+
+    for i, leg in closure.path.legs {
+      invariant ranges.size == reading_count
+      invariant every reading in 0..reading_count {
+        every error: Height {
+          ranges[reading].holds(error)
+            == (would_close(closures[..at], reading, error)
+              and closes(closure, closure.path.legs[..i], reading, error))
+        }
+      }
+
       whole = if leg.is_forward { closure.path.misclosure } else { -closure.path.misclosure }
       edit range = ranges[leg.reading]
       range.low = max(range.low, whole - closure.allowance)
@@ -77,6 +181,8 @@ fn error_ranges(closures: [Closure], reading_count: Size) -> List<ErrorRange> {
 }
 
 fn group_loops(loop_count: Size, crossings: [List<Size>]) -> graph.Components {
+  claim result.labels.size == loop_count
+
   var links = List<(Int, Int)>()
   for through in crossings {
     for i in 1..through.size { links.push((through[0], through[i])) }

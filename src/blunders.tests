@@ -71,3 +71,22 @@ test "one blunder of a metre is always found, unless it's unchecked" (sketch: Sk
       or (suspect.error is some(range) and range.low < 1 < range.high)
   )
 }
+
+test "however many readings are bad, each failed loop has one to repeat" (
+  sketch: Sketch,
+  errors_in_mm: List<i8>,
+) {
+  var survey = samples.survey_of(sketch)
+  for reading, error in errors_in_mm.first_items(sketch.size) {
+    survey.readings[reading].rise += Height.units(100 * Int(error))
+  }
+
+  compared = Comparison.of(survey)
+  judged = closures.judge(compared.short, 12)
+  found = readings(suspects(judged, sketch.size))
+  for closure in judged {
+    if closure.is_failed() {
+      expect closure.path.readings().any(reading => found.has(reading))
+    }
+  }
+}

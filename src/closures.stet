@@ -47,5 +47,11 @@ pub fn Closure.new(number: Size, path: Loop, tolerance: Tolerance) -> Closure {
 pub fn Closure.is_failed(self) -> Bool { not -@allowance <= @path.misclosure <= @allowance }
 
 pub fn judge(set: [Loop], tolerance: Tolerance) -> List<Closure> {
+  claim result.size == set.size
+  claim every at, closure in result {
+    closure.path == set[at]
+      and closure.is_failed() == not is_within(set[at].misclosure.units, set[at].length, tolerance)
+  }
+
   List.filled_by(set.size, at => Closure(at + 1, set[at], tolerance))
 }
