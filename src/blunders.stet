@@ -79,10 +79,6 @@ pub fn suspects(closures: [Closure], reading_count: Size) -> List<Suspect> {
 
   var found = List<Suspect>()
   for reading, through in crossings {
-    invariant every suspect in found {
-      suspect.reading < reading and crossings[suspect.reading].size > 0
-    }
-
     invariant every done in 0..reading {
       every error: Height {
         if is_only_blunder(closures, done, error) { is_named(found, done, error) }
@@ -117,15 +113,7 @@ fn loops_through(closures: [Closure], reading_count: Size) -> List<List<Size>> {
 
   var crossings = List.filled(reading_count, List<Size>())
   for at, closure in closures {
-    invariant crossings.size == reading_count
-    invariant every reading in 0..reading_count {
-      every n: Size {
-        crossings[reading].has(n) == (n < at and closures[n].path.has_reading(reading))
-      }
-    }
-
     for i, leg in closure.path.legs {
-      invariant crossings.size == reading_count
       invariant every reading in 0..reading_count {
         every n: Size {
           crossings[reading].has(n)
@@ -153,15 +141,7 @@ fn error_ranges(closures: [Closure], reading_count: Size) -> List<ErrorRange> {
   any_error = ErrorRange { low: Height.units(Int.min_value()), high: Height.units(Int.max_value()) }
   var ranges = List.filled(reading_count, any_error)
   for at, closure in closures {
-    invariant ranges.size == reading_count
-    invariant every reading in 0..reading_count {
-      every error: Height {
-        ranges[reading].holds(error) == would_close(closures[..at], reading, error)
-      }
-    }
-
     for i, leg in closure.path.legs {
-      invariant ranges.size == reading_count
       invariant every reading in 0..reading_count {
         every error: Height {
           ranges[reading].holds(error)

@@ -26,6 +26,7 @@ fn allowance_for(length: Distance, tolerance: Tolerance) -> Height {
   squared = i128(tolerance.units) * tolerance.units * length.units / millimetres_per_km
   var low = 0, high = 1 << 42
   while high - low > 1 {
+    // The root is always at least `low`, and below `high`.
     invariant 0 <= low < high <= 1 << 42, low * low <= squared < high * high
 
     middle = (low + high) / 2

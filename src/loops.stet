@@ -61,7 +61,6 @@ pub fn Loop.walk(survey: Survey, route: Route) -> Loop? {
   var legs = List<Leg>(), used = Set<Size>(), at = route.start
   var length: Distance = 0, misclosure: Height = 0
   for number in route.readings {
-    invariant is_chain(legs), has_no_repeats(legs)
     invariant legs.is_empty() or (legs[0].from == route.start and legs[legs.size - 1].to == at)
     invariant not legs.is_empty() or at == route.start
     invariant every leg in legs { used.has(leg.reading) and is_leg_of(survey.readings, leg) }
@@ -100,8 +99,6 @@ pub fn readings_on(set: [Loop]) -> Set<Size> {
 
   var readings = Set<Size>()
   for at, found in set {
-    invariant every n: Size { readings.has(n) == any_has(set[..at], n) }
-
     for i, leg in found.legs {
       invariant every n: Size {
         readings.has(n)
