@@ -41,3 +41,12 @@ test "a tree loop that fails alone isn't passed over in silence" {
 test "a mark's name can't send commands to the terminal" {
   expect not report_on("A\u{1b}[2J,B,1,10\nB,A\u{1b}[2J,1,10").text.contains("\u{1b}")
 }
+
+// A panic or a hang fails this test.
+test "a damaged file is refused or reported on" (position: u16, byte: u8?) {
+  var bytes = copy "from,to,rise,length\nA,B,1.5,10\n\"B\",C,-2,1e1\nC,A,0.5,10.5\nC,D,1,1\n".bytes
+  at = Int(position) % bytes.size
+  if byte is some(damage) { bytes[at] = damage } else { bytes.truncate(at) }
+  survey = Survey.read(bytes.utf8() else return) catch _ { return }
+  expect Report.of(Comparison.of(survey), 12).text.contains("Readings to repeat")
+}
