@@ -17,3 +17,19 @@
 4. A reading that lies on no loop is always reported as unchecked, and no other reading is.
 5. A loop fails just when it misses zero by more than its allowance, so perfect readings never fail.
 6. If one bad reading is all that makes short loops fail, I'm told to repeat that reading.
+
+## Other rules
+- Only the short loops decide what to repeat, and the exit code. If tree loops fail and no short loop
+  does, the report says so and names no reading.
+- Failed loops that share readings are taken together. If an error in one reading could explain them
+  all without failing a loop that passed, just such readings are listed. Otherwise all of theirs are.
+- The readings on the most failed loops come first, and each set of loops is listed shortest first.
+- Unchecked readings don't change the exit code.
+- Two readings between the same marks make a loop, and so does one from a mark to itself. A survey
+  may be in several unconnected parts. No mark has a known height, so a line between two benchmarks
+  is unchecked unless their published difference is added as a reading.
+- Mark names are compared exactly, apart from spaces around them, so `BM1` and `bm1` are two marks.
+  Column names may be in any case and order, and blank rows are skipped.
+- A rise has at most 5 decimal places and is within 100 km of zero. A length has at most 3, is above
+  zero and is at most 1,000 km. A tolerance has at most 2, after a point, and is from 0 to 10,000 mm.
+  Anything else is refused, and never rounded.
