@@ -1,5 +1,6 @@
 import random
 import ./samples { Line, Sketch }
+import ./sites
 
 fn lengths(survey: Survey) -> List<Int> {
   samples.walk_all(survey, find(survey)).map(found => found.length.to_int(:down)).sorted()
@@ -23,6 +24,23 @@ test "the same holds when every mark is joined to several others" {
   }
 
   expect_shortest_full_set(sketch)
+}
+
+test "Horton's method agrees with trying every set of readings" (sketch: Sketch) {
+  total = sites.shortest_lengths(samples.survey_of(sketch)).sum()
+  expect total.units == 1000 * samples.least_total(sketch)
+}
+
+test "on a site of ordinary size, the loops are as short as by Horton's method" (seed: u64) {
+  set_time_limit(120s)
+  var rng = random.new(seed)
+  mark_count = 20 + rng.below(101)
+  survey = sites.survey_of(sites.draw(edit rng, mark_count))
+
+  routes = find(survey)
+  expect sites.are_independent(routes.map(route => route.readings))
+  expect samples.walk_all(survey, routes).map(found => found.length).sorted()
+    == sites.shortest_lengths(survey)
 }
 
 test "a grid's short loops are its squares, though every length is tied" {
