@@ -1,5 +1,8 @@
 // These tests run the real main on a simulated machine.
+import random
 import server/scenarios { CommandResult, run_command, write_file }
+import ./read_back
+import ./sites
 import ./tree_loops { TreeLoops }
 
 const site: Str = embed "../examples/site.csv"
@@ -54,5 +57,22 @@ test "a wrong answer from C exits with 4, and prints no report" with scenarios {
       exit_code: 4,
       stderr: "short-loops: the C module's loops are wrong: there are too many or too few\n",
     }
+  })
+}
+
+test "a drawn site's report reads back against its file" (seed: u64) with scenarios {
+  set_time_limit(120s)
+  var rng = random.new(seed)
+  mark_count = rng.below(41)
+  var rows = sites.draw(edit rng, mark_count)
+  sites.spoil(edit rng, edit rows)
+  file = sites.write(edit rng, rows)
+  tolerances: List<Tolerance> = [0, 4.5, 12, 12, 12, 30]
+  tolerance = tolerances[rng.below(tolerances.size)]
+
+  with_tool(() => {
+    run = run_command("--tolerance {tolerance}", input: file.text)
+    expect run.stderr == ""
+    expect run.exit_code == read_back.expect_true_report(run.stdout, file.rows_by_line, tolerance)
   })
 }

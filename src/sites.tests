@@ -45,6 +45,42 @@ pub fn draw(edit rng: random.Rng, mark_count: Size) -> List<Row> {
 
 fn distance(a: Mark, b: Mark) -> Int { ((a.x - b.x).pow(2) + (a.y - b.y).pow(2)).isqrt() }
 
+// Adds small honest errors to most sites, and up to four blunders of any size from 1 mm to 2 m.
+pub fn spoil(edit rng: random.Rng, edit rows: [Row]) {
+  if rows.is_empty() { return }
+  noise = 100 * rng.below(4)
+  for edit row in rows { row.rise += Height.units(rng.between(-noise, noise)) }
+
+  for _ in 0..rng.below(5) {
+    size = 100 << rng.below(12)
+    at = rng.below(rows.size)
+    rows[at].rise += Height.units(rng.between(-size, size))
+  }
+}
+
+pub data File { text: Text, rows_by_line: Map<Int, Row> }
+
+// Writes the rows as some spreadsheet might, with blank rows and notes that take two lines.
+pub fn write(edit rng: random.Rng, rows: [Row]) -> File {
+  (separator, point) = if rng.below(2) == 0 { (",", ".") } else { (";", ",") }
+  ending = if rng.below(2) == 0 { "\n" } else { "\r\n" }
+  var order = [0, 1, 2, 3, 4]
+  rng.shuffle(edit order)
+
+  header = ["From", "to", "RISE", "length", "note"]
+  var text = order.map(at => header[at]).join(separator) + ending, rows_by_line = Map<Int, Row>()
+  for row in rows {
+    if rng.below(10) == 0 { text.add(separator.repeat(4 * rng.below(2)) + ending) }
+    rows_by_line[text.count("\n") + 1] = row
+    note = if rng.below(10) == 0 { "\"windy,{ending}low sun\"" } else { "" }
+    numbers = [row.rise.text(), row.length.text()].map(number => number.replace(".", point))
+    cells: List<Text> = [row.from, row.to, numbers[0], numbers[1], note]
+    text.add(order.map(at => cells[at]).join(separator) + ending)
+  }
+
+  File { text, rows_by_line }
+}
+
 pub fn survey_of(rows: [Row]) -> Survey {
   lines = rows.map(row => "{row.from},{row.to},{row.rise},{row.length}\n")
   Survey.read("from,to,rise,length\n" + lines.join("")) catch e { panic("a site is valid: {e}") }

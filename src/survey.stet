@@ -30,18 +30,13 @@ MissingColumn is Shown {
 
 // Reads CSV with a header. A spreadsheet in Chile writes semicolons and decimal commas.
 pub fn Survey.read(text: Str) -> Survey {
-  separator = csv.guess_separator(text)
+  separator = find_separator(text)
   options = csv.RecordOptions {
     trim_cells: true,
     decimal_mark: if separator == ';' { :comma } else { :point },
   }
 
-  var rows = csv.named_reader(text, separator)
-  rows.rename_columns(name => name.trim().lower_ascii())
-  for name in csv.column_names<Row>() {
-    if not rows.names.has(name) { fail MissingColumn { name } }
-  }
-
+  var rows = read_header(text, separator)
   var numbers = Map<Text, Size>(), readings = List<Reading>()
   while rows.next() {
     if rows.row.all(cell => cell.is_blank()) { continue }
@@ -52,6 +47,29 @@ pub fn Survey.read(text: Str) -> Survey {
   }
 
   Survey { marks: numbers.keys(), readings }
+}
+
+const separators: List<csv.Separator> = [',', ';', '\t', '|']
+
+// The header decides, since decimal commas and notes can mislead a guess from the rows. If no
+// separator gives it every column, the guess only chooses which fault to report.
+fn find_separator(text: Str) -> csv.Separator {
+  for separator in separators {
+    _ = read_header(text, separator) catch _ { continue }
+    return separator
+  }
+
+  csv.guess_separator(text)
+}
+
+fn read_header(text: Str, separator: csv.Separator) -> csv.Reader {
+  var rows = csv.named_reader(text, separator)
+  rows.rename_columns(name => name.trim().lower_ascii())
+  for name in csv.column_names<Row>() {
+    if not rows.names.has(name) { fail MissingColumn { name } }
+  }
+
+  rows
 }
 
 // Marks are numbered in the order that they first appear.

@@ -19,6 +19,31 @@ test "a Chilean spreadsheet's file reads the same" {
   expect chilean == Survey.read("{header}A,B,-1.25,80.5")
 }
 
+test "decimal commas and notes don't hide the semicolons" {
+  lines = [
+    "From;length;to;note;RISE",
+    "M4;1045,542;M5;;12,54322",
+    "",
+    "M1;463,057;M2;;14,75894",
+    "M0;475,337;M6;;33,14045",
+    "M0;979,991;M4;;-5,99313",
+    "M7;371,266;M1;;-15,83064",
+    "M5;510,902;M1;;-11,65542",
+    `M0;284,153;M1;"windy,`,
+    `low sun";-5,10602`,
+    "M2;598,303;M0;;-9,65305",
+    `M1;242,301;M0;"windy,`,
+    `low sun";5,04411`,
+  ]
+  survey = Survey.read(lines.join("\r\n"))
+  expect survey.readings.map(reading => reading.line) == [2, 4, 5, 6, 7, 8, 9, 11, 12]
+}
+
+test "tabs and bars separate cells too" {
+  plain = "{header}A,B,-1.25,80.5"
+  expect Survey.read(plain.replace(",", each("\t", "|"))) == Survey.read(plain)
+}
+
 test "a point between semicolons is refused, since 1.500 may mean 1500" {
   expect refusal("from;to;rise;length\nA;B;1,2;1.500")
     == "length: has a point, but its decimal mark should be a comma, on line 2"
