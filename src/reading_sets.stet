@@ -1,14 +1,25 @@
 // A few of a survey's readings. Loops combine as these sets do: a reading that's in both cancels.
 
-pub type ReadingSet { pub readonly readings: List<Size> }  // in rising order
+pub type ReadingSet { pub readonly readings: List<Size> }
+  claim is_rising(@readings)
+
+spec fn is_rising(readings: [Size]) -> Bool {
+  every j in 0..readings.size {
+    every i in 0..j { readings[i] < readings[j] }
+  }
+}
 
 pub fn ReadingSet.of(readings: [Size]) -> ReadingSet {
+  claim every n: Size { result.readings.has(n) == readings.has(n) }
+
   var rising = readings.sorted()
   rising.dedup()
   ReadingSet { readings: rising }
 }
 
 pub fn ReadingSet.has(self, reading: Size) -> Bool {
+  claim result == @readings.has(reading)
+
   @readings.get(@readings.partition_point(each => each < reading)) == reading
 }
 
@@ -18,9 +29,19 @@ pub fn ReadingSet.shares_odd_count(self, other: ReadingSet) -> Bool {
 
 // Keeps the readings that are in just one of the two sets.
 pub fn ReadingSet.toggle_all(edit self, other: ReadingSet) {
+  claim every n: Size {
+    @readings.has(n) == ((old @readings).has(n) != other.readings.has(n))
+  }
+
   var merged = List<Size>(), next = 0
-  for reading in other.readings {
+  for at, reading in other.readings {
+    invariant 0 <= next <= @readings.size
+    invariant is_merged(merged, @readings, next, other.readings, at)
+
     while next < @readings.size and @readings[next] < reading {
+      invariant 0 <= next <= @readings.size
+      invariant is_merged(merged, @readings, next, other.readings, at)
+
       merged.push(@readings[next])
       next += 1
     }
@@ -30,6 +51,16 @@ pub fn ReadingSet.toggle_all(edit self, other: ReadingSet) {
 
   merged.extend(@readings[next..])
   @readings = merged
+}
+
+// The first `i` of `a` and the first `j` of `b` are merged, and are all below those that are left.
+spec fn is_merged(merged: [Size], a: [Size], i: Int, b: [Size], j: Int) -> Bool {
+  0 <= i <= a.size
+    and 0 <= j <= b.size
+    and is_rising(merged)
+    and (every n: Size { merged.has(n) == (a[..i].has(n) != b[..j].has(n)) })
+    and (i == 0 or j == b.size or a[i - 1] < b[j])
+    and (j == 0 or i == a.size or b[j - 1] < a[i])
 }
 
 type Few = Int where 0 <= it < 10
