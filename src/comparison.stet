@@ -1,7 +1,8 @@
 // The old and new loops of one survey. Neither search is proved, so both answers are checked here.
 import graph
+import ./combinations { are_independent }
+import ./elimination
 import ./loops { Loop, Route, is_loop_of }
-import ./reading_sets { ReadingSet }
 import ./short_loops
 import ./survey { Distance, Survey }
 import ./tree_loops
@@ -14,6 +15,8 @@ pub type Comparison {
   // Both sets are made of this survey's readings.
   claim every found in @tree { is_loop_of(@survey.readings, found) }
   claim every found in @short { is_loop_of(@survey.readings, found) }
+  // No loop can be made from the others in its set.
+  claim are_independent(@tree), are_independent(@short)
   // They have the same number of loops, and the new total length is never greater.
   claim @short.size == @tree.size
   claim @short.sum(found => found.length.units) <= @tree.sum(found => found.length.units)
@@ -40,6 +43,7 @@ pub fn Comparison.of(take survey: Survey) -> Comparison {
 // The routes as loops, shortest first, if every other loop can be made from them in just one way.
 fn full_set(survey: Survey, routes: [Route]) -> List<Loop> {
   claim if succeeds { result.size == independent_loop_count(survey) }
+  claim if succeeds { are_independent(result) }
   claim if succeeds {
     every found in result { is_loop_of(survey.readings, found) }
   }
@@ -52,7 +56,7 @@ fn full_set(survey: Survey, routes: [Route]) -> List<Loop> {
   walked.sort_by(found => (found.length, found.readings().min() else 0))
 
   if walked.size != independent_loop_count(survey) { fail Fault.wrong_count }
-  if not are_independent(walked) { fail Fault.not_independent }
+  if elimination.last_readings(walked) is none { fail Fault.not_independent }
   walked
 }
 
@@ -64,22 +68,6 @@ fn independent_loop_count(survey: Survey) -> Int {
   }
 
   count
-}
-
-// Gaussian elimination: a loop that the earlier ones can make is reduced to nothing by them.
-fn are_independent(set: [Loop]) -> Bool {
-  var by_last_reading = Map<Size, ReadingSet>()
-  for found in set {
-    var rest = ReadingSet.of(found.readings())
-    while rest.readings.last() is some(last) and by_last_reading.get(last) is some(earlier) {
-      rest.toggle_all(earlier)
-    }
-
-    pivot = rest.readings.last() else return false
-    by_last_reading[pivot] = rest
-  }
-
-  true
 }
 
 pub fn total_length(set: [Loop]) -> Distance {
