@@ -2,7 +2,8 @@
 //
 // Loops are combined by laying them over each other, and dropping each reading that's used an even
 // number of times. Two squares side by side make the loop around both.
-import ./loops { Loop }
+import ./loops { Loop, is_loop_of }
+import ./survey { Reading }
 
 // Some of a list of loops, by their positions.
 pub type Choice = SpecSet<Int>
@@ -30,11 +31,31 @@ pub spec fn are_independent(set: [Loop]) -> Bool {
   }
 }
 
+// Any loop that could be walked along these readings is some combination of the set's.
+pub spec fn makes_every_loop(readings: [Reading], set: [Loop]) -> Bool {
+  every other: Loop {
+    if is_loop_of(readings, other) {
+      any chosen: Choice { makes(set, chosen, other) }
+    }
+  }
+}
+
+pub spec fn makes(set: [Loop], chosen: Choice, other: Loop) -> Bool {
+  every reading: Size {
+    combination_has(set, chosen, reading) == other.has_reading(reading)
+  }
+}
+
 // This is the last reading in the file that's left when the chosen loops are combined.
 pub spec fn ends_at(set: [Loop], chosen: Choice, last: Int) -> Bool {
   combination_has(set, chosen, last) and every reading: Size {
     if reading > last { not combination_has(set, chosen, reading) }
   }
+}
+
+pub spec fn some_ends_at(set: [Loop], last: Int) -> Bool {
+  opaque
+  any chosen: Choice { ends_at(set, chosen, last) }
 }
 
 pub spec fn only(at: Int) -> Choice { SpecSet<Int>().with_key(at) }
@@ -74,4 +95,19 @@ pub proof fn one_makes_itself(set: [Loop], at: Int) {
   } else {
     none_make_nothing(earlier, only(at))
   }
+}
+
+pub proof fn comes_from_a_loop(set: [Loop], chosen: Choice, reading: Int) {
+  claim if combination_has(set, chosen, reading) { loops.any_has(set, reading) }
+
+  if set.size > 0 { comes_from_a_loop(set[..set.size - 1], chosen, reading) }
+}
+
+pub proof fn later_choices_are_ignored(set: [Loop], a: Choice, b: Choice) {
+  require every at in 0..set.size { a.has(at) == b.has(at) }
+  claim every reading: Size {
+    combination_has(set, a, reading) == combination_has(set, b, reading)
+  }
+
+  if set.size > 0 { later_choices_are_ignored(set[..set.size - 1], a, b) }
 }

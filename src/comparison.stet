@@ -1,9 +1,9 @@
 // The old and new loops of one survey. Neither search is proved, so both answers are checked here.
-import graph
-import ./combinations { are_independent }
+import ./combinations { Choice, are_independent, makes_every_loop }
 import ./elimination
 import ./loops { Loop, Route, is_loop_of }
 import ./short_loops
+import ./spanning
 import ./survey { Distance, Survey }
 import ./tree_loops
 
@@ -17,6 +17,8 @@ pub type Comparison {
   claim every found in @short { is_loop_of(@survey.readings, found) }
   // No loop can be made from the others in its set.
   claim are_independent(@tree), are_independent(@short)
+  // Every loop in the survey can be made from either set.
+  claim makes_every_loop(@survey.readings, @tree), makes_every_loop(@survey.readings, @short)
   // They have the same number of loops, and the new total length is never greater.
   claim @short.size == @tree.size
   claim @short.sum(found => found.length.units) <= @tree.sum(found => found.length.units)
@@ -42,8 +44,11 @@ pub fn Comparison.of(take survey: Survey) -> Comparison {
 
 // The routes as loops, shortest first, if every other loop can be made from them in just one way.
 fn full_set(survey: Survey, routes: [Route]) -> List<Loop> {
-  claim if succeeds { result.size == independent_loop_count(survey) }
-  claim if succeeds { are_independent(result) }
+  claim if succeeds { result.size == spanning.closing_readings(survey).size }
+  claim if succeeds {
+    are_independent(result) and makes_every_loop(survey.readings, result)
+  }
+
   claim if succeeds {
     every found in result { is_loop_of(survey.readings, found) }
   }
@@ -55,19 +60,11 @@ fn full_set(survey: Survey, routes: [Route]) -> List<Loop> {
 
   walked.sort_by(found => (found.length, found.readings().min() else 0))
 
-  if walked.size != independent_loop_count(survey) { fail Fault.wrong_count }
-  if elimination.last_readings(walked) is none { fail Fault.not_independent }
+  closing = spanning.closing_readings(survey)
+  if walked.size != closing.size { fail Fault.wrong_count }
+  ends = elimination.last_readings(walked) else fail Fault.not_independent
+  proof spanning.enough_make_every_loop(survey.readings, closing, walked, ends)
   walked
-}
-
-// Each reading either joins two parts of the survey, or adds one independent loop.
-fn independent_loop_count(survey: Survey) -> Int {
-  var parts = graph.UnionFind.new(), count = 0
-  for reading in survey.readings {
-    if not parts.union(reading.from, reading.to) { count += 1 }
-  }
-
-  count
 }
 
 pub fn total_length(set: [Loop]) -> Distance {
@@ -80,6 +77,25 @@ pub fn total_length(set: [Loop]) -> Distance {
 pub fn Comparison.unchecked(self) -> List<Size> {
   claim every reading in 0..@survey.readings.size {
     result.has(reading) == not loops.any_has(@short, reading)
+  }
+
+  // That's on no loop that could be walked at all, and not just on none that was chosen.
+  claim every reading in 0..@survey.readings.size {
+    result.has(reading) == not loops.is_on_some_loop(@survey.readings, reading)
+  }
+
+  claim every at, reading in result {
+    reading < @survey.readings.size and (at == 0 or result[at - 1] < reading)
+  }
+
+  prove every reading in 0..@survey.readings.size {
+    loops.any_has(@short, reading) == loops.is_on_some_loop(@survey.readings, reading)
+  } by {
+    prove every chosen: Choice {
+      if combinations.combination_has(@short, chosen, reading) { loops.any_has(@short, reading) }
+    } by {
+      combinations.comes_from_a_loop(@short, chosen, reading)
+    }
   }
 
   checked = loops.readings_on(@short)

@@ -1,6 +1,6 @@
 // Tells whether loops are independent, by Gaussian elimination.
 import ./combinations {
-  Choice, are_independent, combination_has, ends_at, is_some_of, only, toggled,
+  Choice, are_independent, combination_has, ends_at, is_some_of, only, some_ends_at, toggled,
 }
 import ./loops { Loop }
 import ./reading_sets { ReadingSet }
@@ -28,9 +28,9 @@ spec fn are_all_ends(set: [Loop], count: Int, ends: Map<Size, Remainder>) -> Boo
 pub fn last_readings(set: [Loop]) -> List<Size>? {
   claim (result is not none) == are_independent(set)
   claim if result is some(ends) {
-    ends.size == set.size and ends.all_distinct(last => last) and every last in ends {
-      any chosen: Choice { ends_at(set, chosen, last) }
-    }
+    ends.size == set.size
+      and ends.all_distinct(last => last)
+      and every last in ends { some_ends_at(set, last) }
   }
 
   var by_last_reading = Map<Size, Remainder>()

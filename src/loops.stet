@@ -16,14 +16,14 @@ pub type Loop {
   claim @legs.size > 0 and @legs[@legs.size - 1].to == @legs[0].from
   claim is_chain(@legs), has_no_repeats(@legs)
 
-spec fn has_no_repeats(legs: [Leg]) -> Bool {
+pub spec fn has_no_repeats(legs: [Leg]) -> Bool {
   every i in 0..legs.size {
     every j in 0..i { legs[i].reading != legs[j].reading }
   }
 }
 
 // Each leg starts where the one before it ended.
-spec fn is_chain(legs: [Leg]) -> Bool {
+pub spec fn is_chain(legs: [Leg]) -> Bool {
   every i in 1..legs.size { legs[i].from == legs[i - 1].to }
 }
 
@@ -91,6 +91,10 @@ pub spec fn Loop.has_reading(self, reading: Int) -> Bool {
 
 pub spec fn any_has(set: [Loop], reading: Int) -> Bool {
   any found in set { found.has_reading(reading) }
+}
+
+pub spec fn is_on_some_loop(readings: [Reading], reading: Int) -> Bool {
+  any found: Loop { is_loop_of(readings, found) and found.has_reading(reading) }
 }
 
 // The readings that are on at least one of these loops.

@@ -1,0 +1,256 @@
+// Counts the independent loops that a survey has, and proves that so many can make every other
+// loop.
+import ./combinations { Choice, combination_has, ends_at, makes_every_loop, some_ends_at, toggled }
+import ./loops { Leg, Loop, is_loop_of }
+import ./parts { Parts }
+import ./survey { Reading, Survey }
+
+// A border around some of the marks.
+type Inside = SpecSet<Int>
+
+spec fn crosses(readings: [Reading], n: Int, inside: Inside) -> Bool {
+  readings.get(n) is some(reading) and inside.has(reading.from) != inside.has(reading.to)
+}
+
+spec fn is_first_across(readings: [Reading], n: Int, inside: Inside) -> Bool {
+  crosses(readings, n, inside) and every earlier in 0..n { not crosses(readings, earlier, inside) }
+}
+
+// The earlier readings give no way from one of this reading's marks to the other.
+pub spec fn joins_two_parts(readings: [Reading], n: Int) -> Bool {
+  opaque
+  any inside: Inside { is_first_across(readings, n, inside) }
+}
+
+// Each reading in turn either joins two parts of the survey, or closes one more independent loop.
+pub fn closing_readings(survey: Survey) -> List<Size> {
+  claim every n in 0..survey.readings.size { result.has(n) or joins_two_parts(survey.readings, n) }
+
+  var joined = Parts(survey.marks.size), closing = List<Size>()
+  for at, reading in survey.readings {
+    invariant joined.labels.size == survey.marks.size
+    invariant every done in survey.readings[..at] {
+      joined.labels[done.from] == joined.labels[done.to]
+    }
+
+    invariant every n in 0..at { closing.has(n) or joins_two_parts(survey.readings, n) }
+
+    spec inside = marks_labelled(joined.labels, joined.labels[reading.from])
+    if joined.join(reading.from, reading.to) {
+      prove is_first_across(survey.readings, at, inside)
+    } else {
+      closing.push(at)
+    }
+  }
+
+  closing
+}
+
+spec fn marks_labelled(labels: [Size], label: Int) -> Inside {
+  claim every mark in 0..labels.size { result.has(mark) == (labels[mark] == label) }
+
+  last = labels.last() else return SpecSet<Int>()
+  earlier = marks_labelled(labels[..labels.size - 1], label)
+  if last == label { earlier.with_key(labels.size - 1) } else { earlier.without(labels.size - 1) }
+}
+
+// A combination of loops can only end at a closing reading. So if the set's combinations end at as
+// many readings as there are of those, they end at each one, and can cancel any loop from the last
+// reading down.
+pub proof fn enough_make_every_loop(
+  readings: [Reading],
+  closing: [Size],
+  set: [Loop],
+  ends: [Size],
+) {
+  require every found in set { is_loop_of(readings, found) }
+  require every n in 0..readings.size { closing.has(n) or joins_two_parts(readings, n) }
+  require ends.size == closing.size, ends.all_distinct(last => last)
+  require every last in ends { some_ends_at(set, last) }
+
+  claim makes_every_loop(readings, set)
+
+  prove every last in ends { closing.has(last) } by {
+    prove every chosen: Choice {
+      if ends_at(set, chosen, last) { closing.has(last) }
+    } by {
+      ends_at_a_closing_reading(readings, set, chosen, last)
+    }
+  }
+
+  pigeonhole(ends, last => last, closing)
+  prove ends_everywhere(readings, set)
+  prove every other: Loop { can_make_from(readings, set, other, 0) } by {
+    cancels_down_to(readings, set, other, 0)
+  }
+}
+
+// The set's combinations end at every reading that any could.
+spec fn ends_everywhere(readings: [Reading], set: [Loop]) -> Bool {
+  opaque
+  (every found in set { is_loop_of(readings, found) })
+    and every n in 0..readings.size { joins_two_parts(readings, n) or some_ends_at(set, n) }
+}
+
+// The combination agrees with the other loop, from this reading on.
+spec fn makes_from(set: [Loop], chosen: Choice, other: Loop, first: Int) -> Bool {
+  every n: Size {
+    if n >= first { combination_has(set, chosen, n) == other.has_reading(n) }
+  }
+}
+
+spec fn can_make_from(readings: [Reading], set: [Loop], other: Loop, first: Int) -> Bool {
+  not is_loop_of(readings, other) or any chosen: Choice { makes_from(set, chosen, other, first) }
+}
+
+proof fn cancels_down_to(readings: [Reading], set: [Loop], other: Loop, first: Int) {
+  require 0 <= first <= readings.size, ends_everywhere(readings, set)
+  decreases readings.size - first
+  claim can_make_from(readings, set, other, first)
+
+  if not is_loop_of(readings, other) { return }
+  if first == readings.size {
+    combinations.none_make_nothing(set, SpecSet<Int>())
+    prove makes_from(set, SpecSet<Int>(), other, first)
+    return
+  }
+
+  cancels_down_to(readings, set, other, first + 1)
+  prove every so_far: Choice {
+    if makes_from(set, so_far, other, first + 1) { can_make_from(readings, set, other, first) }
+  } by {
+    cancels_one_more(readings, set, other, first, so_far)
+  }
+}
+
+// If the two differ at this reading, then together they end there. So does some combination of the
+// set's, and adding that mends the difference.
+proof fn cancels_one_more(
+  readings: [Reading],
+  set: [Loop],
+  other: Loop,
+  first: Int,
+  so_far: Choice,
+) {
+  require 0 <= first < readings.size, ends_everywhere(readings, set), is_loop_of(readings, other)
+  require makes_from(set, so_far, other, first + 1)
+  claim any chosen: Choice { makes_from(set, chosen, other, first) }
+
+  if combination_has(set, so_far, first) == other.has_reading(first) {
+    prove makes_from(set, so_far, other, first)
+    return
+  }
+
+  unfold ends_everywhere(readings, set)
+  with_other = so_far.with_key(set.size)
+  combinations.later_choices_are_ignored(set, so_far, with_other)
+  prove (set + [other])[..set.size] == set
+  prove ends_at(set + [other], with_other, first)
+  ends_at_a_closing_reading(readings, set + [other], with_other, first)
+  unfold some_ends_at(set, first)
+  prove every mend: Choice {
+    if ends_at(set, mend, first) { makes_from(set, toggled(so_far, mend), other, first) }
+  } by {
+    combinations.toggling_combines(set, so_far, mend)
+  }
+}
+
+// Loops cross any border an even number of times, so their last reading isn't the first across one.
+proof fn ends_at_a_closing_reading(readings: [Reading], set: [Loop], chosen: Choice, last: Int) {
+  require every found in set { is_loop_of(readings, found) }
+  require ends_at(set, chosen, last)
+  claim 0 <= last < readings.size and not joins_two_parts(readings, last)
+
+  combinations.comes_from_a_loop(set, chosen, last)
+  prove every inside: Inside { not is_first_across(readings, last, inside) } by {
+    combination_crosses_evenly(readings, set, chosen, inside)
+    if is_first_across(readings, last, inside) {
+      only_one(
+        readings.size,
+        n => combination_has(set, chosen, n) and crosses(readings, n, inside),
+        last,
+      )
+    }
+  }
+}
+
+// Whether the test passes for an odd number of the readings below `count`.
+spec fn is_odd(count: Int, test: fn(Int) -> Bool) -> Bool {
+  count > 0 and is_odd(count - 1, test) != test(count - 1)
+}
+
+proof fn only_one(count: Int, test: fn(Int) -> Bool, one: Int) {
+  require every n in 0..count { test(n) == (n == one) }
+  claim is_odd(count, test) == (0 <= one < count)
+
+  if count > 0 { only_one(count - 1, test, one) }
+}
+
+proof fn odd_counts_add(count: Int, both: fn(Int) -> Bool, a: fn(Int) -> Bool, b: fn(Int) -> Bool) {
+  require every n in 0..count { both(n) == (a(n) != b(n)) }
+  claim is_odd(count, both) == (is_odd(count, a) != is_odd(count, b))
+
+  if count > 0 { odd_counts_add(count - 1, both, a, b) }
+}
+
+proof fn combination_crosses_evenly(
+  readings: [Reading],
+  set: [Loop],
+  chosen: Choice,
+  inside: Inside,
+) {
+  require every found in set { is_loop_of(readings, found) }
+  claim not is_odd(
+    readings.size,
+    n => combination_has(set, chosen, n) and crosses(readings, n, inside),
+  )
+
+  if set.size == 0 {
+    only_one(
+      readings.size,
+      n => combination_has(set, chosen, n) and crosses(readings, n, inside),
+      -1,
+    )
+    return
+  }
+
+  earlier = set[..set.size - 1]
+  legs = if chosen.has(earlier.size) { set[earlier.size].legs } else { [] }
+  combination_crosses_evenly(readings, earlier, chosen, inside)
+  walk_crosses(readings, legs, inside)
+  odd_counts_add(
+    readings.size,
+    n => combination_has(set, chosen, n) and crosses(readings, n, inside),
+    n => combination_has(earlier, chosen, n) and crosses(readings, n, inside),
+    n => uses_reading(legs, n) and crosses(readings, n, inside),
+  )
+}
+
+spec fn uses_reading(legs: [Leg], n: Int) -> Bool {
+  any leg in legs { leg.reading == n }
+}
+
+// A walk crosses a border an odd number of times just when it ends on the other side.
+proof fn walk_crosses(readings: [Reading], legs: [Leg], inside: Inside) {
+  require loops.is_chain(legs), loops.has_no_repeats(legs)
+  require every leg in legs { loops.is_leg_of(readings, leg) }
+  claim is_odd(readings.size, n => uses_reading(legs, n) and crosses(readings, n, inside))
+    == (legs.size > 0 and inside.has(legs[0].from) != inside.has(legs[legs.size - 1].to))
+
+  if legs.size == 0 {
+    only_one(readings.size, n => uses_reading(legs, n) and crosses(readings, n, inside), -1)
+    return
+  }
+
+  earlier = legs[..legs.size - 1]
+  last = legs[earlier.size].reading
+  crossed = if crosses(readings, last, inside) { Int(last) } else { -1 }
+  walk_crosses(readings, earlier, inside)
+  only_one(readings.size, n => n == crossed, crossed)
+  odd_counts_add(
+    readings.size,
+    n => uses_reading(legs, n) and crosses(readings, n, inside),
+    n => uses_reading(earlier, n) and crosses(readings, n, inside),
+    n => n == crossed,
+  )
+}
