@@ -3,8 +3,10 @@
 // Failed loops that share readings form a group. A reading *explains* its group if it lies on every
 // loop there, and some correction to it alone would close all of its loops, passed ones included.
 // If any readings explain a group, just those are repeated. Otherwise all the group's readings are.
-import graph
+part proofs/blunders
+
 import ./closures { Closure }
+import ./groups
 import ./loops { Leg }
 import ./survey { Height }
 
@@ -49,6 +51,75 @@ spec fn is_named(found: [Suspect], reading: Int, error: Height) -> Bool {
   }
 }
 
+spec fn fails_on(closure: Closure, reading: Int) -> Bool {
+  closure.is_failed() and closure.path.has_reading(reading)
+}
+
+spec fn is_on_failed_loop(closures: [Closure], reading: Int) -> Bool {
+  opaque
+  any closure in closures { fails_on(closure, reading) }
+}
+
+spec fn share_failed_loop(closures: [Closure], a: Int, b: Int) -> Bool {
+  any closure in closures { fails_on(closure, a) and fails_on(closure, b) }
+}
+
+// Whichever failed loop shares a reading with one of this reading's is one of them too.
+spec fn covers_its_group(closures: [Closure], reading: Int) -> Bool {
+  opaque
+  every other: Size {
+    if share_failed_loop(closures, reading, other) {
+      every closure in closures {
+        if fails_on(closure, other) { fails_on(closure, reading) }
+      }
+    }
+  }
+}
+
+spec fn explains(closures: [Closure], reading: Int) -> Bool {
+  opaque
+  is_on_failed_loop(closures, reading)
+    and covers_its_group(closures, reading)
+    and any error: Height { would_close(closures, reading, error) }
+}
+
+spec fn is_explained(closures: [Closure], reading: Int) -> Bool {
+  opaque
+  any other: Size {
+    explains(closures, other) and share_failed_loop(closures, reading, other)
+  }
+}
+
+spec fn is_worth_repeating(closures: [Closure], reading: Int) -> Bool {
+  explains(closures, reading)
+    or (is_on_failed_loop(closures, reading) and not is_explained(closures, reading))
+}
+
+// There's a range just if the reading explains its group, and it holds just the errors that do so.
+spec fn is_exact_range(closures: [Closure], reading: Int, errors: ErrorRange?) -> Bool {
+  range = errors else return not explains(closures, reading)
+  explains(closures, reading)
+    and every error: Height { range.holds(error) == would_close(closures, reading, error) }
+}
+
+spec fn has_its_failed_loops(closures: [Closure], suspect: Suspect) -> Bool {
+  opaque
+  every number: Size {
+    suspect.failed_loops.has(number) == any closure in closures {
+      closure.number == number and fails_on(closure, suspect.reading)
+    }
+  }
+}
+
+spec fn is_described(closures: [Closure], suspect: Suspect) -> Bool {
+  is_exact_range(closures, suspect.reading, suspect.error)
+    and has_its_failed_loops(closures, suspect)
+}
+
+spec fn is_listed(found: [Suspect], reading: Int) -> Bool {
+  any suspect in found { suspect.reading == reading }
+}
+
 // Those on the most failed loops come first.
 pub fn suspects(closures: [Closure], reading_count: Size) -> List<Suspect> {
   // A lone blunder is always named, with a range that holds its error.
@@ -65,46 +136,106 @@ pub fn suspects(closures: [Closure], reading_count: Size) -> List<Suspect> {
     }
   }
 
+  // Just the readings that are worth repeating are named, once each.
+  claim every reading: Size {
+    is_listed(result, reading) == is_worth_repeating(closures, reading)
+  }
+
+  claim result.all_distinct(suspect => suspect.reading)
+  claim every suspect in result { is_described(closures, suspect) }
+
+  claim every at in 1..result.size {
+    result[at - 1].failed_loops.size >= result[at].failed_loops.size
+  }
+
+  prove every reading in 0..reading_count {
+    every error: Height {
+      not is_only_blunder(closures, reading, error) or explains(closures, reading)
+    }
+  } by {
+    only_blunder_explains(closures, reading, error)
+  }
+
+  suspects_in_order(closures, reading_count).sorted_by(suspect => -suspect.failed_loops.size)
+}
+
+fn suspects_in_order(closures: [Closure], reading_count: Size) -> List<Suspect> {
+  claim every reading: Size {
+    is_listed(result, reading) == is_worth_repeating(closures, reading)
+  }
+
+  claim result.all_distinct(suspect => suspect.reading)
+  claim every suspect in result { is_described(closures, suspect) }
+
   failed = closures.filter(closure => closure.is_failed())
   crossings = loops_through(failed, reading_count)
-  errors = error_ranges(closures, reading_count)
-  groups = group_loops(failed.size, crossings)
-
-  var is_explained = List.filled(groups.count, false)
-  for reading, through in crossings {
-    first = through.first() else continue
-    group = groups.labels[first]
-    if explains(groups.members(group), through, errors[reading]) { is_explained[group] = true }
-  }
+  prove are_the_failed(closures, failed), are_crossings(failed, crossings)
+  errors = explaining_errors(closures, failed, crossings)
+  has_explanation =
+    failed.map(closure => closure.path.legs.any(leg => errors[leg.reading] is not none))
+  prove every at, closure in failed { has_explanation[at] == has_explaining_leg(closures, closure) }
 
   var found = List<Suspect>()
   for reading, through in crossings {
-    invariant every done in 0..reading {
-      every error: Height {
-        if is_only_blunder(closures, done, error) { is_named(found, done, error) }
-      }
+    invariant every n: Size {
+      is_listed(found, n) == (n < reading and is_worth_repeating(closures, n))
     }
 
+    invariant found.all_distinct(suspect => suspect.reading)
+    invariant every suspect in found { is_described(closures, suspect) }
+
+    proof crossings_show_failures(closures, failed, crossings, reading)
     first = through.first() else continue
-    group = groups.labels[first]
+    proof any_failed_loop_tells(closures, failed[first], reading)
+    if errors[reading] is none and has_explanation[first] { continue }
+
     failed_loops = through.map(at => failed[at].number)
-    if explains(groups.members(group), through, errors[reading]) {
-      found.push(Suspect { reading, failed_loops, error: errors[reading] })
-    } else if not is_explained[group] {
-      found.push(Suspect { reading, failed_loops, error: none })
-    }
+    suspect = Suspect { reading, failed_loops, error: errors[reading] }
+    proof numbers_are_its_failed_loops(closures, failed, crossings, suspect)
+    found.push(suspect)
   }
 
-  found.sorted_by(suspect => -suspect.failed_loops.size)
+  prove every n: Size { n < reading_count or not is_on_failed_loop(closures, n) } by {
+    crossings_show_failures(closures, failed, crossings, n)
+  }
+
+  found
 }
 
-fn explains(group: [u32], through: [Size], error: ErrorRange) -> Bool {
-  error.low <= error.high and group.all(member => through.has(member))
+// For each reading, the errors by which it explains its group, if it does.
+fn explaining_errors(
+  closures: [Closure],
+  failed: [Closure],
+  crossings: [List<Size>],
+) -> List<ErrorRange?> {
+  proved require are_the_failed(closures, failed), are_crossings(failed, crossings)
+  claim result.size == crossings.size
+  claim every reading, error in result { is_exact_range(closures, reading, error) }
+
+  ranges = error_ranges(closures, crossings.size)
+  is_covering = groups.covering_readings(failed.size, crossings)
+  var errors = List<ErrorRange?>()
+  for reading, range in ranges {
+    invariant errors.size == reading
+    invariant every n, error in errors { is_exact_range(closures, n, error) }
+
+    proof crossings_show_failures(closures, failed, crossings, reading)
+    proof standing_apart_is_covering(closures, failed, crossings, reading)
+    prove range.holds(range.low) == (range.low <= range.high)
+    prove range.holds(range.low) == would_close(closures, reading, range.low)
+    errors.push(if is_covering[reading] and range.low <= range.high { range } else { none })
+  }
+
+  errors
 }
 
 // For each reading, the positions of the loops that it lies on.
 fn loops_through(closures: [Closure], reading_count: Size) -> List<List<Size>> {
   claim result.size == reading_count
+  claim every closure in closures {
+    every leg in closure.path.legs { leg.reading < reading_count }
+  }
+
   claim every reading in 0..reading_count {
     every n: Size {
       result[reading].has(n) == (n < closures.size and closures[n].path.has_reading(reading))
@@ -158,16 +289,4 @@ fn error_ranges(closures: [Closure], reading_count: Size) -> List<ErrorRange> {
   }
 
   ranges
-}
-
-fn group_loops(loop_count: Size, crossings: [List<Size>]) -> graph.Components {
-  claim result.labels.size == loop_count
-
-  var links = List<(Int, Int)>()
-  for through in crossings {
-    for i in 1..through.size { links.push((through[0], through[i])) }
-  }
-
-  linked = graph.Graph.from_edges(loop_count, links) else panic("a survey is under 2^30 lines")
-  linked.connected_components()
 }

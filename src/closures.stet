@@ -37,7 +37,7 @@ fn allowance_for(length: Distance, tolerance: Tolerance) -> Height {
 }
 
 // A loop, its number in the report, and how far it may miss zero either way.
-pub data Closure { number: Size, path: read Loop, allowance: Height }
+pub data Closure { number: Size, path: read Loop, allowance: Height } where allowance >= 0
 
 pub fn Closure.new(number: Size, path: Loop, tolerance: Tolerance) -> Closure {
   claim result.is_failed() == not is_within(path.misclosure.units, path.length, tolerance)

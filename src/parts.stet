@@ -18,7 +18,7 @@ pub fn Parts.new(count: Size) -> Parts {
 }
 
 // This edits the trees to halve the path that it follows.
-pub fn Parts.label(edit self, number: Size) -> Size {
+fn Parts.label(edit self, number: Size) -> Size {
   proved require number < @labels.size
   claim @labels == old @labels
   claim result == @labels[number], result <= number, @labels[result] == result
@@ -33,6 +33,19 @@ pub fn Parts.label(edit self, number: Size) -> Size {
   }
 
   at
+}
+
+pub fn Parts.all_labels(self) -> List<Size> {
+  claim result == @labels
+
+  var found = List<Size>()
+  for n, parent in @parents {
+    invariant found == @labels[..n]
+
+    found.push(if parent == n { n } else { found[parent] })
+  }
+
+  found
 }
 
 // Makes one part of the two. Returns false if they were one already.
@@ -57,5 +70,5 @@ test "numbers share a label once they're joined, however indirectly" {
   var parts = Parts(5)
   expect parts.join(3, 4) and parts.join(2, 3) and parts.join(4, 0)
   expect not parts.join(2, 0) and not parts.join(1, 1)
-  expect List.filled_by(5, n => parts.label(n)) == [0, 1, 0, 0, 0]
+  expect parts.all_labels() == [0, 1, 0, 0, 0]
 }

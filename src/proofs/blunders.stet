@@ -1,0 +1,133 @@
+// Lemmas that tie the lists which `suspects` builds to the words that its claims use.
+part of blunders
+
+spec fn are_the_failed(closures: [Closure], failed: [Closure]) -> Bool {
+  (every closure in failed { closure.is_failed() and closures.has(closure) })
+    and every closure in closures { not closure.is_failed() or failed.has(closure) }
+}
+
+spec fn are_crossings(failed: [Closure], crossings: [List<Size>]) -> Bool {
+  (every closure in failed {
+    every leg in closure.path.legs { leg.reading < crossings.size }
+  })
+    and every reading, through in crossings {
+      every n: Size {
+        through.has(n) == (n < failed.size and failed[n].path.has_reading(reading))
+      }
+    }
+}
+
+spec fn has_explaining_leg(closures: [Closure], closure: Closure) -> Bool {
+  any leg in closure.path.legs { explains(closures, leg.reading) }
+}
+
+proof fn crossings_show_failures(
+  closures: [Closure],
+  failed: [Closure],
+  crossings: [List<Size>],
+  reading: Size,
+) {
+  require are_the_failed(closures, failed), are_crossings(failed, crossings)
+  claim is_on_failed_loop(closures, reading)
+    == (reading < crossings.size and not crossings[reading].is_empty())
+
+  if reading < crossings.size and crossings[reading].first() is some(first) {
+    prove crossings[reading].has(first)
+    prove fails_on(failed[first], reading)
+  } else {
+    prove every at, closure in failed { not closure.path.has_reading(reading) } by {
+      if reading < crossings.size { prove not crossings[reading].has(at) }
+    }
+  }
+}
+
+proof fn standing_apart_is_covering(
+  closures: [Closure],
+  failed: [Closure],
+  crossings: [List<Size>],
+  reading: Size,
+) {
+  require are_the_failed(closures, failed),
+    are_crossings(failed, crossings),
+    reading < crossings.size
+  claim groups.stands_apart(crossings, crossings[reading]) == covers_its_group(closures, reading)
+
+  if covers_its_group(closures, reading) {
+    prove every other, through in crossings {
+      every a in through {
+        every b in through { not crossings[reading].has(a) or crossings[reading].has(b) }
+      }
+    } by {
+      prove through.has(a) and through.has(b)
+      prove fails_on(failed[a], other) and fails_on(failed[b], other)
+      prove fails_on(failed[a], reading)
+      prove share_failed_loop(closures, reading, other)
+      prove fails_on(failed[b], reading)
+    }
+  } else if groups.stands_apart(crossings, crossings[reading]) {
+    prove every other: Size {
+      every a, first in failed {
+        every b, second in failed {
+          if fails_on(first, reading) and fails_on(first, other) and fails_on(second, other) {
+            fails_on(second, reading)
+          }
+        }
+      }
+    } by {
+      prove other < crossings.size
+      prove crossings[other].has(a) and crossings[other].has(b) and crossings[reading].has(a)
+      prove crossings[reading].has(b)
+    }
+  }
+}
+
+// A reading that explains a group is on all of its loops, so it's enough to look at one.
+proof fn any_failed_loop_tells(closures: [Closure], closure: Closure, reading: Size) {
+  require closures.has(closure), fails_on(closure, reading)
+  claim is_explained(closures, reading) == has_explaining_leg(closures, closure)
+
+  prove every leg in closure.path.legs { share_failed_loop(closures, reading, leg.reading) }
+  prove every other: Size {
+    if explains(closures, other) and share_failed_loop(closures, reading, other) {
+      fails_on(closure, other)
+    }
+  } by {
+    prove covers_its_group(closures, other) and share_failed_loop(closures, other, reading)
+  }
+}
+
+proof fn numbers_are_its_failed_loops(
+  closures: [Closure],
+  failed: [Closure],
+  crossings: [List<Size>],
+  suspect: Suspect,
+) {
+  require are_the_failed(closures, failed),
+    are_crossings(failed, crossings),
+    suspect.reading < crossings.size
+  require suspect.failed_loops.size == crossings[suspect.reading].size
+  require every i, at in crossings[suspect.reading] {
+    at < failed.size and suspect.failed_loops[i] == failed[at].number
+  }
+
+  claim has_its_failed_loops(closures, suspect)
+
+  through = crossings[suspect.reading]
+  prove every at in through {
+    fails_on(failed[at], suspect.reading) and closures.has(failed[at])
+  }
+
+  prove every at, closure in failed {
+    if fails_on(closure, suspect.reading) { suspect.failed_loops.has(closure.number) }
+  } by {
+    prove through.has(at)
+  }
+}
+
+proof fn only_blunder_explains(closures: [Closure], reading: Size, error: Height) {
+  claim if is_only_blunder(closures, reading, error) { explains(closures, reading) }
+
+  unfold explains(closures, reading)
+  unfold is_on_failed_loop(closures, reading)
+  unfold covers_its_group(closures, reading)
+}
