@@ -8,7 +8,7 @@ part proofs/blunders
 import ./closures { Closure }
 import ./groups
 import ./loops { Leg }
-import ./survey { Height }
+import ./survey { Height, Reading }
 
 // How much too high a reading's rise may be. It's empty if `low` is above `high`.
 pub data ErrorRange { low: Height, high: Height }
@@ -120,6 +120,40 @@ spec fn is_listed(found: [Suspect], reading: Int) -> Bool {
   any suspect in found { suspect.reading == reading }
 }
 
+// No failed loop through one of the readings shares a reading with a failed loop through the other.
+spec fn are_far_apart(closures: [Closure], a: Int, b: Int) -> Bool {
+  every between: Size {
+    not (share_failed_loop(closures, a, between) and share_failed_loop(closures, b, between))
+  }
+}
+
+// Each failed loop has one of these readings. They're all far apart, and correcting any one would
+// close its own loops.
+spec fn are_scattered_blunders(closures: [Closure], blunders: [(Size, Height)]) -> Bool {
+  (every closure in closures {
+    not closure.is_failed() or any blunder in blunders { fails_on(closure, blunder.0) }
+  })
+    and (every blunder in blunders {
+      is_on_failed_loop(closures, blunder.0) and would_close(closures, blunder.0, blunder.1)
+    })
+    and every a in blunders {
+      every b in blunders { a.0 == b.0 or are_far_apart(closures, a.0, b.0) }
+    }
+}
+
+spec fn have_same_failed_loops(closures: [Closure], a: Int, b: Int) -> Bool {
+  every closure in closures { fails_on(closure, a) == fails_on(closure, b) }
+}
+
+// Each blunder is named, with a range that holds its error. So is no other reading, unless it's on
+// just the same failed loops as one of them.
+spec fn are_cornered(closures: [Closure], blunders: [(Size, Height)], found: [Suspect]) -> Bool {
+  (every blunder in blunders { is_named(found, blunder.0, blunder.1) }) and every suspect in found {
+    suspect.error is not none
+      and any blunder in blunders { have_same_failed_loops(closures, suspect.reading, blunder.0) }
+  }
+}
+
 // Those on the most failed loops come first.
 pub fn suspects(closures: [Closure], reading_count: Size) -> List<Suspect> {
   // A lone blunder is always named, with a range that holds its error.
@@ -134,6 +168,21 @@ pub fn suspects(closures: [Closure], reading_count: Size) -> List<Suspect> {
     any closure in closures {
       closure.is_failed() and closure.path.has_reading(suspect.reading)
     }
+  }
+
+  // Blunders that lie far apart are each cornered, however many there are.
+  claim every blunders: List<(Size, Height)> {
+    if are_scattered_blunders(closures, blunders) { are_cornered(closures, blunders, result) }
+  }
+
+  // No failed loop is passed over, however many readings are bad.
+  claim every closure in closures {
+    not closure.is_failed() or any suspect in result { closure.path.has_reading(suspect.reading) }
+  }
+
+  // A range says which way the reading is out.
+  claim every suspect in result {
+    if suspect.error is some(range) { 0 < range.low <= range.high or range.low <= range.high < 0 }
   }
 
   // Just the readings that are worth repeating are named, once each.
@@ -156,7 +205,13 @@ pub fn suspects(closures: [Closure], reading_count: Size) -> List<Suspect> {
     only_blunder_explains(closures, reading, error)
   }
 
-  suspects_in_order(closures, reading_count).sorted_by(suspect => -suspect.failed_loops.size)
+  found =
+    suspects_in_order(closures, reading_count).sorted_by(suspect => -suspect.failed_loops.size)
+  prove are_the_suspects(closures, found)
+  proof scattered_blunders_are_cornered(closures, found)
+  proof no_failed_loop_is_passed_over(closures, found)
+  proof ranges_leave_out_zero(closures, found)
+  found
 }
 
 fn suspects_in_order(closures: [Closure], reading_count: Size) -> List<Suspect> {
@@ -289,4 +344,34 @@ fn error_ranges(closures: [Closure], reading_count: Size) -> List<ErrorRange> {
   }
 
   ranges
+}
+
+// `closes` takes an error off in the right direction. It agrees with lowering the reading's rise by
+// that much, and adding up the loop again.
+pub proof fn closing_is_lowering_the_rise(
+  readings: [Reading],
+  corrected: [Reading],
+  closure: Closure,
+  reading: Size,
+  error: Height,
+) {
+  require loops.is_loop_of(readings, closure.path), closure.path.has_reading(reading)
+  require corrected.size == readings.size
+  require every n, was in readings {
+    corrected[n].rise.units == was.rise.units - (if n == reading { error.units } else { 0 })
+  }
+
+  claim closes(closure, closure.path.legs, reading, error)
+    == (closure.path.legs.sum(leg => loops.rise_along(corrected, leg)).abs()
+      <= closure.allowance.units)
+
+  legs = closure.path.legs
+  if legs.find_where(leg => leg.reading == reading) is some(at) {
+    sum_differs_at(
+      legs,
+      at,
+      leg => loops.rise_along(readings, leg),
+      leg => loops.rise_along(corrected, leg),
+    )
+  }
 }

@@ -37,7 +37,7 @@ pub spec fn is_leg_of(readings: [Reading], leg: Leg) -> Bool {
   }
 }
 
-spec fn rise_along(readings: [Reading], leg: Leg) -> Int {
+pub spec fn rise_along(readings: [Reading], leg: Leg) -> Int {
   reading = readings.get(leg.reading) else return 0
   if leg.is_forward { reading.rise.units } else { -reading.rise.units }
 }

@@ -131,3 +131,113 @@ proof fn only_blunder_explains(closures: [Closure], reading: Size, error: Height
   unfold is_on_failed_loop(closures, reading)
   unfold covers_its_group(closures, reading)
 }
+
+spec fn are_the_suspects(closures: [Closure], found: [Suspect]) -> Bool {
+  (every reading: Size {
+    is_listed(found, reading) == is_worth_repeating(closures, reading)
+  }) and every suspect in found { is_exact_range(closures, suspect.reading, suspect.error) }
+}
+
+proof fn scattered_blunders_are_cornered(closures: [Closure], found: [Suspect]) {
+  require are_the_suspects(closures, found)
+  claim every blunders: List<(Size, Height)> {
+    if are_scattered_blunders(closures, blunders) { are_cornered(closures, blunders, found) }
+  } by {
+    if are_scattered_blunders(closures, blunders) {
+      prove every blunder in blunders { explains(closures, blunder.0) } by {
+        scattered_blunder_explains(closures, blunders, blunder)
+      }
+
+      prove every blunder in blunders { is_listed(found, blunder.0) }
+      prove every blunder in blunders { is_named(found, blunder.0, blunder.1) }
+      prove every suspect in found {
+        explains(closures, suspect.reading) and any blunder in blunders {
+          have_same_failed_loops(closures, suspect.reading, blunder.0)
+        }
+      } by {
+        prove is_listed(found, suspect.reading)
+        only_its_twins_are_named(closures, blunders, suspect.reading)
+      }
+    }
+  }
+}
+
+proof fn scattered_blunder_explains(
+  closures: [Closure],
+  blunders: [(Size, Height)],
+  blunder: (Size, Height),
+) {
+  require are_scattered_blunders(closures, blunders), blunders.has(blunder)
+  claim explains(closures, blunder.0)
+
+  prove every other: Size {
+    every closure in closures {
+      if share_failed_loop(closures, blunder.0, other) and fails_on(closure, other) {
+        fails_on(closure, blunder.0)
+      }
+    }
+  } by {
+    if blunders.first_where(each => fails_on(closure, each.0)) is some(cause) {
+      prove share_failed_loop(closures, cause.0, other)
+    }
+  }
+
+  prove covers_its_group(closures, blunder.0)
+  prove would_close(closures, blunder.0, blunder.1)
+
+  unfold explains(closures, blunder.0)
+}
+
+proof fn only_its_twins_are_named(closures: [Closure], blunders: [(Size, Height)], reading: Size) {
+  require every closure in closures {
+    not closure.is_failed() or any blunder in blunders { fails_on(closure, blunder.0) }
+  }
+
+  require every blunder in blunders { explains(closures, blunder.0) }
+  require is_worth_repeating(closures, reading)
+  claim explains(closures, reading)
+  claim any blunder in blunders { have_same_failed_loops(closures, reading, blunder.0) }
+
+  unfold explains(closures, reading)
+  unfold is_on_failed_loop(closures, reading)
+  if closures.first_where(each => fails_on(each, reading)) is some(closure)
+      and blunders.first_where(each => fails_on(closure, each.0)) is some(cause) {
+    prove share_failed_loop(closures, reading, cause.0)
+      and share_failed_loop(closures, cause.0, reading)
+    unfold is_explained(closures, reading)
+    prove is_explained(closures, reading)
+    unfold explains(closures, cause.0)
+    unfold covers_its_group(closures, reading)
+    unfold covers_its_group(closures, cause.0)
+    prove have_same_failed_loops(closures, reading, cause.0)
+  }
+}
+
+proof fn no_failed_loop_is_passed_over(closures: [Closure], found: [Suspect]) {
+  require are_the_suspects(closures, found)
+  claim every closure in closures {
+    not closure.is_failed() or any suspect in found { closure.path.has_reading(suspect.reading) }
+  } by {
+    if closure.is_failed() {
+      first = closure.path.legs[0].reading
+      prove fails_on(closure, first)
+      any_failed_loop_tells(closures, closure, first)
+      prove is_on_failed_loop(closures, first)
+      prove any leg in closure.path.legs { is_listed(found, leg.reading) }
+    }
+  }
+}
+
+proof fn ranges_leave_out_zero(closures: [Closure], found: [Suspect]) {
+  require are_the_suspects(closures, found)
+  claim every suspect in found {
+    if suspect.error is some(range) { 0 < range.low <= range.high or range.low <= range.high < 0 }
+  } by {
+    unfold explains(closures, suspect.reading)
+    unfold is_on_failed_loop(closures, suspect.reading)
+    if suspect.error is some(range) {
+      prove not would_close(closures, suspect.reading, 0)
+      prove not range.holds(0)
+    }
+  }
+}
