@@ -15,6 +15,12 @@ spec fn is_within(misclosure: Int, length: Distance, tolerance: Tolerance) -> Bo
   misclosure * misclosure * 1_000_000 <= tolerance.units * tolerance.units * length.units
 }
 
+pub spec fn any_misses(set: [Loop], tolerance: Tolerance) -> Bool {
+  any found in set {
+    not is_within(found.misclosure.units, found.length, tolerance)
+  }
+}
+
 // Rounds down, which changes no verdict, since a misclosure is a whole number of the same units.
 fn allowance_for(length: Distance, tolerance: Tolerance) -> Height {
   require length >= 0
@@ -47,12 +53,24 @@ pub fn Closure.new(number: Size, path: Loop, tolerance: Tolerance) -> Closure {
 
 pub fn Closure.is_failed(self) -> Bool { not -@allowance <= @path.misclosure <= @allowance }
 
+// Each loop is numbered in turn, and its allowance is the most that it may miss by.
+pub spec fn is_judged(judged: [Closure], set: [Loop], tolerance: Tolerance) -> Bool {
+  judged.size == set.size and every at, closure in judged {
+    closure.path == set[at]
+      and closure.number == at + 1
+      and is_within(closure.allowance.units, set[at].length, tolerance)
+      and not is_within(closure.allowance.units + 1, set[at].length, tolerance)
+  }
+}
+
 pub fn judge(set: [Loop], tolerance: Tolerance) -> List<Closure> {
   claim result.size == set.size
   claim every at, closure in result {
     closure.path == set[at]
       and closure.is_failed() == not is_within(set[at].misclosure.units, set[at].length, tolerance)
   }
+
+  claim is_judged(result, set, tolerance)
 
   List.filled_by(set.size, at => Closure(at + 1, set[at], tolerance))
 }

@@ -117,7 +117,7 @@ pub fn readings_on(set: [Loop]) -> Set<Size> {
 }
 
 // Each reading is exactly the difference between its marks' heights.
-spec fn is_perfect(readings: [Reading], heights: [Int]) -> Bool {
+pub spec fn is_perfect(readings: [Reading], heights: [Int]) -> Bool {
   every reading in readings {
     reading.from < heights.size
       and reading.to < heights.size

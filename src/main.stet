@@ -41,6 +41,25 @@ fn stop(outcome: Outcome, message: Str) -> u8 {
 }
 
 fn main() -> u8 {
+  // The report is about the survey that was read, at the tolerance that was asked for.
+  claim before Report.of(compared, tolerance) {
+    (any read_survey(_) returned survey { compared.survey == survey })
+      and any cli.read<Options>(_, _, _, _, _) returned options { options.tolerance == tolerance }
+  }
+
+  // Unless it exits with 3, it prints just that report, and exits with 1 just if a short loop
+  // fails.
+  claim every Report.of(compared, tolerance) returned findings {
+    result == 3
+      or (io.printed() == findings.text.bytes
+        and result == if closures.any_misses(compared.short, tolerance) { 1 } else { 0 })
+  }
+
+  // Nothing is passed, or printed, without being checked.
+  claim if read_survey failed { result == 2 and io.with_stdout never called }
+  claim if Comparison.of failed { result == 4 and io.with_stdout never called }
+  claim if result <= 1 { cli.read<Options> failed or Report.of returned _ }
+
   options = cli.read<Options>("short-loops") catch e { return cli.report(e) }
   survey = read_survey(options.file) catch e { return stop(:bad_input, "{e}") }
   compared = Comparison.of(survey) catch fault {

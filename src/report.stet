@@ -9,6 +9,41 @@ import ./survey { Distance, Height, Survey }
 pub data Report { text: Text, has_repeats: Bool }
 
 pub fn Report.of(compared: Comparison, tolerance: Tolerance) -> Report {
+  // There's something to repeat just when a short loop fails, and never if the readings are
+  // perfect.
+  claim result.has_repeats == closures.any_misses(compared.short, tolerance)
+  claim every heights: List<Int> {
+    if loops.is_perfect(compared.survey.readings, heights) { not result.has_repeats }
+  } by {
+    prove every found in compared.short { found.misclosure == 0 } by {
+      loops.perfect_readings_add_to_zero(compared.survey.readings, heights, found)
+    }
+  }
+
+  // The readings to repeat come from the short loops, and each set is listed under its own title.
+  claim before repeats_section(_, listed, _) {
+    any blunders.suspects(judged, _) returned found {
+      listed == found and closures.is_judged(judged, compared.short, tolerance)
+    }
+  }
+
+  claim before loops_section(_, method, judged) {
+    closures.is_judged(
+      judged,
+      if method is :short { compared.short } else { compared.tree },
+      tolerance,
+    )
+  }
+
+  // No list is left out of the text.
+  claim any repeats_section returned listing { result.text.contains(listing) }
+  claim any unchecked_section returned listing { result.text.contains(listing) }
+  claim every method: Method {
+    any loops_section(_, shown, _) returned listing {
+      shown == method and result.text.contains(listing)
+    }
+  }
+
   survey = compared.survey
   tree = closures.judge(compared.tree, tolerance)
   short = closures.judge(compared.short, tolerance)
@@ -51,6 +86,15 @@ fn summary_row(method: Method, set: [Closure]) -> List<Text> {
 fn failed_count(set: [Closure]) -> Size { set.count(closure => closure.is_failed()) }
 
 fn repeats_section(survey: Survey, suspects: [Suspect], tree: [Closure]) -> Text {
+  proved require every suspect in suspects {
+    if suspect.error is some(range) { 0 < range.low <= range.high or range.low <= range.high < 0 }
+  }
+
+  claim before section(_, rows, _) {
+    rows.size == suspects.size + 1
+      and every at, suspect in suspects { names(survey, suspect.reading, rows[at + 1]) }
+  }
+
   // The list of loops has no limit on its width, so it goes last, where it pads no other row.
   var rows: List<List<Text>> = [["line", "from", "to", "likely error", "failed loops"]]
   for suspect in suspects {
@@ -67,6 +111,16 @@ fn repeats_section(survey: Survey, suspects: [Suspect], tree: [Closure]) -> Text
 }
 
 fn likely_error(suspect: Suspect) -> Text {
+  proved require if suspect.error is some(range) {
+    0 < range.low <= range.high or range.low <= range.high < 0
+  }
+
+  // A rise is called too high just when it's lowering it that would close its loops.
+  claim result.ends_with("too high")
+    == (suspect.error is some(range) and range.low > 0 and range.high > 0)
+  claim result.ends_with("too low")
+    == (suspect.error is some(range) and range.low < 0 and range.high < 0)
+
   range = suspect.error else return "unknown, as several may be wrong"
   if range.low > 0 {
     "rise is {millimetres(range.low)} to {millimetres(range.high)} mm too high"
@@ -76,9 +130,28 @@ fn likely_error(suspect: Suspect) -> Text {
 }
 
 fn unchecked_section(survey: Survey, unchecked: [Size]) -> Text {
+  // Just the readings on no loop at all are listed.
+  proved require every reading in 0..survey.readings.size {
+    unchecked.has(reading) == not loops.is_on_some_loop(survey.readings, reading)
+  }
+
+  claim before section(_, rows, _) {
+    rows.size == unchecked.size + 1
+      and every at, reading in unchecked { names(survey, reading, rows[at + 1]) }
+  }
+
   var rows: List<List<Text>> = [["line", "from", "to"]]
   for reading in unchecked { rows.push(reading_cells(survey, reading)) }
   section("Unchecked readings, which lie on no loop", rows, [:right])
+}
+
+// The row begins with the reading's line in the file, and its marks.
+spec fn names(survey: Survey, number: Size, row: [Text]) -> Bool {
+  reading = survey.readings.get(number) else return false
+  row.size >= 3
+    and row[0].bytes == signed_decimal(reading.line)
+    and row[1] == survey.marks[reading.from]
+    and row[2] == survey.marks[reading.to]
 }
 
 fn reading_cells(survey: Survey, number: Size) -> List<Text> {
@@ -87,6 +160,12 @@ fn reading_cells(survey: Survey, number: Size) -> List<Text> {
 }
 
 fn loops_section(survey: Survey, method: Method, set: [Closure]) -> Text {
+  claim before section(title, rows, _) {
+    title == method.title and rows.size == set.size + 1 and every at, closure in set {
+      rows[at + 1].size == 6 and (rows[at + 1][4] == "FAIL") == closure.is_failed()
+    }
+  }
+
   var rows: List<List<Text>> = [["loop", "length m", "off mm", "allowed mm", "result", "route"]]
   for closure in set {
     rows.push([
