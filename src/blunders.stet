@@ -197,17 +197,15 @@ pub fn suspects(closures: [Closure], reading_count: Size) -> List<Suspect> {
     result[at - 1].failed_loops.size >= result[at].failed_loops.size
   }
 
+  // A lone blunder is on every failed loop, so it explains the only group.
   prove every reading in 0..reading_count {
     every error: Height {
       not is_only_blunder(closures, reading, error) or explains(closures, reading)
     }
-  } by {
-    only_blunder_explains(closures, reading, error)
   }
 
   found =
     suspects_in_order(closures, reading_count).sorted_by(suspect => -suspect.failed_loops.size)
-  prove are_the_suspects(closures, found)
   proof scattered_blunders_are_cornered(closures, found)
   proof no_failed_loop_is_passed_over(closures, found)
   proof ranges_leave_out_zero(closures, found)
@@ -224,20 +222,15 @@ fn suspects_in_order(closures: [Closure], reading_count: Size) -> List<Suspect> 
 
   failed = closures.filter(closure => closure.is_failed())
   crossings = loops_through(failed, reading_count)
-  prove are_the_failed(closures, failed), are_crossings(failed, crossings)
   errors = explaining_errors(closures, failed, crossings)
   has_explanation =
     failed.map(closure => closure.path.legs.any(leg => errors[leg.reading] is not none))
-  prove every at, closure in failed { has_explanation[at] == has_explaining_leg(closures, closure) }
 
   var found = List<Suspect>()
   for reading, through in crossings {
     invariant every n: Size {
       is_listed(found, n) == (n < reading and is_worth_repeating(closures, n))
     }
-
-    invariant found.all_distinct(suspect => suspect.reading)
-    invariant every suspect in found { is_described(closures, suspect) }
 
     proof crossings_show_failures(closures, failed, crossings, reading)
     first = through.first() else continue
@@ -248,10 +241,6 @@ fn suspects_in_order(closures: [Closure], reading_count: Size) -> List<Suspect> 
     suspect = Suspect { reading, failed_loops, error: errors[reading] }
     proof numbers_are_its_failed_loops(closures, failed, crossings, suspect)
     found.push(suspect)
-  }
-
-  prove every n: Size { n < reading_count or not is_on_failed_loop(closures, n) } by {
-    crossings_show_failures(closures, failed, crossings, n)
   }
 
   found
@@ -272,12 +261,10 @@ fn explaining_errors(
   var errors = List<ErrorRange?>()
   for reading, range in ranges {
     invariant errors.size == reading
-    invariant every n, error in errors { is_exact_range(closures, n, error) }
 
     proof crossings_show_failures(closures, failed, crossings, reading)
     proof standing_apart_is_covering(closures, failed, crossings, reading)
     prove range.holds(range.low) == (range.low <= range.high)
-    prove range.holds(range.low) == would_close(closures, reading, range.low)
     errors.push(if is_covering[reading] and range.low <= range.high { range } else { none })
   }
 

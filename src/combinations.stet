@@ -102,12 +102,3 @@ pub proof fn comes_from_a_loop(set: [Loop], chosen: Choice, reading: Int) {
 
   if set.size > 0 { comes_from_a_loop(set[..set.size - 1], chosen, reading) }
 }
-
-pub proof fn later_choices_are_ignored(set: [Loop], a: Choice, b: Choice) {
-  require every at in 0..set.size { a.has(at) == b.has(at) }
-  claim every reading: Size {
-    combination_has(set, a, reading) == combination_has(set, b, reading)
-  }
-
-  if set.size > 0 { later_choices_are_ignored(set[..set.size - 1], a, b) }
-}

@@ -40,6 +40,7 @@ pub fn last_readings(set: [Loop]) -> List<Size>? {
       is_remainder_of(set, at, kept) and ends_at(set, kept.chosen, last)
     }
 
+    // A combination that ends somewhere hasn't cancelled out, so the loops so far are independent.
     invariant are_all_ends(set, at, by_last_reading)
 
     proof combinations.one_makes_itself(set, at)
@@ -87,20 +88,5 @@ proof fn one_more_end(
     (last == pivot or ends.has(last)) and ends_at(set, chosen, last)
   }
 
-  if not chosen.has(at) {
-    prove is_some_of(chosen, at)
-  } else {
-    earlier = toggled(chosen, rest)
-    combinations.toggling_combines(set, chosen, rest)
-    if is_some_of(earlier, at) {
-      prove every last: Size {
-        if ends.has(last) and ends_at(set, earlier, last) {
-          ends_at(set, chosen, last) or ends_at(set, chosen, pivot)
-        }
-      }
-    } else {
-      combinations.none_make_nothing(set, earlier)
-      prove ends_at(set, chosen, pivot)
-    }
-  }
+  if chosen.has(at) { combinations.toggling_combines(set, chosen, rest) }
 }

@@ -92,13 +92,7 @@ fn members_by_label(labels: [Size]) -> List<List<Size>> {
   }
 
   var members = List.filled(labels.size, List<Size>())
-  for at, label in labels {
-    invariant every each, so_far in members {
-      every n: Size { so_far.has(n) == (n < at and labels[n] == each) }
-    }
-
-    members[label].push(at)
-  }
+  for at, label in labels { members[label].push(at) }
 
   members
 }

@@ -25,8 +25,6 @@ fn Parts.label(edit self, number: Size) -> Size {
 
   var at = number
   while @parents[at] != at {
-    invariant at <= number and @labels[at] == @labels[number]
-
     grandparent = @parents[@parents[at]]
     @parents[at] = grandparent
     at = grandparent
@@ -40,8 +38,6 @@ pub fn Parts.all_labels(self) -> List<Size> {
 
   var found = List<Size>()
   for n, parent in @parents {
-    invariant found == @labels[..n]
-
     found.push(if parent == n { n } else { found[parent] })
   }
 

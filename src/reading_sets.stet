@@ -35,11 +35,9 @@ pub fn ReadingSet.toggle_all(edit self, other: ReadingSet) {
 
   var merged = List<Size>(), next = 0
   for at, reading in other.readings {
-    invariant 0 <= next <= @readings.size
     invariant is_merged(merged, @readings, next, other.readings, at)
 
     while next < @readings.size and @readings[next] < reading {
-      invariant 0 <= next <= @readings.size
       invariant is_merged(merged, @readings, next, other.readings, at)
 
       merged.push(@readings[next])

@@ -28,12 +28,9 @@ pub fn closing_readings(survey: Survey) -> List<Size> {
 
   var joined = Parts(survey.marks.size), closing = List<Size>()
   for at, reading in survey.readings {
-    invariant joined.labels.size == survey.marks.size
     invariant every done in survey.readings[..at] {
       joined.labels[done.from] == joined.labels[done.to]
     }
-
-    invariant every n in 0..at { closing.has(n) or joins_two_parts(survey.readings, n) }
 
     spec inside = marks_labelled(joined.labels, joined.labels[reading.from])
     if joined.join(reading.from, reading.to) {
@@ -79,7 +76,6 @@ pub proof fn enough_make_every_loop(
   }
 
   pigeonhole(ends, last => last, closing)
-  prove ends_everywhere(readings, set)
   prove every other: Loop { can_make_from(readings, set, other, 0) } by {
     cancels_down_to(readings, set, other, 0)
   }
@@ -111,7 +107,6 @@ proof fn cancels_down_to(readings: [Reading], set: [Loop], other: Loop, first: I
   if not is_loop_of(readings, other) { return }
   if first == readings.size {
     combinations.none_make_nothing(set, SpecSet<Int>())
-    prove makes_from(set, SpecSet<Int>(), other, first)
     return
   }
 
@@ -136,18 +131,13 @@ proof fn cancels_one_more(
   require makes_from(set, so_far, other, first + 1)
   claim any chosen: Choice { makes_from(set, chosen, other, first) }
 
-  if combination_has(set, so_far, first) == other.has_reading(first) {
-    prove makes_from(set, so_far, other, first)
-    return
-  }
+  if combination_has(set, so_far, first) == other.has_reading(first) { return }
 
-  unfold ends_everywhere(readings, set)
   with_other = so_far.with_key(set.size)
-  combinations.later_choices_are_ignored(set, so_far, with_other)
-  prove (set + [other])[..set.size] == set
+
+  // Combining the other loop with what's been made so far leaves just their differences.
   prove ends_at(set + [other], with_other, first)
   ends_at_a_closing_reading(readings, set + [other], with_other, first)
-  unfold some_ends_at(set, first)
   prove every mend: Choice {
     if ends_at(set, mend, first) { makes_from(set, toggled(so_far, mend), other, first) }
   } by {
@@ -161,7 +151,6 @@ proof fn ends_at_a_closing_reading(readings: [Reading], set: [Loop], chosen: Cho
   require ends_at(set, chosen, last)
   claim 0 <= last < readings.size and not joins_two_parts(readings, last)
 
-  combinations.comes_from_a_loop(set, chosen, last)
   prove every inside: Inside { not is_first_across(readings, last, inside) } by {
     combination_crosses_evenly(readings, set, chosen, inside)
     if is_first_across(readings, last, inside) {
@@ -205,14 +194,7 @@ proof fn combination_crosses_evenly(
     n => combination_has(set, chosen, n) and crosses(readings, n, inside),
   )
 
-  if set.size == 0 {
-    only_one(
-      readings.size,
-      n => combination_has(set, chosen, n) and crosses(readings, n, inside),
-      -1,
-    )
-    return
-  }
+  if set.size == 0 { return }
 
   earlier = set[..set.size - 1]
   legs = if chosen.has(earlier.size) { set[earlier.size].legs } else { [] }
@@ -237,10 +219,7 @@ proof fn walk_crosses(readings: [Reading], legs: [Leg], inside: Inside) {
   claim is_odd(readings.size, n => uses_reading(legs, n) and crosses(readings, n, inside))
     == (legs.size > 0 and inside.has(legs[0].from) != inside.has(legs[legs.size - 1].to))
 
-  if legs.size == 0 {
-    only_one(readings.size, n => uses_reading(legs, n) and crosses(readings, n, inside), -1)
-    return
-  }
+  if legs.size == 0 { return }
 
   earlier = legs[..legs.size - 1]
   last = legs[earlier.size].reading

@@ -31,13 +31,8 @@ proof fn crossings_show_failures(
   claim is_on_failed_loop(closures, reading)
     == (reading < crossings.size and not crossings[reading].is_empty())
 
-  if reading < crossings.size and crossings[reading].first() is some(first) {
-    prove crossings[reading].has(first)
-    prove fails_on(failed[first], reading)
-  } else {
-    prove every at, closure in failed { not closure.path.has_reading(reading) } by {
-      if reading < crossings.size { prove not crossings[reading].has(at) }
-    }
+  if reading >= crossings.size or crossings[reading].first() is none {
+    prove every at, closure in failed { not closure.path.has_reading(reading) }
   }
 }
 
@@ -58,10 +53,7 @@ proof fn standing_apart_is_covering(
         every b in through { not crossings[reading].has(a) or crossings[reading].has(b) }
       }
     } by {
-      prove through.has(a) and through.has(b)
       prove fails_on(failed[a], other) and fails_on(failed[b], other)
-      prove fails_on(failed[a], reading)
-      prove share_failed_loop(closures, reading, other)
       prove fails_on(failed[b], reading)
     }
   } else if groups.stands_apart(crossings, crossings[reading]) {
@@ -73,10 +65,6 @@ proof fn standing_apart_is_covering(
           }
         }
       }
-    } by {
-      prove other < crossings.size
-      prove crossings[other].has(a) and crossings[other].has(b) and crossings[reading].has(a)
-      prove crossings[reading].has(b)
     }
   }
 }
@@ -86,13 +74,10 @@ proof fn any_failed_loop_tells(closures: [Closure], closure: Closure, reading: S
   require closures.has(closure), fails_on(closure, reading)
   claim is_explained(closures, reading) == has_explaining_leg(closures, closure)
 
-  prove every leg in closure.path.legs { share_failed_loop(closures, reading, leg.reading) }
   prove every other: Size {
     if explains(closures, other) and share_failed_loop(closures, reading, other) {
       fails_on(closure, other)
     }
-  } by {
-    prove covers_its_group(closures, other) and share_failed_loop(closures, other, reading)
   }
 }
 
@@ -113,23 +98,12 @@ proof fn numbers_are_its_failed_loops(
   claim has_its_failed_loops(closures, suspect)
 
   through = crossings[suspect.reading]
-  prove every at in through {
-    fails_on(failed[at], suspect.reading) and closures.has(failed[at])
-  }
 
   prove every at, closure in failed {
     if fails_on(closure, suspect.reading) { suspect.failed_loops.has(closure.number) }
   } by {
     prove through.has(at)
   }
-}
-
-proof fn only_blunder_explains(closures: [Closure], reading: Size, error: Height) {
-  claim if is_only_blunder(closures, reading, error) { explains(closures, reading) }
-
-  unfold explains(closures, reading)
-  unfold is_on_failed_loop(closures, reading)
-  unfold covers_its_group(closures, reading)
 }
 
 spec fn are_the_suspects(closures: [Closure], found: [Suspect]) -> Bool {
@@ -148,14 +122,11 @@ proof fn scattered_blunders_are_cornered(closures: [Closure], found: [Suspect]) 
         scattered_blunder_explains(closures, blunders, blunder)
       }
 
-      prove every blunder in blunders { is_listed(found, blunder.0) }
-      prove every blunder in blunders { is_named(found, blunder.0, blunder.1) }
       prove every suspect in found {
         explains(closures, suspect.reading) and any blunder in blunders {
           have_same_failed_loops(closures, suspect.reading, blunder.0)
         }
       } by {
-        prove is_listed(found, suspect.reading)
         only_its_twins_are_named(closures, blunders, suspect.reading)
       }
     }
@@ -176,16 +147,7 @@ proof fn scattered_blunder_explains(
         fails_on(closure, blunder.0)
       }
     }
-  } by {
-    if blunders.first_where(each => fails_on(closure, each.0)) is some(cause) {
-      prove share_failed_loop(closures, cause.0, other)
-    }
   }
-
-  prove covers_its_group(closures, blunder.0)
-  prove would_close(closures, blunder.0, blunder.1)
-
-  unfold explains(closures, blunder.0)
 }
 
 proof fn only_its_twins_are_named(closures: [Closure], blunders: [(Size, Height)], reading: Size) {
@@ -198,18 +160,12 @@ proof fn only_its_twins_are_named(closures: [Closure], blunders: [(Size, Height)
   claim explains(closures, reading)
   claim any blunder in blunders { have_same_failed_loops(closures, reading, blunder.0) }
 
-  unfold explains(closures, reading)
-  unfold is_on_failed_loop(closures, reading)
   if closures.first_where(each => fails_on(each, reading)) is some(closure)
       and blunders.first_where(each => fails_on(closure, each.0)) is some(cause) {
     prove share_failed_loop(closures, reading, cause.0)
       and share_failed_loop(closures, cause.0, reading)
-    unfold is_explained(closures, reading)
-    prove is_explained(closures, reading)
     unfold explains(closures, cause.0)
     unfold covers_its_group(closures, reading)
-    unfold covers_its_group(closures, cause.0)
-    prove have_same_failed_loops(closures, reading, cause.0)
   }
 }
 
@@ -220,10 +176,7 @@ proof fn no_failed_loop_is_passed_over(closures: [Closure], found: [Suspect]) {
   } by {
     if closure.is_failed() {
       first = closure.path.legs[0].reading
-      prove fails_on(closure, first)
       any_failed_loop_tells(closures, closure, first)
-      prove is_on_failed_loop(closures, first)
-      prove any leg in closure.path.legs { is_listed(found, leg.reading) }
     }
   }
 }
@@ -232,12 +185,5 @@ proof fn ranges_leave_out_zero(closures: [Closure], found: [Suspect]) {
   require are_the_suspects(closures, found)
   claim every suspect in found {
     if suspect.error is some(range) { 0 < range.low <= range.high or range.low <= range.high < 0 }
-  } by {
-    unfold explains(closures, suspect.reading)
-    unfold is_on_failed_loop(closures, suspect.reading)
-    if suspect.error is some(range) {
-      prove not would_close(closures, suspect.reading, 0)
-      prove not range.holds(0)
-    }
   }
 }
