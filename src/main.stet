@@ -55,6 +55,8 @@ fn main() -> u8 {
         and result == if closures.any_misses(compared.short, tolerance) { 1 } else { 0 })
   }
 
+  claim if result == 3 { io.with_stdout failed }
+
   // Nothing is passed, or printed, without being checked.
   claim if read_survey failed { result == 2 and io.with_stdout never called }
   claim if Comparison.of failed { result == 4 and io.with_stdout never called }

@@ -21,3 +21,11 @@ expect_text out '3 readings between 3 marks'
 
 expect_exit 2 missing.csv
 expect_text err 'no such file or folder'
+
+# A report that can't be written isn't taken for a pass. Every write to /dev/full fails.
+if [ -w /dev/full ]; then
+  code=0
+  "$PROGRAM" triangle.csv > /dev/full 2> err || code=$?
+  [ "$code" = 3 ] || { echo "with a full disk, exited with $code, not 3"; exit 1; }
+  expect_text err 'the report is incomplete'
+fi
