@@ -42,26 +42,44 @@ couldn't be written, and 4 if the C module's loops are wrong.
 A grid of 20,000 readings takes about a second and 100 MB, and one of 135,000 about 40 s and 700 MB.
 
 ## How sure it is
-**Proved**
-- Every loop in either set closes on its starting mark and uses no reading twice, since a route that
-  doesn't is refused. Its length and misclosure are the exact sums of its readings, and perfect
-  readings add up to zero.
-- The unchecked readings are exactly those on none of the short loops. So a reading that lies on no
-  loop is always among them.
-- A loop fails exactly when it misses by more than its allowance, whatever the rounding.
-- If short loops fail, and correcting one reading would close them all, that reading is among those
-  to repeat, with a range that holds the correction. Each reading to repeat is on a failed loop.
+**Checked on every run,** before anything is printed. Neither search is proved, so a wrong answer is
+refused. It's proved that these checks can't be skipped, and that passing them means what's said
+here.
+- Every loop in either set closes on its starting mark, and uses no reading twice.
+- No loop can be made from the others in its set, and every loop that could be walked in the survey
+  can be made from either set. Loops are combined by dropping the readings that they use an even
+  number of times.
+- Both sets have the same number of loops, and the new total length is no greater.
 
-**Checked on every run,** before anything is printed
-- Both sets have the same number of loops, and the new total length is no greater. It's proved that
-  these two checks can't be skipped.
-- Each set's loops are independent, and are as many as the survey has.
+**Proved,** of the survey as it was read, in any run that gets as far as a report
+- A loop's length and misclosure are the exact sums of its readings. It fails exactly when it misses
+  by more than its allowance, whatever the rounding, so perfect readings leave nothing to repeat.
+- A reading is unchecked exactly when no loop at all could be walked through it.
+- Failed loops that share readings are taken together. If correcting one reading that's on them all
+  would close all of its loops, just such readings are named, each with exactly the range of errors
+  that would do. Otherwise all of their readings are named, with no range. No other reading is
+  named.
+- So each failed loop has a reading to repeat, and a lone blunder that fails a short loop is named,
+  with a range that holds its error.
+- So are several blunders, if their failed loops share no reading, and correcting each would close
+  its own loops. Any other reading that's named is then on just the same failed loops as one of
+  them.
+- The report's tables are given just those readings, each with its own line and marks, and each loop
+  with its verdict. "Too high" and "too low" are worded the right way round. The proof stops at the
+  cells: the other cells, and laying them out as text, are only tested.
+- Once there's a report, the command prints just that, and exits with 1 if a short loop fails and 0
+  if none does, or with 3 if the write failed. A survey that can't be read exits with 2, and wrong
+  loops from C with 4, with no report.
 
 **Only tested**
-- Both searches give a full set, no full set is shorter than the new one, and a reading that lies on
-  some loop is never unchecked. These are compared with trying every set of readings in small surveys.
-- With several bad readings, each failed loop has a reading to repeat. Two errors can cancel, or look
-  like a third, so run the command again after you repeat any.
-- Reading the file, printing the report and the exit codes.
+- No full set is shorter than the new one. That's compared with trying every set of readings in
+  small surveys, and with Horton's method on drawn sites of up to 120 marks with uneven lengths.
+- Both searches finish and pass the checks, so that a valid survey gets a report.
+- Reading the file, and the printed routes, numbers and totals. For drawn sites of up to 40 marks,
+  with blunders, the whole report and the exit code are read back and checked against the file.
 
-Nothing is proved about the C in src/tree_loops.c. It runs in a sandbox, with no access to your files.
+Errors on the same loop can cancel, or look like a third, so run the command again after you repeat
+any.
+
+Nothing is proved about the C in src/tree_loops.c. It runs in a sandbox, with no access to your
+files.
