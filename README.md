@@ -61,8 +61,9 @@ here.
   named.
 - So each failed loop has a reading to repeat, and a lone blunder that fails a short loop is named,
   with a range that holds its error.
-- So are several blunders, if their failed loops share no reading, and correcting each would close
-  its own loops. Any other reading that's named is then on just the same failed loops as one of
+- Blunders that lie far apart are each named in the same way. That's when they account for all the
+  failed loops, each fails some that share no reading with another's, and correcting each would
+  close its own loops. Any other reading that's named is on just the same failed loops as one of
   them.
 - The report's tables are given just those readings, each with its own line and marks, and each loop
   with its verdict. "Too high" and "too low" are worded the right way round. The proof stops at the

@@ -91,8 +91,11 @@ fn repeats_section(survey: Survey, suspects: [Suspect], tree: [Closure]) -> Text
   }
 
   claim before section(_, rows, _) {
-    rows.size == suspects.size + 1
-      and every at, suspect in suspects { names(survey, suspect.reading, rows[at + 1]) }
+    rows.size == suspects.size + 1 and every at, suspect in suspects {
+      names(survey, suspect.reading, rows[at + 1])
+        and rows[at + 1].size == 5
+        and says_which_way(suspect, rows[at + 1][3])
+    }
   }
 
   // The list of loops has no limit on its width, so it goes last, where it pads no other row.
@@ -110,16 +113,19 @@ fn repeats_section(survey: Survey, suspects: [Suspect], tree: [Closure]) -> Text
   text
 }
 
+// A rise is called too high just when it's lowering it that would close its loops.
+spec fn says_which_way(suspect: Suspect, cell: Str) -> Bool {
+  cell.ends_with("too high") == (suspect.error is some(range) and range.low > 0 and range.high > 0)
+    and cell.ends_with("too low")
+      == (suspect.error is some(range) and range.low < 0 and range.high < 0)
+}
+
 fn likely_error(suspect: Suspect) -> Text {
   proved require if suspect.error is some(range) {
     0 < range.low <= range.high or range.low <= range.high < 0
   }
 
-  // A rise is called too high just when it's lowering it that would close its loops.
-  claim result.ends_with("too high")
-    == (suspect.error is some(range) and range.low > 0 and range.high > 0)
-  claim result.ends_with("too low")
-    == (suspect.error is some(range) and range.low < 0 and range.high < 0)
+  claim says_which_way(suspect, result)
 
   range = suspect.error else return "unknown, as several may be wrong"
   if range.low > 0 {
