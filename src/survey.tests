@@ -44,6 +44,19 @@ test "tabs and bars separate cells too" {
   expect Survey.read(plain.replace(",", each("\t", "|"))) == Survey.read(plain)
 }
 
+test "a blank row is skipped, however many cells it has and wherever it is" {
+  blank = each(" ", "\t", ",", ",,,", ",,,,,")
+  survey = Survey.read("{blank}\n{header}{blank}\nA,B,1,80\n{blank}")
+  expect survey.readings == [Reading { line: 4, from: 0, to: 1, rise: 1, length: 80 }]
+}
+
+test "other columns may share a name, but a column that's read may not" {
+  expect Survey.read("from;nota;to;{each("nota", "Nota")};rise;length\nA;clavo;B;;1;80")
+    == Survey.read("{header}A,B,1,80")
+  expect refusal("from,to,rise,length,{each("rise", "Rise ")}\nA,B,1,80,2")
+    == "two columns have the same name, on line 1"
+}
+
 test "a point between semicolons is refused, since 1.500 may mean 1500" {
   expect refusal("from;to;rise;length\nA;B;1,2;1.500")
     == "length: has a point, but its decimal mark should be a comma, on line 2"
