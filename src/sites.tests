@@ -60,26 +60,45 @@ pub fn spoil(edit rng: random.Rng, edit rows: [Row]) {
 
 pub data File { text: Text, rows_by_line: Map<Int, Row> }
 
-// Writes the rows as some spreadsheet might, with blank rows and notes that take two lines.
+const other_headings: List<Text> = ["note", "Note", "", " ", "rise 2"]
+const notes: List<Text> = ["", "", "", "", "20", "nail", "\"windy,\nlow sun\"", "\"5\"\" pipe\""]
+
+// Writes the rows as some spreadsheet or person might, among blank rows and other columns.
 pub fn write(edit rng: random.Rng, rows: [Row]) -> File {
-  (separator, point) = if rng.below(2) == 0 { (",", ".") } else { (";", ",") }
-  ending = if rng.below(2) == 0 { "\n" } else { "\r\n" }
-  var order = [0, 1, 2, 3, 4]
+  (separator, point) = pick(edit rng, [(",", "."), (";", ","), ("\t", "."), ("|", ".")])
+  other_count = rng.below(4)
+  var order = List.filled_by(4 + other_count, at => at)
   rng.shuffle(edit order)
 
-  header = ["From", "to", "RISE", "length", "note"]
-  var text = order.map(at => header[at]).join(separator) + ending, rows_by_line = Map<Int, Row>()
+  var header: List<Text> = ["From", "to", "RISE", "length"]
+  for _ in 0..other_count { header.push(pick(edit rng, other_headings)) }
+  var text = blank_rows(edit rng, separator), rows_by_line = Map<Int, Row>()
+  text.add(order.map(at => header[at]).join(separator) + "\n")
+
   for row in rows {
-    if rng.below(10) == 0 { text.add(separator.repeat(4 * rng.below(2)) + ending) }
+    text.add(blank_rows(edit rng, separator))
     rows_by_line[text.count("\n") + 1] = row
-    note = if rng.below(10) == 0 { "\"windy,{ending}low sun\"" } else { "" }
     numbers = [row.rise.text(), row.length.text()].map(number => number.replace(".", point))
-    cells: List<Text> = [row.from, row.to, numbers[0], numbers[1], note]
-    text.add(order.map(at => cells[at]).join(separator) + ending)
+    var cells: List<Text> = [row.from, row.to, numbers[0], numbers[1]]
+    for _ in 0..other_count { cells.push(pick(edit rng, notes)) }
+    text.add(order.map(at => cells[at]).join(separator) + "\n")
   }
 
-  File { text, rows_by_line }
+  text.add(blank_rows(edit rng, separator))
+  File { text: text.replace("\n", pick(edit rng, ["\n", "\r\n"])), rows_by_line }
 }
+
+// There are usually none, and each may have any number of cells.
+fn blank_rows(edit rng: random.Rng, separator: Str) -> Text {
+  var text = ""
+  while rng.below(8) == 0 {
+    text.add(separator.repeat(rng.below(9)) + " ".repeat(rng.below(2)) + "\n")
+  }
+
+  text
+}
+
+fn pick<T: Copy>(edit rng: random.Rng, choices: [T]) -> T { choices[rng.below(choices.size)] }
 
 pub fn survey_of(rows: [Row]) -> Survey {
   lines = rows.map(row => "{row.from},{row.to},{row.rise},{row.length}\n")

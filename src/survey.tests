@@ -1,3 +1,6 @@
+import random
+import ./sites
+
 const header = "from,to,rise,length\n"
 
 fn refusal(text: Str) -> Text {
@@ -55,6 +58,22 @@ test "other columns may share a name, but a column that's read may not" {
     == Survey.read("{header}A,B,1,80")
   expect refusal("from,to,rise,length,{each("rise", "Rise ")}\nA,B,1,80,2")
     == "two columns have the same name, on line 1"
+}
+
+test "however a site's file is laid out, just its readings are read" (seed: u64) {
+  var rng = random.new(seed)
+  mark_count = rng.below(12)
+  rows = sites.draw(edit rng, mark_count)
+  file = sites.write(edit rng, rows)
+
+  survey = Survey.read(file.text)
+  expect survey.readings.map(reading => Int(reading.line)) == file.rows_by_line.keys()
+  expect rows == survey.readings.map(reading => sites.Row {
+    from: survey.marks[reading.from],
+    to: survey.marks[reading.to],
+    rise: reading.rise,
+    length: reading.length,
+  })
 }
 
 test "a point between semicolons is refused, since 1.500 may mean 1500" {
