@@ -29,8 +29,9 @@
   may be in several unconnected parts. No mark has a known height, so a line between two benchmarks
   is unchecked unless their published difference is added as a reading.
 - Mark names are compared exactly, apart from spaces around them, so `BM1` and `bm1` are two marks.
-  Column names may be in any case and order, and blank rows are skipped. The header alone decides
-  whether commas, semicolons, tabs or bars separate the cells.
+- Column names may be in any case and order, and only the four that are read have to be unique.
+  Blank rows are skipped, even above the header, and every other row has as many cells as the header.
+  The header alone decides whether commas, semicolons, tabs or bars separate the cells.
 - A rise has at most 5 decimal places and is within 100 km of zero. A length has at most 3, is above
   zero and is at most 1,000 km. A tolerance has at most 2, after a point, and is from 0 to 10,000 mm.
   Anything else is refused, and never rounded.

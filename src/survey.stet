@@ -30,20 +30,12 @@ MissingColumn is Shown {
 
 // Reads CSV with a header. A spreadsheet in Chile writes semicolons and decimal commas.
 pub fn Survey.read(text: Str) -> Survey {
-  separator = find_separator(text)
-  options = csv.RecordOptions {
-    trim_cells: true,
-    decimal_mark: if separator == ';' { :comma } else { :point },
-  }
-
-  var rows = read_header(text, separator)
+  var sheet = Sheet.open(text, find_separator(text))
   var numbers = Map<Text, Size>(), readings = List<Reading>()
-  while rows.next() {
-    if rows.row.all(cell => cell.is_blank()) { continue }
-    row = rows.decode<Row>(options)
+  while sheet.next() is some(row) {
     from = number_mark(edit numbers, row.from)
     to = number_mark(edit numbers, row.to)
-    readings.push(Reading { line: rows.line, from, to, rise: row.rise, length: row.length })
+    readings.push(Reading { line: sheet.rows.line, from, to, rise: row.rise, length: row.length })
   }
 
   Survey { marks: numbers.keys(), readings }
@@ -55,21 +47,70 @@ const separators: List<csv.Separator> = [',', ';', '\t', '|']
 // separator gives it every column, the guess only chooses which fault to report.
 fn find_separator(text: Str) -> csv.Separator {
   for separator in separators {
-    _ = read_header(text, separator) catch _ { continue }
+    _ = Sheet.open(text, separator) catch _ { continue }
     return separator
   }
 
   csv.guess_separator(text)
 }
 
-fn read_header(text: Str, separator: csv.Separator) -> csv.Reader {
-  var rows = csv.named_reader(text, separator)
-  rows.rename_columns(name => name.trim().lower_ascii())
-  for name in csv.column_names<Row>() {
-    if not rows.names.has(name) { fail MissingColumn { name } }
+// A file whose header has been read. `csv.named_reader` can't be given the file itself, since it
+// refuses some blank rows and repeated names before they can be ignored.
+type Sheet {
+  rows: csv.Reader,
+  separator: csv.Separator,
+  width: Size,               // how many cells the header has
+  columns: Map<Text, Size>,  // the position of each of Row's fields
+}
+
+fn Sheet.open(text: Str, separator: csv.Separator) -> Sheet {
+  var rows = csv.reader(text, separator)
+  names: List<Text> = if next_filled(edit rows) {
+    rows.row.map(name => name.trim().lower_ascii())
+  } else {
+    []
   }
 
-  rows
+  var columns = Map<Text, Size>()
+  for name in csv.column_names<Row>() {
+    columns[name] = names.find(name) else fail MissingColumn { name }
+    if names.count(other => other == name) > 1 {
+      fail csv.ParseError { line: rows.line, kind: :duplicate_column }
+    }
+  }
+
+  Sheet { rows, separator, width: names.size, columns }
+}
+
+fn Sheet.next(edit self) -> Row? {
+  if not next_filled(edit @rows) { return none }
+  line = @rows.line
+  if @rows.row.size != @width { fail csv.ParseError { line, kind: :wrong_cell_count } }
+  @decode(@rows.row) catch csv.RecordError(fault) { fail csv.RecordError { ..fault, line } }
+}
+
+// The library only decodes what it has read itself, so it's given a file of just this reading.
+fn Sheet.decode(self, cells: [Text]) -> Row {
+  var writer = csv.Writer.for_programs(@separator)
+  writer.write_row(@columns.keys())
+  writer.write_row(@columns.values().map(at => cells[at]))
+  file = writer.take_text()
+
+  var alone = csv.named_reader(file, @separator)
+  if not alone.next() { panic("a row was just written") }
+  alone.decode<Row>(csv.RecordOptions {
+    trim_cells: true,
+    decimal_mark: if @separator == ';' { :comma } else { :point },
+  })
+}
+
+// Moves to the next row that isn't blank. Returns false if there's none.
+fn next_filled(edit rows: csv.Reader) -> Bool {
+  while rows.next() {
+    if not rows.row.all(cell => cell.is_blank()) { return true }
+  }
+
+  false
 }
 
 // Marks are numbered in the order that they first appear.
