@@ -50,6 +50,13 @@ test "a looser tolerance lets that blunder pass" with scenarios {
   })
 }
 
+test "a no-break space after a mark's name doesn't break its loop" with scenarios {
+  with_tool(() => {
+    pasted = site.replace("A4,B4", "A4\u{a0},B4")
+    expect run_command("", input: pasted) == CommandResult { exit_code: 1, stdout: site_report }
+  })
+}
+
 test "a wrong answer from C exits with 4, and prints no report" with scenarios {
   TreeLoops.from_tree.answer_next([])
   with_tool(() => {
