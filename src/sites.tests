@@ -70,7 +70,7 @@ pub fn write(edit rng: random.Rng, rows: [Row]) -> File {
   var order = List.filled_by(4 + other_count, at => at)
   rng.shuffle(edit order)
 
-  var header: List<Text> = ["From", "to", "RISE", "length"]
+  var header = padded(edit rng, ["From", "to", "RISE", "length"])
   for _ in 0..other_count { header.push(pick(edit rng, other_headings)) }
   var text = blank_rows(edit rng, separator), rows_by_line = Map<Int, Row>()
   text.add(order.map(at => header[at]).join(separator) + "\n")
@@ -79,13 +79,35 @@ pub fn write(edit rng: random.Rng, rows: [Row]) -> File {
     text.add(blank_rows(edit rng, separator))
     rows_by_line[text.count("\n") + 1] = row
     numbers = [row.rise.text(), row.length.text()].map(number => number.replace(".", point))
-    var cells: List<Text> = [row.from, row.to, numbers[0], numbers[1]]
+    var cells = padded(edit rng, [row.from, row.to, numbers[0], numbers[1]])
     for _ in 0..other_count { cells.push(pick(edit rng, notes)) }
     text.add(order.map(at => cells[at]).join(separator) + "\n")
   }
 
   text.add(blank_rows(edit rng, separator))
   File { text: text.replace("\n", pick(edit rng, ["\n", "\r\n"])), rows_by_line }
+}
+
+const spaces: List<Text> = [
+  " ",
+  "\u{a0}",
+  "\u{2009}",
+  "\u{202f}",
+  "\u{3000}",
+  "\u{200b}",
+  "\u{feff}",
+]
+
+// Puts spaces of any kind around some of the cells, as typing and pasting do.
+fn padded(edit rng: random.Rng, take cells: List<Text>) -> List<Text> {
+  for edit cell in cells {
+    while rng.below(6) == 0 {
+      space = pick(edit rng, spaces)
+      cell = if rng.below(2) == 0 { space + cell } else { cell + space }
+    }
+  }
+
+  cells
 }
 
 // There are usually none, and each may have any number of cells.
