@@ -28,7 +28,8 @@
 - Two readings between the same marks make a loop, and so does one from a mark to itself. A survey
   may be in several unconnected parts. No mark has a known height, so a line between two benchmarks
   is unchecked unless their published difference is added as a reading.
-- Mark names are compared exactly, apart from spaces around them, so `BM1` and `bm1` are two marks.
+- Spaces around a cell are dropped, even no-break and zero-width ones. Otherwise mark names are
+  compared exactly, so `BM1` and `bm1` are two marks.
 - Column names may be in any case and order, and only the four that are read have to be unique.
   Blank rows are skipped, even above the header, and every other row has as many cells as the header.
   The header alone decides whether commas, semicolons, tabs or bars separate the cells.

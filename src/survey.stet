@@ -1,5 +1,6 @@
 // A height survey: named marks, and the readings that were levelled between them.
 import csv
+import unicode
 
 // Both are in metres. A digital level reads heights to a hundredth of a millimetre.
 pub type Height = Decimal(5)
@@ -66,7 +67,7 @@ type Sheet {
 fn Sheet.open(text: Str, separator: csv.Separator) -> Sheet {
   var rows = csv.reader(text, separator)
   names: List<Text> = if next_filled(edit rows) {
-    rows.row.map(name => name.trim().lower_ascii())
+    rows.row.map(name => trim(name).lower_ascii())
   } else {
     []
   }
@@ -93,13 +94,12 @@ fn Sheet.next(edit self) -> Row? {
 fn Sheet.decode(self, cells: [Text]) -> Row {
   var writer = csv.Writer.for_programs(@separator)
   writer.write_row(@columns.keys())
-  writer.write_row(@columns.values().map(at => cells[at]))
+  writer.write_row(@columns.values().map(at => copy trim(cells[at])))
   file = writer.take_text()
 
   var alone = csv.named_reader(file, @separator)
   if not alone.next() { panic("a row was just written") }
   alone.decode<Row>(csv.RecordOptions {
-    trim_cells: true,
     decimal_mark: if @separator == ';' { :comma } else { :point },
   })
 }
@@ -112,6 +112,9 @@ fn next_filled(edit rows: csv.Reader) -> Bool {
 
   false
 }
+
+// Pasted text brings no-break and zero-width spaces, which would make two marks out of one.
+fn trim(cell: Str) -> Str { unicode.trim_where(cell, char => "{char}".is_blank()) }
 
 // Marks are numbered in the order that they first appear.
 fn number_mark(edit numbers: Map<Text, Size>, name: Str) -> Size {
