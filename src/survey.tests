@@ -76,6 +76,18 @@ test "however a site's file is laid out, just its readings are read" (seed: u64)
   })
 }
 
+const hidden_reading = "a quote joins a later reading to this row, so remove any ditto marks"
+
+test "two ditto marks can't turn a reading into part of a note" {
+  lines = ["from,to,rise,length,note", "A,B,1,100,windy", `B,C,1,100,"`, `A,C,2.05,50,"`]
+  expect refusal(lines.join("\n")) == "{hidden_reading}, on line 3"
+}
+
+test "two ditto marks can't give one reading's marks another's rise" {
+  lines = ["from,to,note,rise,length", `A,B,",1,100`, `B,C,",2,50`, "B,A,,-1,100"]
+  expect refusal(lines.join("\n")) == "{hidden_reading}, on line 2"
+}
+
 test "a point between semicolons is refused, since 1.500 may mean 1500" {
   expect refusal("from;to;rise;length\nA;B;1,2;1.500")
     == "length: has a point, but its decimal mark should be a comma, on line 2"
