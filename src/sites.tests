@@ -61,7 +61,15 @@ pub fn spoil(edit rng: random.Rng, edit rows: [Row]) {
 pub data File { text: Text, rows_by_line: Map<Int, Row> }
 
 const other_headings: List<Text> = ["note", "Note", "", " ", "rise 2"]
-const notes: List<Text> = ["", "", "", "", "20", "nail", "\"windy,\nlow sun\"", "\"5\"\" pipe\""]
+
+const notes: List<Text> = [
+  "",
+  "20",
+  "nail",
+  "\"5\"\" pipe\"",
+  "\"windy,\nlow sun\"",
+  "\"staff 2\nwindy, cold, wet, dark, late, tired, rushed\"",
+]
 
 // Writes the rows as some spreadsheet or person might, among blank rows and other columns.
 pub fn write(edit rng: random.Rng, rows: [Row]) -> File {

@@ -88,6 +88,35 @@ test "two ditto marks can't give one reading's marks another's rise" {
   expect refusal(lines.join("\n")) == "{hidden_reading}, on line 2"
 }
 
+test "wherever stray quotes fall, a file is refused or has a reading for each line" (seed: u64) {
+  var rng = random.new(seed)
+  rows = sites.draw(edit rng, 6)
+  var lines: List<List<Text>> = [["from", "to", "rise", "length", "note"]]
+  for row in rows {
+    lines.push([row.from, row.to, "{row.rise}", "{row.length}", "windy"])
+  }
+
+  var order = [0, 1, 2, 3, 4]
+  rng.shuffle(edit order)
+
+  // Quotes that pair up in one column leave the right number of cells, so they're the worst.
+  usual = rng.below(5)
+  for edit line in lines {
+    if rng.below(3) > 0 { continue }
+    edit cell = line[if rng.below(8) == 0 { rng.below(5) } else { usual }]
+    cell = match rng.below(4) {
+      0 => "\"{cell}"
+      1 => "{cell}\""
+      else => "\""
+    }
+  }
+
+  text = lines.map(line => order.map(at => line[at]).join(",")).join("\n")
+  survey = Survey.read(text) catch _ { return }
+  expect survey.readings.map(reading => (Int(reading.line), reading.rise, reading.length))
+    == List.filled_by(rows.size, at => (at + 2, rows[at].rise, rows[at].length))
+}
+
 test "a point between semicolons is refused, since 1.500 may mean 1500" {
   expect refusal("from;to;rise;length\nA;B;1,2;1.500")
     == "length: has a point, but its decimal mark should be a comma, on line 2"
