@@ -33,6 +33,8 @@
 - Column names may be in any case and order, and only the four that are read have to be unique.
   Blank rows are skipped, even above the header, and every other row has as many cells as the header.
   The header alone decides whether commas, semicolons, tabs or bars separate the cells.
+- A cell in quotes may take several lines, unless that hides a line that looks like a reading, as two
+  ditto marks (`"`) in a column would. Such a file is refused.
 - A rise has at most 5 decimal places and is within 100 km of zero. A length has at most 3, is above
   zero and is at most 1,000 km. A tolerance has at most 2, after a point, and is from 0 to 10,000 mm.
   Anything else is refused, and never rounded.

@@ -29,6 +29,14 @@ MissingColumn is Shown {
   fn text(self) -> LogLine { "the header has no column named {@name}" }
 }
 
+pub data HiddenReading { line: Size }
+
+HiddenReading is Shown {
+  fn text(self) -> LogLine {
+    "a quote joins a later reading to this row, so remove any ditto marks, on line {@line}"
+  }
+}
+
 // Reads CSV with a header. A spreadsheet in Chile writes semicolons and decimal commas.
 pub fn Survey.read(text: Str) -> Survey {
   var sheet = Sheet.open(text, find_separator(text))
@@ -80,15 +88,36 @@ fn Sheet.open(text: Str, separator: csv.Separator) -> Sheet {
     }
   }
 
-  Sheet { rows, separator, width: names.size, columns }
+  sheet = Sheet { rows, separator, width: names.size, columns }
+
+  // A stray quote here can add a reading's cells to the header's, so its width is no guide.
+  if sheet.lines_like_readings(min_cells: 0) > 0 { fail HiddenReading { line: sheet.rows.line } }
+  sheet
 }
 
 fn Sheet.next(edit self) -> Row? {
   if not next_filled(edit @rows) { return none }
   line = @rows.line
+  if @lines_like_readings(min_cells: @width) > 1 { fail HiddenReading { line } }
   if @rows.row.size != @width { fail csv.ParseError { line, kind: :wrong_cell_count } }
   @decode(@rows.row) catch csv.RecordError(fault) { fail csv.RecordError { ..fault, line } }
 }
+
+// To CSV, two ditto marks are the quotes around one cell, which holds every line between them. This
+// counts the current row's lines that have enough cells, and a number for a rise or a length.
+fn Sheet.lines_like_readings(self, min_cells: Size) -> Size {
+  separator = "{Char(@separator)}"
+  unquoted = @rows.row.map(cell => if cell.has('\n') { cell } else { cell.replace(separator, "") })
+  unquoted.join(separator).lines().count(line => {
+    cells = line.split(@separator).list()
+    cells.size >= min_cells
+      and ["rise", "length"].any(
+        name => cells.get(@columns[name]) is some(cell) and is_number(cell)
+      )
+  })
+}
+
+fn is_number(cell: Str) -> Bool { trim(cell).replace(",", ".").to_float() is not none }
 
 // The library only decodes what it has read itself, so it's given a file of just this reading.
 fn Sheet.decode(self, cells: [Text]) -> Row {

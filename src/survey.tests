@@ -88,6 +88,15 @@ test "two ditto marks can't give one reading's marks another's rise" {
   expect refusal(lines.join("\n")) == "{hidden_reading}, on line 2"
 }
 
+test "a stray quote can't make a reading part of the header" {
+  expect refusal("from,to,rise,length,\"note\nA,\",1,100,windy") == "{hidden_reading}, on line 1"
+}
+
+test "a note of two lines is read, though numbers follow it" {
+  text = "from,to,rise,length,note,temp,hPa,setups\nA,B,1,80,\"windy,\nlow sun\",20,1013,4"
+  expect Survey.read(text) == Survey.read("{header}A,B,1,80")
+}
+
 test "wherever stray quotes fall, a file is refused or has a reading for each line" (seed: u64) {
   var rng = random.new(seed)
   rows = sites.draw(edit rng, 6)
