@@ -39,12 +39,14 @@ whole report, where a route such as `A4 (10) A3` goes from A4 to A3 by the readi
 The exit code is 0 if there's nothing to repeat, 1 if there is, 2 for bad input, 3 if the report
 couldn't be written, and 4 if the C module's loops are wrong.
 
-A grid of 20,000 readings takes about a second and 100 MB, and one of 135,000 about 40 s and 700 MB.
+A square grid of 20,000 readings takes about a second and 100 MB, and one of 135,000 about 30 s and
+1.6 GB. A long, narrow survey costs more, since its tree loops are long and all are printed. Two
+lines tied at every mark, with 15,000 readings in all, take 1.7 GB and give a report of 300 MB.
 
 ## How sure it is
-**Checked on every run,** before anything is printed. Neither search is proved, so a wrong answer is
-refused. It's proved that these checks can't be skipped, and that passing them means what's said
-here.
+**Checked on every run,** before anything is printed. Neither search is proved, so an answer that
+fails these checks is refused. It's proved that they can't be skipped, and that passing them means
+what's said here.
 - Every loop in either set closes on its starting mark, and uses no reading twice.
 - No loop can be made from the others in its set, and every loop that could be walked in the survey
   can be made from either set. Loops are combined by dropping the readings that they use an even
@@ -59,8 +61,8 @@ here.
   would close all of its loops, just such readings are named, each with exactly the range of errors
   that would do. Otherwise all of their readings are named, with no range. No other reading is
   named.
-- So each failed loop has a reading to repeat, and a lone blunder that fails a short loop is named,
-  with a range that holds its error.
+- So each failed loop has a reading to repeat. If some short loops fail, and none would once a single
+  blunder was corrected, that reading is named, with a range that holds its error.
 - Blunders that lie far apart are each named in the same way. That's when they account for all the
   failed loops, each fails some that share no reading with another's, and correcting each would
   close its own loops. Any other reading that's named is on just the same failed loops as one of
@@ -78,6 +80,8 @@ here.
 - Both searches finish and pass the checks, so that a valid survey gets a report.
 - Reading the file, and the printed routes, numbers and totals. For drawn sites of up to 40 marks,
   with blunders, the whole report and the exit code are read back and checked against the file.
+  Drawn files also show that blank rows, other columns and spaces change no reading, and that stray
+  quotes lose none.
 
 Errors on the same loop can cancel, or look like a third, so run the command again after you repeat
 any.
