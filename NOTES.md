@@ -8,6 +8,19 @@
   root of its length in km, a usual figure for site levelling, and `--tolerance` changes the 12.
 - **What makes a loop short?** This takes it to be the distance levelled, and not the number of
   readings, since the allowance grows with distance.
+- **Should exit code 0 mean that all is well?** It only means that no short loop fails. It's also
+  given when a tree loop fails, when every reading is unchecked, and for a file with just a header.
+  The report says so each time, but a script wouldn't see it. Those could have a code of their own.
+- **Should a row that's entered twice count as a check?** It does, since two honest readings can
+  agree exactly. So a pasted copy of a spur's row takes it off the unchecked list. Identical rows
+  could be pointed out.
+- **Should names that look alike be one mark?** `BM1` and `bm1` are two, and so is `Peña` with its ñ
+  stored as one character or as two. A loop through both is lost, and that shows only as unchecked
+  readings or a longer loop. They could be merged, or pointed out.
+- **Should the report say that a likely error assumes one blunder?** Two equal blunders on loops that
+  share a good reading get just the good one named, with a range. Only README.md warns of that.
+- **Should every tree loop be printed, however large the report?** SPEC.md asks for both sets, so
+  they are, at the cost that README.md gives. An option could leave out their routes.
 
 ## Rules that must always hold
 1. Every loop closes on its starting mark, and uses no reading twice.
