@@ -17,8 +17,8 @@
 - **Should names that look alike be one mark?** `BM1` and `bm1` are two, and so is `Peña` with its ñ
   stored as one character or as two. A loop through both is lost, and that shows only as unchecked
   readings or a longer loop. They could be merged, or pointed out.
-- **Should the report say that a likely error assumes one blunder?** Two equal blunders on loops that
-  share a good reading get just the good one named, with a range. Only README.md warns of that.
+- **Should the report say that a likely error assumes one blunder?** Two equal blunders on loops
+  that share a good reading get just the good one named, with a range. Only README.md warns of that.
 - **Should every tree loop be printed, however large the report?** SPEC.md asks for both sets, so
   they are, at the cost that README.md gives. An option could leave out their routes.
 
@@ -32,10 +32,11 @@
 6. If one bad reading is all that makes short loops fail, I'm told to repeat that reading.
 
 ## Other rules
-- Only the short loops decide what to repeat, and the exit code. If tree loops fail and no short loop
-  does, the report says so and names no reading.
+- Only the short loops decide what to repeat, and the exit code. If tree loops fail and no short
+  loop does, the report says so and names no reading.
 - Failed loops that share readings are taken together. If an error in one reading could explain them
-  all without failing a loop that passed, just such readings are listed. Otherwise all of theirs are.
+  all without failing a loop that passed, just such readings are listed. Otherwise all of theirs
+  are.
 - The readings on the most failed loops come first, and each set of loops is listed shortest first.
 - Unchecked readings don't change the exit code.
 - Two readings between the same marks make a loop, and so does one from a mark to itself. A survey
@@ -44,10 +45,10 @@
 - Spaces around a cell are dropped, even no-break and zero-width ones. Otherwise mark names are
   compared exactly, so `BM1` and `bm1` are two marks.
 - Column names may be in any case and order, and only the four that are read have to be unique.
-  Blank rows are skipped, even above the header, and every other row has as many cells as the header.
-  The header alone decides whether commas, semicolons, tabs or bars separate the cells.
-- A cell in quotes may take several lines, unless that hides a line that looks like a reading, as two
-  ditto marks (`"`) in a column would. Such a file is refused.
+  Blank rows are skipped, even above the header, and every other row has as many cells as the
+  header. The header alone decides whether commas, semicolons, tabs or bars separate the cells.
+- A cell in quotes may take several lines, unless that hides a line that looks like a reading, as
+  two ditto marks (`"`) in a column would. Such a file is refused.
 - A rise has at most 5 decimal places and is within 100 km of zero. A length has at most 3, is above
-  zero and is at most 1,000 km. A tolerance has at most 2, after a point, and is from 0 to 10,000 mm.
-  Anything else is refused, and never rounded.
+  zero and is at most 1,000 km. A tolerance has at most 2, after a point, and is from 0 to 10,000
+  mm. Anything else is refused, and never rounded.

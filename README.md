@@ -61,8 +61,8 @@ what's said here.
   would close all of its loops, just such readings are named, each with exactly the range of errors
   that would do. Otherwise all of their readings are named, with no range. No other reading is
   named.
-- So each failed loop has a reading to repeat. If some short loops fail, and none would once a single
-  blunder was corrected, that reading is named, with a range that holds its error.
+- So each failed loop has a reading to repeat. If some short loops fail, and none would once a
+  single blunder was corrected, that reading is named, with a range that holds its error.
 - Blunders that lie far apart are each named in the same way. That's when they account for all the
   failed loops, each fails some that share no reading with another's, and correcting each would
   close its own loops. Any other reading that's named is on just the same failed loops as one of
