@@ -57,6 +57,28 @@ test "a no-break space after a mark's name doesn't break its loop" with scenario
   })
 }
 
+test "a name typed in other capitals gets the file refused" with scenarios {
+  with_tool(() => {
+    expect run_command("", input: site.replace("A4,B4", "a4,B4"))
+      == refused("the names A4 on line 10 and a4 on line 13 differ only in capitals")
+
+    shouted = "from,to,rise,length\nPeña,A,1,100\nA,B,1,110\nB,PEN\u{303}A,-2,120\n"
+    expect run_command("", input: shouted) == refused(
+      "the names \"Peña\" on line 2 and \"PEN\u{303}A\" on line 4 differ only in capitals"
+    )
+  })
+}
+
+test "an ñ stored as two characters doesn't break its loop" with scenarios {
+  with_tool(() => {
+    rows = "Peña,A,1,100\nA,B,1,110\nB,Pen\u{303}a,-2.05,120\nB,Pena,0.3,40\n"
+    run = run_command("", input: "from,to,rise,length\n{rows}")
+    expect run.exit_code == 1 and run.stdout.starts_with("4 readings between 4 marks")
+    expect run.stdout.contains("on no loop: 1\nline  from  to\n   5  B     Pena\n")
+    expect run.stdout.contains("50.00        6.89  FAIL    B (3) A (2) Peña (4) B\n")
+  })
+}
+
 test "a wrong answer from C exits with 4, and prints no report" with scenarios {
   TreeLoops.from_tree.answer_next([])
   with_tool(() => {
