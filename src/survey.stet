@@ -39,6 +39,16 @@ HiddenReading is Shown {
 
 // Reads CSV with a header. A spreadsheet in Chile writes semicolons and decimal commas.
 pub fn Survey.read(text: Str) -> Survey {
+  // No two marks have names that differ only in capitals, or in how an accent is stored.
+  claim if succeeds {
+    every at, name in result.marks {
+      every other in result.marks[..at] {
+        unicode.name_key(name) != unicode.name_key(other)
+          and unicode.nfc(name) != unicode.nfc(other)
+      }
+    }
+  }
+
   var sheet = Sheet.open(text, find_separator(text))
   var numbers = Map<Text, Size>(), readings = List<Reading>()
   while sheet.next() is some(row) {

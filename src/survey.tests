@@ -1,5 +1,6 @@
 import random
 import ./sites
+import ./spellings
 
 const header = "from,to,rise,length\n"
 
@@ -74,6 +75,63 @@ test "however a site's file is laid out, just its readings are read" (seed: u64)
     rise: reading.rise,
     length: reading.length,
   })
+}
+
+data FirstUse { name: spellings.Name, text: Text, line: Int }
+
+test "however names are spelled, each is one mark, or the first clash is refused" (seed: u64) {
+  var rng = random.new(seed)
+  names = spellings.draw(edit rng)
+  var text = copy header, firsts = List<FirstUse>(), ends = List<Size>(), clashes = List<LogLine>()
+  for line in 2..10 {
+    for _ in ["from", "to"] {
+      name = names[rng.below(names.size)]
+      spelled = name.spell(edit rng)
+      text.add("{spelled},")
+      at = firsts.find_where(first => first.name.letters == name.letters) else firsts.size
+      if at == firsts.size { firsts.push(FirstUse { name, text: spelled, line }) }
+      ends.push(at)
+
+      first = firsts[at]
+      if first.name.capitals != name.capitals {
+        clashes.push("the names {first.text} on line {first.line} and {spelled} on line {line}")
+      }
+    }
+
+    text.add("{line},80\n")
+  }
+
+  if clashes.first() is some(clash) {
+    expect refusal(text) == "{clash} differ only in capitals"
+  } else {
+    survey = Survey.read(text)
+    expect survey.marks == firsts.map(first => first.text)
+    expect survey.readings.flat_map(reading => [reading.from, reading.to]) == ends
+  }
+}
+
+test "capitals clash even where they don't pair off with small letters" {
+  (small, capital) = each(
+    ("οδος", "ΟΔΟΣ"),
+    ("Straße", "STRASSE"),
+    ("Işık", "IŞIK"),
+    ("ipek", "İPEK"),
+    ("ipek", "I\u{307}PEK"),
+  )
+  expect refusal("{header}{small},{capital},1,80").ends_with("differ only in capitals")
+  expect refusal("{header}{capital},{small},1,80").ends_with("differ only in capitals")
+}
+
+test "names that differ in any other way are two marks" {
+  (one, other) = each(
+    ("Pena", "Peña"),
+    ("PENA", "Peña"),
+    ("BM1", "BM 1"),
+    ("A2", "A²"),
+    ("kır", "kir"),
+    ("KIR", "KİR"),
+  )
+  expect Survey.read("{header}{one},{other},1,80").marks == [one, other]
 }
 
 const hidden_reading = "a quote joins a later reading to this row, so remove any ditto marks"
