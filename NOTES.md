@@ -14,9 +14,6 @@
 - **Should a row that's entered twice count as a check?** It does, since two honest readings can
   agree exactly. So a pasted copy of a spur's row takes it off the unchecked list. Identical rows
   could be pointed out.
-- **Should names that look alike be one mark?** `BM1` and `bm1` are two, and so is `Peña` with its ñ
-  stored as one character or as two. A loop through both is lost, and that shows only as unchecked
-  readings or a longer loop. They could be merged, or pointed out.
 - **Should the report say that a likely error assumes one blunder?** Two equal blunders on loops
   that share a good reading get just the good one named, with a range. Only README.md warns of that.
 - **Should every tree loop be printed, however large the report?** SPEC.md asks for both sets, so
@@ -30,6 +27,7 @@
 4. A reading that lies on no loop is always reported as unchecked, and no other reading is.
 5. A loop fails just when it misses zero by more than its allowance, so perfect readings never fail.
 6. If one bad reading is all that makes short loops fail, I'm told to repeat that reading.
+7. No report has two marks whose names differ only in capitals or in how an accent is stored.
 
 ## Other rules
 - Only the short loops decide what to repeat, and the exit code. If tree loops fail and no short
@@ -42,8 +40,11 @@
 - Two readings between the same marks make a loop, and so does one from a mark to itself. A survey
   may be in several unconnected parts. No mark has a known height, so a line between two benchmarks
   is unchecked unless their published difference is added as a reading.
-- Spaces around a cell are dropped, even no-break and zero-width ones. Otherwise mark names are
-  compared exactly, so `BM1` and `bm1` are two marks.
+- Spaces around a cell are dropped, even no-break and zero-width ones.
+- Capitals are matched by Unicode's full case folding, which takes ß for ss, so `Straße` clashes
+  with `STRASSE` and with `Strasse`. Turkish capitals count too, so `KIR` clashes with `kir` and
+  with `kır`, though those are two marks. Of several clashes, the first met is given, reading each
+  row's `from` before its `to`.
 - Column names may be in any case and order, and only the four that are read have to be unique.
   Blank rows are skipped, even above the header, and every other row has as many cells as the
   header. The header alone decides whether commas, semicolons, tabs or bars separate the cells.

@@ -19,6 +19,11 @@ both in metres. Other columns are ignored. With semicolons, write decimal commas
     BM1,A1,0.4121,40
     BM1,B1,-0.2304,150
 
+Names that differ only in how an accented letter is stored are one mark, spelled as it first
+appears. If two differ in capitals, as `Peña` and `PEÑA` do, the file is refused, with the line of
+each. No other slip is caught: `Pena` and `Peña` are two marks, and so are `BM1` and `BM 1`. Such a
+slip can hide a blunder, so check the count of marks and the unchecked readings.
+
 A loop fails if it misses zero by more than 12 mm times the square root of its length in km, and
 `--tolerance` changes the 12. In the example, line 13 is 8 mm out, and only a short loop shows it:
 
@@ -54,6 +59,9 @@ what's said here.
 - Both sets have the same number of loops, and the new total length is no greater.
 
 **Proved,** of the survey as it was read, in any run that gets as far as a report
+- No two marks have names that differ only in capitals or in how an accent is stored, going by the
+  `unicode` library's `name_key` and `nfc`. Turkish capitals, which files are refused, and that each
+  name finds the right mark, are only tested.
 - A loop's length and misclosure are the exact sums of its readings. It fails exactly when it misses
   by more than its allowance, whatever the rounding, so perfect readings leave nothing to repeat.
 - A reading is unchecked exactly when no loop at all could be walked through it.
@@ -81,7 +89,7 @@ what's said here.
 - Reading the file, and the printed routes, numbers and totals. For drawn sites of up to 40 marks,
   with blunders, the whole report and the exit code are read back and checked against the file.
   Drawn files also show that blank rows, other columns and spaces change no reading, and that stray
-  quotes lose none.
+  quotes lose none. Drawn names in four alphabets are compared with a model of their letters.
 
 Errors on the same loop can cancel, or look like a third, so run the command again after you repeat
 any.

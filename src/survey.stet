@@ -1,6 +1,7 @@
 // A height survey: named marks, and the readings that were levelled between them.
 import csv
 import unicode
+import ./marks { Marks }
 
 // Both are in metres. A digital level reads heights to a hundredth of a millimetre.
 pub type Height = Decimal(5)
@@ -50,14 +51,15 @@ pub fn Survey.read(text: Str) -> Survey {
   }
 
   var sheet = Sheet.open(text, find_separator(text))
-  var numbers = Map<Text, Size>(), readings = List<Reading>()
+  var marks = Marks.new(), readings = List<Reading>()
   while sheet.next() is some(row) {
-    from = number_mark(edit numbers, row.from)
-    to = number_mark(edit numbers, row.to)
-    readings.push(Reading { line: sheet.rows.line, from, to, rise: row.rise, length: row.length })
+    line = sheet.rows.line
+    from = marks.number(row.from, line)
+    to = marks.number(row.to, line)
+    readings.push(Reading { line, from, to, rise: row.rise, length: row.length })
   }
 
-  Survey { marks: numbers.keys(), readings }
+  Survey { marks: marks.names, readings }
 }
 
 const separators: List<csv.Separator> = [',', ';', '\t', '|']
@@ -154,9 +156,3 @@ fn next_filled(edit rows: csv.Reader) -> Bool {
 
 // Pasted text brings no-break and zero-width spaces, which would make two marks out of one.
 fn trim(cell: Str) -> Str { unicode.trim_where(cell, char => "{char}".is_blank()) }
-
-// Marks are numbered in the order that they first appear.
-fn number_mark(edit numbers: Map<Text, Size>, name: Str) -> Size {
-  next = numbers.size
-  numbers.get_or_insert(name, next)
-}

@@ -1,0 +1,51 @@
+// Tells which mark a name stands for. One that's taken for a new mark would break its loops.
+import unicode
+
+// Marks are numbered in the order that they first appear, and keep that spelling.
+pub type Marks {
+  pub readonly names: List<Text> = [],
+  first_lines: List<Size> = [],
+  by_name: Map<Text, Size> = Map(),  // in NFC, so that it doesn't matter how an accent is stored
+  by_letters: Map<(Casing, Text), Size> = Map(),
+}
+  claim every at, name in @names { @by_name.get(unicode.nfc(name)) == at }
+  claim every at, name in @names { @by_letters.get((:usual, unicode.name_key(name))) == at }
+
+pub data CapitalsClash { first: Text, first_line: Size, second: Text, second_line: Size }
+
+CapitalsClash is Shown {
+  fn text(self) -> LogLine {
+    first: LogLine = "the names {@first} on line {@first_line}"
+    "{first} and {@second} on line {@second_line} differ only in capitals"
+  }
+}
+
+pub fn Marks.new() -> Marks { Marks {} }
+
+// Adds the mark if it's new. A name in other capitals may be a slip or another mark, so it fails.
+pub fn Marks.number(edit self, name: Str, line: Size) -> Size {
+  composed = unicode.nfc(name)
+  if @by_name.get(composed) is some(known) { return known }
+
+  usual = (Casing.usual, unicode.name_key(name))
+  turkish = (Casing.turkish, unicode.name_key(composed.replace("I", "ı").replace("İ", "i")))
+  if (@by_letters.get(usual) else @by_letters.get(turkish)) is some(other) {
+    fail CapitalsClash {
+      first: @names[other],
+      first_line: @first_lines[other],
+      second: name,
+      second_line: line,
+    }
+  }
+
+  number = @names.size
+  @names.push(name)
+  @first_lines.push(line)
+  @by_name[composed] = number
+  @by_letters[usual] = number
+  @by_letters[turkish] = number
+  number
+}
+
+// Most alphabets pair I with i. Turkish pairs it with ı, and İ with i.
+type Casing = usual | turkish
