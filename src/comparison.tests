@@ -46,7 +46,7 @@ test "a wrong answer from C is refused" {
 }
 
 test "a loop that's the sum of two others isn't independent" {
-  survey = Survey.read("from,to,rise,length\n" + "A,B,0,10\n".repeat(4))
+  survey = Survey.read("from,to,rise,length\nA,B,0,10\nA,B,0,11\nA,B,0,12\nA,B,0,13")
   first = Route { start: 0, readings: [0, 1] }
   second = Route { start: 0, readings: [1, 2] }
   expect full_set(survey, [

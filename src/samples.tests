@@ -1,6 +1,7 @@
 // Small generated surveys, and a model that works out their loops by trying every set of readings.
 import ./loops { Loop, Route }
-import ./survey { Reading, Survey }
+import ./sites
+import ./survey { Distance, Height, Survey }
 
 // With few marks and few lengths, ties, repeated lines and separate parts are all common.
 pub type MarkNumber = Int where 0 <= it <= 6
@@ -10,12 +11,12 @@ pub type Sketch = List<Line> where it.size <= 12
 
 // A survey of the sketch in which every reading is perfect.
 pub fn survey_of(sketch: [Line]) -> Survey {
-  var text = "from,to,rise,length\n"
-  for line in sketch {
-    text.add("M{line.from},M{line.to},{line.to * line.to - line.from * line.from},{line.metres}\n")
-  }
-
-  Survey.read(text) catch e { panic("a sketch is a valid survey: {e}") }
+  sites.survey_of(sketch.map(line => sites.Row {
+    from: "M{line.from}",
+    to: "M{line.to}",
+    rise: Height.units(100_000 * (line.to * line.to - line.from * line.from)),
+    length: Distance.units(1000 * line.metres),
+  }))
 }
 
 pub fn walk_all(survey: Survey, routes: [Route]) -> List<Loop> {

@@ -60,6 +60,11 @@ test "distance decides, and not the number of readings" {
 }
 
 test "the longest readings allowed don't overflow" {
-  survey = Survey.read("from,to,rise,length\n" + "A,B,100000,1000000\n".repeat(3))
+  survey = Survey.read("""
+    from,to,rise,length
+    A,B,100000,1000000
+    A,B,-100000,1000000
+    B,A,100000,1000000
+    """)
   expect lengths(survey) == [2_000_000, 2_000_000]
 }

@@ -1,6 +1,6 @@
 // Drawn sites of ordinary size, and a model that finds their shortest loops by Horton's method.
 import random
-import ./survey { Distance, Height, Length, Rise, Survey }
+import ./survey { Distance, Height, Length, Reading, Rise, Survey }
 
 // A row of a survey's file.
 pub data Row { from: Text, to: Text, rise: Rise, length: Length }
@@ -130,9 +130,18 @@ fn blank_rows(edit rng: random.Rng, separator: Str) -> Text {
 
 fn pick<T: Copy>(edit rng: random.Rng, choices: [T]) -> T { choices[rng.below(choices.size)] }
 
+// Each row is a reading, even if it's just like another.
 pub fn survey_of(rows: [Row]) -> Survey {
-  lines = rows.map(row => "{row.from},{row.to},{row.rise},{row.length}\n")
-  Survey.read("from,to,rise,length\n" + lines.join("")) catch e { panic("a site is valid: {e}") }
+  var marks = List<Text>(), readings = List<Reading>()
+  for at, row in rows {
+    marks.push_unique(row.from)
+    marks.push_unique(row.to)
+    (some(from), some(to)) =
+      (marks.find(row.from), marks.find(row.to)) else panic("both were added")
+    readings.push(Reading { line: at + 2, from, to, rise: row.rise, length: row.length })
+  }
+
+  Survey { marks, readings }
 }
 
 // The model keeps a set of readings as bits, which is room for a site of 128 marks.
