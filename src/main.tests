@@ -79,6 +79,20 @@ test "an ñ stored as two characters doesn't break its loop" with scenarios {
   })
 }
 
+test "a pasted row doesn't vouch for the reading that it copies" with scenarios {
+  with_tool(() => {
+    (row, listed) = each(
+      ("A4,B4,-0.6055,30", "line  from  to  copy of\n  15  A4    B4  13"),
+      ("B4,TANK,2.3170,55", "line  from  to    copy of\n  15  B4    TANK  14"),
+    )
+    copies = "Copied rows, which are left out: 1\n{listed}\n\n"
+    expect run_command("", input: site + row) == CommandResult {
+      exit_code: 1,
+      stdout: site_report.replace("Short loops (new): ", "{copies}Short loops (new): "),
+    }
+  })
+}
+
 test "a wrong answer from C exits with 4, and prints no report" with scenarios {
   TreeLoops.from_tree.answer_next([])
   with_tool(() => {

@@ -26,6 +26,48 @@ test "a survey with no loops is wholly unchecked" {
     """
 }
 
+test "copies are found by their numbers' values, whatever the other columns say" {
+  survey = Survey.read("""
+    from,to,rise,length,note
+    BM1,TANK,2.317,55,Monday
+    TANK,GATE,-0.4,80,
+    BM1,TANK,2.3170,55.0,Tuesday
+    TANK,GATE,-0.4,80,
+    BM1,TANK,2.317,55,
+    """)
+  found = Report.of(Comparison.of(survey), 12)
+  expect not found.has_repeats and found.text.starts_with("2 readings between 3 marks")
+  expect found.text.ends_with("""
+    Unchecked readings, which lie on no loop: 2
+    line  from  to
+       2  BM1   TANK
+       3  TANK  GATE
+
+    Copied rows, which are left out: 3
+    line  from  to    copy of
+       4  BM1   TANK  2
+       5  TANK  GATE  3
+       6  BM1   TANK  2
+
+    Short loops (new): none
+
+    Tree loops (old): none
+
+    """)
+}
+
+test "a copy is of the same marks, however their accents are stored" {
+  found = report_on("Peña,A,0,10\nPen\u{303}a,A,-0.0,10")
+  expect found.text.contains("left out: 1\nline  from  to  copy of\n   3  Peña  A   2\n")
+}
+
+test "a row that's the other way round, or differs at all, isn't a copy" {
+  found = report_on("A,B,1.25,40\nB,A,-1.25,40\nB,C,2,60\nB,C,2,61\nC,D,0.5,90\nC,D,0.50001,90")
+  expect found.text.starts_with("6 readings between 4 marks")
+  expect found.text.contains("on no loop: none\n\nShort loops (new): 3\n")
+  expect report_on("A,B,0,40\nB,A,0,40").text.contains("on no loop: none\n\nShort loops (new): 1\n")
+}
+
 test "two bad readings side by side get no estimate" {
   found = report_on("A,B,1.1,10\nA,B,1,20\nA,B,1.3,30")
   expect found.text.contains("2  A     B   unknown, as several may be wrong  S1 S2\n")
