@@ -109,6 +109,7 @@ test "a drawn site's report reads back against its file" (seed: u64) with scenar
   mark_count = rng.below(41)
   var rows = sites.draw(edit rng, mark_count)
   sites.spoil(edit rng, edit rows)
+  sites.paste(edit rng, edit rows)
   file = sites.write(edit rng, rows)
   tolerances: List<Tolerance> = [0, 4.5, 12, 12, 12, 30]
   tolerance = tolerances[rng.below(tolerances.size)]

@@ -14,9 +14,16 @@ fn PrintedLoop.is_failed(self) -> Bool { @off.abs() > @allowed }
 fn PrintedLoop.has(self, line: Int) -> Bool { @legs.any(leg => leg.line == line) }
 
 // Returns the exit code that should go with the report.
-pub fn expect_true_report(report: Str, rows: RowsByLine, tolerance: Millimetres) -> Int {
-  [heading, totals, repeats, unchecked, new, old_set] =
-    report.split_text("\n\n").list() else panic("a report has six parts")
+pub fn expect_true_report(report: Str, all_rows: RowsByLine, tolerance: Millimetres) -> Int {
+  var parts = report.split_text("\n\n").list()
+  rows = sites.without_copies(all_rows)
+  copies = all_rows.keys().filter(line => not rows.has(line))
+  if not copies.is_empty() {
+    expect cells(parts.remove(4), "Copied rows, which are left out")
+      == copies.map(line => naming(all_rows, line) + ["{sites.first_like(all_rows, line)}"])
+  }
+
+  [heading, totals, repeats, unchecked, new, old_set] = parts else panic("six parts are left")
   marks = Set.of(rows.values().flat_map(row => [row.from, row.to]))
   expect heading.words().filter_map(word => word.to_int()).first_items(2) == [rows.size, marks.size]
   expect heading.contains("allowed {tolerance.text().without_trailing_zeros()} mm")

@@ -1,3 +1,6 @@
+import random
+import ./sites
+
 fn report_on(rows: Str) -> Report {
   Report.of(Comparison.of(Survey.read("from,to,rise,length\n{rows}")), 12)
 }
@@ -66,6 +69,26 @@ test "a row that's the other way round, or differs at all, isn't a copy" {
   expect found.text.starts_with("6 readings between 4 marks")
   expect found.text.contains("on no loop: none\n\nShort loops (new): 3\n")
   expect report_on("A,B,0,40\nB,A,0,40").text.contains("on no loop: none\n\nShort loops (new): 1\n")
+}
+
+test "copies anywhere change nothing but their own list, as if they were blank" (seed: u64) {
+  var rng = random.new(seed)
+  mark_count = rng.below(12)
+  var rows = sites.draw(edit rng, mark_count)
+  sites.spoil(edit rng, edit rows)
+  sites.paste(edit rng, edit rows)
+  rows += rows.filter(_ => rng.below(4) == 0)
+
+  var pasted = "", blanked = ""
+  for at, row in rows {
+    line = "{row.from},{row.to},{row.rise},{row.length}\n"
+    pasted.add(line)
+    blanked.add(if rows[..at].has(row) { "\n" } else { line })
+  }
+
+  found = report_on(pasted)
+  rest = found.text.split_text("\n\n").filter(part => not part.starts_with("Copied rows"))
+  expect Report { ..found, text: rest.join("\n\n") } == report_on(blanked)
 }
 
 test "two bad readings side by side get no estimate" {

@@ -58,7 +58,37 @@ pub fn spoil(edit rng: random.Rng, edit rows: [Row]) {
   }
 }
 
+// Enters a few rows again, anywhere. Some are changed a little, and so aren't copies.
+pub fn paste(edit rng: random.Rng, edit rows: List<Row>) {
+  if rows.is_empty() { return }
+  for _ in 0..rng.below(6) {
+    row = pick(edit rng, rows)
+    pasted = match rng.below(12) {
+      0 => Row { ..row, from: row.to, to: row.from, rise: -row.rise }
+      1 => Row { ..row, from: row.to, to: row.from }
+      2 => Row { ..row, from: pick(edit rng, rows).from }
+      3 => Row { ..row, to: pick(edit rng, rows).to }
+      4 => Row { ..row, rise: row.rise + 0.00001 }
+      5 => Row { ..row, length: row.length + 0.001 }
+      else => row
+    }
+
+    rows.insert(rng.below(rows.size + 1), pasted)
+  }
+}
+
 pub data File { text: Text, rows_by_line: Map<Int, Row> }
+
+// The line of the first row that's just like this line's.
+pub fn first_like(rows: Map<Int, Row>, line: Int) -> Int {
+  rows.keys().first_where(other => rows[other] == rows[line]) else panic("a row is like itself")
+}
+
+pub fn without_copies(rows: Map<Int, Row>) -> Map<Int, Row> {
+  Map.of_pairs(
+    rows.keys().filter(line => first_like(rows, line) == line).map(line => (line, rows[line]))
+  )
+}
 
 const other_headings: List<Text> = ["note", "Note", "", " ", "rise 2"]
 
@@ -86,7 +116,9 @@ pub fn write(edit rng: random.Rng, rows: [Row]) -> File {
   for row in rows {
     text.add(blank_rows(edit rng, separator))
     rows_by_line[text.count("\n") + 1] = row
-    numbers = [row.rise.text(), row.length.text()].map(number => number.replace(".", point))
+    numbers = [row.rise.text(), row.length.text()].map(
+      number => pick(edit rng, [number, number.without_trailing_zeros()]).replace(".", point)
+    )
     var cells = padded(edit rng, [row.from, row.to, numbers[0], numbers[1]])
     for _ in 0..other_count { cells.push(pick(edit rng, notes)) }
     text.add(order.map(at => cells[at]).join(separator) + "\n")

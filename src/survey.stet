@@ -50,6 +50,13 @@ pub fn Survey.read(text: Str) -> Survey {
     }
   }
 
+  // No reading is a copy of another, which would make a perfect loop with it.
+  claim if succeeds {
+    every at, reading in result.readings {
+      every other in result.readings[..at] { not is_copy(reading, other) }
+    }
+  }
+
   var sheet = Sheet.open(text, find_separator(text))
   var marks = Marks.new(), readings = List<Reading>()
   while sheet.next() is some(row) {
@@ -60,6 +67,10 @@ pub fn Survey.read(text: Str) -> Survey {
   }
 
   Survey { marks: marks.names, readings }
+}
+
+spec fn is_copy(a: Reading, b: Reading) -> Bool {
+  a.from == b.from and a.to == b.to and a.rise == b.rise and a.length == b.length
 }
 
 const separators: List<csv.Separator> = [',', ';', '\t', '|']

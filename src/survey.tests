@@ -64,12 +64,14 @@ test "other columns may share a name, but a column that's read may not" {
 test "however a site's file is laid out, just its readings are read" (seed: u64) {
   var rng = random.new(seed)
   mark_count = rng.below(12)
-  rows = sites.draw(edit rng, mark_count)
+  var rows = sites.draw(edit rng, mark_count)
+  sites.paste(edit rng, edit rows)
   file = sites.write(edit rng, rows)
 
   survey = Survey.read(file.text)
-  expect survey.readings.map(reading => Int(reading.line)) == file.rows_by_line.keys()
-  expect rows == survey.readings.map(reading => sites.Row {
+  used = sites.without_copies(file.rows_by_line)
+  expect survey.readings.map(reading => Int(reading.line)) == used.keys()
+  expect used.values() == survey.readings.map(reading => sites.Row {
     from: survey.marks[reading.from],
     to: survey.marks[reading.to],
     rise: reading.rise,
