@@ -11,9 +11,6 @@
 - **Should exit code 0 mean that all is well?** It only means that no short loop fails. It's also
   given when a tree loop fails, when every reading is unchecked, and for a file with just a header.
   The report says so each time, but a script wouldn't see it. Those could have a code of their own.
-- **Should a row that's entered twice count as a check?** It does, since two honest readings can
-  agree exactly. So a pasted copy of a spur's row takes it off the unchecked list. Identical rows
-  could be pointed out.
 - **Should the report say that a likely error assumes one blunder?** Two equal blunders on loops
   that share a good reading get just the good one named, with a range. Only README.md warns of that.
 - **Should every tree loop be printed, however large the report?** SPEC.md asks for both sets, so
@@ -28,6 +25,9 @@
 5. A loop fails just when it misses zero by more than its allowance, so perfect readings never fail.
 6. If one bad reading is all that makes short loops fail, I'm told to repeat that reading.
 7. No report has two marks whose names differ only in capitals or in how an accent is stored.
+8. Pasting any of a file's readings again at its end changes nothing but the list of copied rows.
+9. Below the header, every row that isn't blank is either used as a reading or listed as a copy,
+   unless the file is refused.
 
 ## Other rules
 - Only the short loops decide what to repeat, and the exit code. If tree loops fail and no short
@@ -37,6 +37,7 @@
   are.
 - The readings on the most failed loops come first, and each set of loops is listed shortest first.
 - Unchecked readings don't change the exit code.
+- Copied rows are listed after the unchecked readings, in file order, and only if there are any.
 - Two readings between the same marks make a loop, and so does one from a mark to itself. A survey
   may be in several unconnected parts. No mark has a known height, so a line between two benchmarks
   is unchecked unless their published difference is added as a reading.

@@ -24,6 +24,11 @@ appears. If two differ in capitals, as `Peña` and `PEÑA` do, the file is refus
 each. No other slip is caught: `Pena` and `Peña` are two marks, and so are `BM1` and `BM 1`. Such a
 slip can hide a blunder, so check the count of marks and the unchecked readings.
 
+A row with the same `from`, `to`, rise and length as an earlier one is a copy, whatever its other
+columns say. It's left out, and listed with the line that it copies. The file can't show whether an
+exact match was honestly levelled again, so enter such a reading the other way round: `B,A,-1.25,40`
+is never a copy of `A,B,1.25,40`.
+
 A loop fails if it misses zero by more than 12 mm times the square root of its length in km, and
 `--tolerance` changes the 12. In the example, line 13 is 8 mm out, and only a short loop shows it:
 
@@ -62,6 +67,9 @@ what's said here.
 - No two marks have names that differ only in capitals or in how an accent is stored, going by the
   `unicode` library's `name_key` and `nfc`. Turkish capitals, which files are refused, and that each
   name finds the right mark, are only tested.
+- No reading that's used is a copy of another, and there are as many readings and copies as rows
+  that were read. That just the copies are left out, each matched with its first row, and that they
+  change nothing else in the report, is only tested.
 - A loop's length and misclosure are the exact sums of its readings. It fails exactly when it misses
   by more than its allowance, whatever the rounding, so perfect readings leave nothing to repeat.
 - A reading is unchecked exactly when no loop at all could be walked through it.
@@ -87,9 +95,10 @@ what's said here.
   small surveys, and with Horton's method on drawn sites of up to 120 marks with uneven lengths.
 - Both searches finish and pass the checks, so that a valid survey gets a report.
 - Reading the file, and the printed routes, numbers and totals. For drawn sites of up to 40 marks,
-  with blunders, the whole report and the exit code are read back and checked against the file.
-  Drawn files also show that blank rows, other columns and spaces change no reading, and that stray
-  quotes lose none. Drawn names in four alphabets are compared with a model of their letters.
+  with blunders and pasted rows, the whole report and the exit code are read back and checked
+  against the file. Drawn files also show that blank rows, other columns and spaces change no
+  reading, and that stray quotes lose none. Drawn names in four alphabets are compared with a model
+  of their letters.
 
 Errors on the same loop can cancel, or look like a third, so run the command again after you repeat
 any.

@@ -38,6 +38,8 @@ pub fn Report.of(compared: Comparison, tolerance: Tolerance) -> Report {
   // No list is left out of the text.
   claim any repeats_section returned listing { result.text.contains(listing) }
   claim any unchecked_section returned listing { result.text.contains(listing) }
+  claim compared.survey.copies.is_empty()
+    or any copies_section returned listing { result.text.contains(listing) }
   claim every method: Method {
     any loops_section(_, shown, _) returned listing {
       shown == method and result.text.contains(listing)
@@ -49,14 +51,18 @@ pub fn Report.of(compared: Comparison, tolerance: Tolerance) -> Report {
   short = closures.judge(compared.short, tolerance)
   suspects = blunders.suspects(short, survey.readings.size)
 
-  sections = [
+  var sections: List<Text> = [
     summary(survey, tolerance, tree, short),
     repeats_section(survey, suspects, tree),
     unchecked_section(survey, compared.unchecked()),
-    loops_section(survey, :short, short),
-    loops_section(survey, :tree, tree),
   ]
-  Report { text: sections.join("\n"), has_repeats: not suspects.is_empty() }
+  if not survey.copies.is_empty() { sections.push(copies_section(survey)) }
+  sections.push(loops_section(survey, :short, short))
+  sections.push(loops_section(survey, :tree, tree))
+
+  text = sections.join("\n")
+  prove every listing in sections { text.contains(listing) }
+  Report { text, has_repeats: not suspects.is_empty() }
 }
 
 table Method | title: Str          | prefix: Str {
@@ -149,6 +155,25 @@ fn unchecked_section(survey: Survey, unchecked: [Size]) -> Text {
   var rows: List<List<Text>> = [["line", "from", "to"]]
   for reading in unchecked { rows.push(reading_cells(survey, reading)) }
   section("Unchecked readings, which lie on no loop", rows, [:right])
+}
+
+fn copies_section(survey: Survey) -> Text {
+  claim before section(_, rows, _) {
+    rows.size == survey.copies.size + 1 and every at, copied in survey.copies {
+      rows[at + 1].size == 4
+        and rows[at + 1][0].bytes == signed_decimal(copied.line)
+        and rows[at + 1][3].bytes == signed_decimal(survey.readings[copied.original].line)
+    }
+  }
+
+  var rows: List<List<Text>> = [["line", "from", "to", "copy of"]]
+  for copied in survey.copies {
+    original = survey.readings[copied.original]
+    (from, to) = (survey.marks[original.from], survey.marks[original.to])
+    rows.push(["{copied.line}", from, to, "{original.line}"])
+  }
+
+  section("Copied rows, which are left out", rows, [:right])
 }
 
 // The row begins with the reading's line in the file, and its marks.

@@ -173,7 +173,7 @@ pub fn survey_of(rows: [Row]) -> Survey {
     readings.push(Reading { line: at + 2, from, to, rise: row.rise, length: row.length })
   }
 
-  Survey { marks, readings }
+  Survey { marks, readings, copies: [] }
 }
 
 // The model keeps a set of readings as bits, which is room for a site of 128 marks.

@@ -16,9 +16,13 @@ type MarkName = Text where not it.is_empty(), "can't be blank"
 // Mark `to` was found to be `rise` above mark `from`. Its line in the file is a reading's name.
 pub data Reading { line: Size, from: Size, to: Size, rise: Rise, length: Length }
 
+// A row that's left out, since it says just what the reading `original` does.
+pub data CopiedRow { line: Size, original: Size }
+
 // Other modules refer to marks and readings by their positions in these lists.
-pub data Survey { marks: List<Text>, readings: List<Reading> }
+pub data Survey { marks: List<Text>, readings: List<Reading>, copies: List<CopiedRow> }
   where readings.all(reading => reading.from < marks.size and reading.to < marks.size)
+    and copies.all(copied => copied.original < readings.size)
 
 data Row { from: MarkName, to: MarkName, rise: Rise, length: Length }
 
@@ -57,16 +61,33 @@ pub fn Survey.read(text: Str) -> Survey {
     }
   }
 
+  // No row is dropped. The last call is the one that finds the end of the file.
+  claim if succeeds {
+    result.readings.size + result.copies.size == Sheet.next.calls.size - 1
+  }
+
   var sheet = Sheet.open(text, find_separator(text))
-  var marks = Marks.new(), readings = List<Reading>()
+  var marks = Marks.new(), readings = List<Reading>(), copies = List<CopiedRow>()
+  var originals = Map<(Size, Size, Rise, Length), Size>()
   while sheet.next() is some(row) {
+    invariant readings.size + copies.size == Sheet.next.calls.size
+    invariant every at, reading in readings {
+      originals.get((reading.from, reading.to, reading.rise, reading.length)) == at
+    }
+
     line = sheet.rows.line
     from = marks.number(row.from, line)
     to = marks.number(row.to, line)
-    readings.push(Reading { line, from, to, rise: row.rise, length: row.length })
+    key = (from, to, row.rise, row.length)
+    if originals.get(key) is some(original) {
+      copies.push(CopiedRow { line, original })
+    } else {
+      originals[key] = readings.size
+      readings.push(Reading { line, from, to, rise: row.rise, length: row.length })
+    }
   }
 
-  Survey { marks: marks.names, readings }
+  Survey { marks: marks.names, readings, copies }
 }
 
 spec fn is_copy(a: Reading, b: Reading) -> Bool {

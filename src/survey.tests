@@ -157,9 +157,12 @@ test "a note of two lines is read, though numbers follow it" {
   expect Survey.read(text) == Survey.read("{header}A,B,1,80")
 }
 
-test "wherever stray quotes fall, a file is refused or has a reading for each line" (seed: u64) {
+test "wherever stray quotes fall, a file is refused or each line is a reading or a copy" (
+  seed: u64,
+) {
   var rng = random.new(seed)
-  rows = sites.draw(edit rng, 6)
+  var rows = sites.draw(edit rng, 6)
+  sites.paste(edit rng, edit rows)
   var lines: List<List<Text>> = [["from", "to", "rise", "length", "note"]]
   for row in rows {
     lines.push([row.from, row.to, "{row.rise}", "{row.length}", "windy"])
@@ -182,7 +185,10 @@ test "wherever stray quotes fall, a file is refused or has a reading for each li
 
   text = lines.map(line => order.map(at => line[at]).join(",")).join("\n")
   survey = Survey.read(text) catch _ { return }
-  expect survey.readings.map(reading => (Int(reading.line), reading.rise, reading.length))
+  copies =
+    survey.copies.map(copied => Reading { ..survey.readings[copied.original], line: copied.line })
+  found = (survey.readings + copies).sorted_by(reading => reading.line)
+  expect found.map(reading => (Int(reading.line), reading.rise, reading.length))
     == List.filled_by(rows.size, at => (at + 2, rows[at].rise, rows[at].length))
 }
 
