@@ -96,6 +96,23 @@ test "two bad readings side by side get no estimate" {
   expect found.text.contains("2  A     B   unknown, as several may be wrong  S1 S2\n")
 }
 
+// Lines 2 and 5 are each 100 mm out, which looks just like one error on line 3.
+test "a range comes with a warning, since two equal blunders can point at a good reading" {
+  found = report_on("A,B,1.1,100\nB,C,1,100\nC,A,-2,100\nB,D,0.4,100\nD,C,0.5,110")
+  expect found.text.split_text("\n\n").get(2) == """
+    Readings to repeat: 1
+    line  from  to  likely error                         failed loops
+       3  B     C   rise is 93.43 to 106.57 mm too high  S1 S2
+    A likely error assumes one bad reading. If the repeats agree, level their failed loops again.
+    """
+}
+
+test "readings with no range get no such warning" {
+  found = report_on("A,B,1.1,100\nB,C,1,100\nC,A,-2,100\nB,D,0.47,100\nD,C,0.5,110")
+  expect found.text.contains("Readings to repeat: 5\n")
+  expect found.text.contains("6  D     C   unknown, as several may be wrong  S2\n\nUnchecked")
+}
+
 // The two short loops miss by 2 mm of 2.07 each, and the tree's loop around both by 4 mm of 2.4.
 test "a tree loop that fails alone isn't passed over in silence" {
   found = report_on("A,B,0.002,20\nA,B,0,10\nA,B,-0.002,20")
