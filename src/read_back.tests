@@ -13,6 +13,9 @@ fn PrintedLoop.is_failed(self) -> Bool { @off.abs() > @allowed }
 
 fn PrintedLoop.has(self, line: Int) -> Bool { @legs.any(leg => leg.line == line) }
 
+const caveat =
+  "A likely error assumes one bad reading. If the repeats agree, level their failed loops again."
+
 // Returns the exit code that should go with the report.
 pub fn expect_true_report(report: Str, all_rows: RowsByLine, tolerance: Millimetres) -> Int {
   var parts = report.split_text("\n\n").list()
@@ -43,7 +46,10 @@ pub fn expect_true_report(report: Str, all_rows: RowsByLine, tolerance: Millimet
   has_failed = short.any(found => found.is_failed())
   (listed, warning) = repeats.cut_text("\nNo short loop fails")
   expect (warning is not none) == (not has_failed and tree.any(found => found.is_failed()))
-  expect cells(listed, "Readings to repeat") == rows_to_repeat(rows, short)
+  to_repeat = rows_to_repeat(rows, short)
+  (table_only, after_caveat) = listed.cut_text("\n{caveat}")
+  expect after_caveat == if to_repeat.any(row => row[3].starts_with("rise is")) { "" } else { none }
+  expect cells(table_only, "Readings to repeat") == to_repeat
   if has_failed { 1 } else { 0 }
 }
 

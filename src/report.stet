@@ -91,6 +91,10 @@ fn summary_row(method: Method, set: [Closure]) -> List<Text> {
 
 fn failed_count(set: [Closure]) -> Size { set.count(closure => closure.is_failed()) }
 
+// Two equal blunders can look just like one error in a good reading that their loops share.
+const one_bad_reading =
+  "A likely error assumes one bad reading. If the repeats agree, level their failed loops again.\n"
+
 fn repeats_section(survey: Survey, suspects: [Suspect], tree: [Closure]) -> Text {
   proved require every suspect in suspects {
     if suspect.error is some(range) { 0 < range.low <= range.high or range.low <= range.high < 0 }
@@ -103,6 +107,9 @@ fn repeats_section(survey: Survey, suspects: [Suspect], tree: [Closure]) -> Text
         and says_which_way(suspect, rows[at + 1][3])
     }
   }
+
+  // No range is given without saying what it assumes.
+  claim if suspects.any(suspect => suspect.error is not none) { result.ends_with(one_bad_reading) }
 
   // The list of loops has no limit on its width, so it goes last, where it pads no other row.
   var rows: List<List<Text>> = [["line", "from", "to", "likely error", "failed loops"]]
