@@ -11,8 +11,6 @@
 - **Should exit code 0 mean that all is well?** It only means that no short loop fails. It's also
   given when a tree loop fails, when every reading is unchecked, and for a file with just a header.
   The report says so each time, but a script wouldn't see it. Those could have a code of their own.
-- **Should the report say that a likely error assumes one blunder?** Two equal blunders on loops
-  that share a good reading get just the good one named, with a range. Only README.md warns of that.
 - **Should every tree loop be printed, however large the report?** SPEC.md asks for both sets, so
   they are, at the cost that README.md gives. An option could leave out their routes.
 
@@ -35,6 +33,8 @@
 - Failed loops that share readings are taken together. If an error in one reading could explain them
   all without failing a loop that passed, just such readings are listed. Otherwise all of theirs
   are.
+- If any reading to repeat has a range, one line under that table says that a likely error assumes
+  one bad reading.
 - The readings on the most failed loops come first, and each set of loops is listed shortest first.
 - Unchecked readings don't change the exit code.
 - Copied rows are listed after the unchecked readings, in file order, and only if there are any.

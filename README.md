@@ -42,6 +42,7 @@ A loop fails if it misses zero by more than 12 mm times the square root of its l
       11  B3    B4  rise is 4.21 to 11.79 mm too low   S1
       12  A3    B3  rise is 4.21 to 8.62 mm too low    S1
       13  A4    B4  rise is 4.21 to 11.79 mm too high  S1
+    A likely error assumes one bad reading. If the repeats agree, level their failed loops again.
 
 Any one of those errors would explain the failure. [examples/site.txt](examples/site.txt) has the
 whole report, where a route such as `A4 (10) A3` goes from A4 to A3 by the reading on line 10.
@@ -86,6 +87,7 @@ what's said here.
 - The report's tables are given just those readings, each with its own line and marks, and each loop
   with its verdict. "Too high" and "too low" are worded the right way round. The proof stops at the
   cells: the other cells, and laying them out as text, are only tested.
+- If any reading is given a range, that list ends with the warning that it assumes one bad reading.
 - Once there's a report, the command prints just that, and exits with 1 if a short loop fails and 0
   if none does, or with 3 if the write failed. A survey that can't be read exits with 2, and wrong
   loops from C with 4, with no report.

@@ -10,6 +10,7 @@ line  from  to  likely error                       failed loops
   11  B3    B4  rise is 4.21 to 11.79 mm too low   S1
   12  A3    B3  rise is 4.21 to 8.62 mm too low    S1
   13  A4    B4  rise is 4.21 to 11.79 mm too high  S1
+A likely error assumes one bad reading. If the repeats agree, level their failed loops again.
 
 Unchecked readings, which lie on no loop: 1
 line  from  to

@@ -119,6 +119,7 @@ fn repeats_section(survey: Survey, suspects: [Suspect], tree: [Closure]) -> Text
   }
 
   var text = section("Readings to repeat", rows, [:right])
+  if suspects.any(suspect => suspect.error is not none) { text.add(one_bad_reading) }
   if suspects.is_empty() and failed_count(tree) > 0 {
     text.add("No short loop fails, but small errors add up along a tree loop. Check the level.\n")
   }
