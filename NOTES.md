@@ -1,18 +1,7 @@
 # Notes
 
 ## Open questions
-- **Where is the old C module?** SPEC.md speaks of one, but none was supplied. src/tree_loops.c is
-  written from its description, with a breadth-first tree. The real one can take its place behind
-  the same port, since its answers are checked before they're used.
-- **What misclosure is too much?** SPEC.md doesn't say. A loop is allowed 12 mm times the square
-  root of its length in km, a usual figure for site levelling, and `--tolerance` changes the 12.
-- **What makes a loop short?** This takes it to be the distance levelled, and not the number of
-  readings, since the allowance grows with distance.
-- **Should exit code 0 mean that all is well?** It only means that no short loop fails. It's also
-  given when a tree loop fails, when every reading is unchecked, and for a file with just a header.
-  The report says so each time, but a script wouldn't see it. Those could have a code of their own.
-- **Should every tree loop be printed, however large the report?** SPEC.md asks for both sets, so
-  they are, at the cost that README.md gives. An option could leave out their routes.
+None.
 
 ## Rules that must always hold
 1. Every loop closes on its starting mark, and uses no reading twice.
@@ -28,6 +17,8 @@
    unless the file is refused.
 
 ## Other rules
+- A loop is as short as the distance levelled around it, however many readings it has.
+- The old loops come from a breadth-first tree. src/tree_loops.c stands in for the old C module.
 - Only the short loops decide what to repeat, and the exit code. If tree loops fail and no short
   loop does, the report says so and names no reading.
 - Failed loops that share readings are taken together. If an error in one reading could explain them

@@ -48,7 +48,8 @@ Any one of those errors would explain the failure. [examples/site.txt](examples/
 whole report, where a route such as `A4 (10) A3` goes from A4 to A3 by the reading on line 10.
 
 The exit code is 0 if there's nothing to repeat, 1 if there is, 2 for bad input, 3 if the report
-couldn't be written, and 4 if the C module's loops are wrong.
+couldn't be written, and 4 if the C module's loops are wrong. Even with 0, readings may still be
+unchecked, or a tree loop may fail. It means only that there's nothing to repeat.
 
 A square grid of 20,000 readings takes about a second and 100 MB, and one of 135,000 about 30 s and
 1.6 GB. A long, narrow survey costs more, since its tree loops are long and all are printed. Two
