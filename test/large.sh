@@ -36,3 +36,10 @@ awk 'BEGIN {
   for (i = 0; i < 100000; i++) print i "," (i + 1) % 100000 ",100000,1000000"
 }' > survey.csv
 expect_report 1 '^Short loops \(new\) +1 +100000000000 +100000000000 +1$' '^Readings to repeat: 100000$'
+
+# The same survey, with every reading pasted again at its end.
+mv out once
+tail -n +2 survey.csv > readings
+cat readings >> survey.csv
+expect_report 1 '^Copied rows, which are left out: 100000$' '^200001 +99999 +0 +100001$'
+sed '/^Copied rows/,/^$/d' out | cmp - once
