@@ -29,9 +29,9 @@ None.
 - The readings on the most failed loops come first, and each set of loops is listed shortest first.
 - Unchecked readings don't change the exit code.
 - Copied rows are listed after the unchecked readings, in file order, and only if there are any.
-- Two readings between the same marks make a loop, and so does one from a mark to itself. A survey
-  may be in several unconnected parts. No mark has a known height, so a line between two benchmarks
-  is unchecked unless their published difference is added as a reading.
+- Two readings between the same marks make a loop, unless one is a copy, and so does one from a mark
+  to itself. A survey may be in several unconnected parts. No mark has a known height, so a line
+  between two benchmarks is unchecked unless their published difference is added as a reading.
 - Spaces around a cell are dropped, even no-break and zero-width ones.
 - Capitals are matched by Unicode's full case folding, which takes ß for ss, so `Straße` clashes
   with `STRASSE` and with `Strasse`. Turkish capitals count too, so `KIR` clashes with `kir` and

@@ -89,6 +89,7 @@ what's said here.
   with its verdict. "Too high" and "too low" are worded the right way round. The proof stops at the
   cells: the other cells, and laying them out as text, are only tested.
 - If any reading is given a range, that list ends with the warning that it assumes one bad reading.
+  Its wording, and that it appears nowhere else, are only tested.
 - Once there's a report, the command prints just that, and exits with 1 if a short loop fails and 0
   if none does, or with 3 if the write failed. A survey that can't be read exits with 2, and wrong
   loops from C with 4, with no report.
