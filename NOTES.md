@@ -13,31 +13,50 @@ None.
 6. If one bad reading is all that makes short loops fail, I'm told to repeat that reading.
 7. No report has two marks whose names differ only in capitals or in how an accent is stored.
 8. Pasting any of a file's readings again at its end changes nothing but the list of copied rows.
-9. Below the header, every row that isn't blank is either used as a reading or listed as a copy,
-   unless the file is refused.
+9. Below the survey's header, every row that isn't blank is either used as a reading or listed as a
+   copy, unless the file is refused.
+10. If one wrong benchmark height is all that makes short loops fail, I'm told to check that
+    benchmark.
+11. No height is given while a short loop fails, and none that rests on an unchecked reading is
+    called adjusted.
+12. If the readings and any benchmarks are perfect, no loop fails, and every height given is exact.
 
 ## Other rules
 - A loop is as short as the distance levelled around it, however many readings it has.
-- The old loops come from a breadth-first tree. src/tree_loops.c stands in for the old C module.
+- In both sets, a loop may step from one benchmark to another by their known heights. The step adds
+  no length, and isn't counted as a reading. Such a route starts at whichever of its two benchmarks
+  comes first in their file, and ends with the step.
+- The old loops come from a breadth-first tree, which grows from all the benchmarks at once, in
+  their file's order. src/tree_loops.c stands in for the old C module.
 - Only the short loops decide what to repeat, and the exit code. If tree loops fail and no short
   loop does, the report says so and names no reading.
 - Failed loops that share readings are taken together. If an error in one reading could explain them
   all without failing a loop that passed, just such readings are listed. Otherwise all of theirs
   are.
-- If any reading to repeat has a range, one line under that table says that a likely error assumes
+- A benchmark's height is judged as a reading is, as if it lay on every loop that steps to or from
+  it. So failed loops that step at the same benchmark are taken together too. Benchmarks to check
+  are listed after the readings to repeat, and only if there are any.
+- One line, under the last of those two tables that has a range, says that a likely error assumes
   one bad reading.
-- The readings on the most failed loops come first, and each set of loops is listed shortest first.
+- In each, those on the most failed loops come first, and then they go by line. Each set of loops is
+  listed shortest first.
 - Unchecked readings don't change the exit code.
 - Copied rows are listed after the unchecked readings, in file order, and only if there are any.
+- Benchmarks that no reading touches are listed next, in the same way, and change nothing else.
+- Heights come next, whenever `--benchmarks` is given, even if no benchmark is in the survey. Marks
+  are in order of first appearance in the survey.
 - Two readings between the same marks make a loop, unless one is a copy, and so does one from a mark
-  to itself. A survey may be in several unconnected parts. No mark has a known height, so a line
-  between two benchmarks is unchecked unless their published difference is added as a reading.
+  to itself. A survey may be in several unconnected parts.
+- The benchmarks' file is read by the survey's rules, and a height has a rise's limits. A mark
+  that's given twice there is refused, even with the same height, or if no reading touches it. The
+  rules on accents and capitals hold across both files, and the survey's spelling is printed. If
+  both files have faults, the survey's is given.
 - Spaces around a cell are dropped, even no-break and zero-width ones.
 - Capitals are matched by Unicode's full case folding, which takes ß for ss, so `Straße` clashes
   with `STRASSE` and with `Strasse`. Turkish capitals count too, so `KIR` clashes with `kir` and
   with `kır`, though those are two marks. Of several clashes, the first met is given, reading each
   row's `from` before its `to`.
-- Column names may be in any case and order, and only the four that are read have to be unique.
+- Column names may be in any case and order, and only those that are read have to be unique.
   Blank rows are skipped, even above the header, and every other row has as many cells as the
   header. The header alone decides whether commas, semicolons, tabs or bars separate the cells.
 - A cell in quotes may take several lines, unless that hides a line that looks like a reading, as
