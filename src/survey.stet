@@ -12,7 +12,7 @@ pub type Distance = Decimal(3)
 pub type Rise = Height where -100_000 <= it <= 100_000, "must be from -100000 to 100000 m"
 pub type Length = Distance where 0 < it <= 1_000_000, "must be above 0 and at most 1000000 m"
 
-type MarkName = Text where not it.is_empty(), "can't be blank"
+pub type MarkName = Text where not it.is_empty(), "can't be blank"
 
 // Mark `to` was found to be `rise` above mark `from`. Its line in the file is a reading's name.
 pub data Reading { line: Size, from: Size, to: Size, rise: Rise, length: Length }
@@ -20,10 +20,24 @@ pub data Reading { line: Size, from: Size, to: Size, rise: Rise, length: Length 
 // A row that's left out, since it says just what the reading `original` does.
 pub data CopiedRow { line: Size, original: Size }
 
+// A mark whose height is known. Its line is in the benchmarks' own file.
+pub data Benchmark { line: Size, mark: Size, height: Rise }
+
+// A benchmark that no reading touches, and so may be mistyped.
+pub data AbsentBenchmark { line: Size, name: Text }
+
 // Other modules refer to marks and readings by their positions in these lists.
-pub data Survey { marks: List<Text>, readings: List<Reading>, copies: List<CopiedRow> }
+pub data Survey {
+  marks: List<Text>,
+  readings: List<Reading>,
+  copies: List<CopiedRow>,
+  is_tied: Bool = false,  // a file of benchmarks was given, though it may have none
+  benchmarks: List<Benchmark> = [],
+  absent: List<AbsentBenchmark> = [],
+}
   where readings.all(reading => reading.from < marks.size and reading.to < marks.size)
     and copies.all(copied => copied.original < readings.size)
+    and benchmarks.all(benchmark => benchmark.mark < marks.size)
 
 data Row { from: MarkName, to: MarkName, rise: Rise, length: Length }
 
