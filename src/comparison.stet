@@ -12,13 +12,13 @@ pub type Comparison {
   pub readonly tree: List<Loop>,
   pub readonly short: List<Loop>,
 }
-  // Both sets are made of this survey's readings.
-  claim every found in @tree { is_loop_of(@survey.readings, found) }
-  claim every found in @short { is_loop_of(@survey.readings, found) }
+  // Both sets are made of this survey's readings and benchmarks.
+  claim every found in @tree { is_loop_of(@survey.links(), found) }
+  claim every found in @short { is_loop_of(@survey.links(), found) }
   // No loop can be made from the others in its set.
   claim are_independent(@tree), are_independent(@short)
   // Every loop in the survey can be made from either set.
-  claim makes_every_loop(@survey.readings, @tree), makes_every_loop(@survey.readings, @short)
+  claim makes_every_loop(@survey.links(), @tree), makes_every_loop(@survey.links(), @short)
   // They have the same number of loops, and the new total length is never greater.
   claim @short.size == @tree.size
   claim @short.sum(found => found.length.units) <= @tree.sum(found => found.length.units)
@@ -46,16 +46,21 @@ pub fn Comparison.of(take survey: Survey) -> Comparison {
 fn full_set(survey: Survey, routes: [Route]) -> List<Loop> {
   claim if succeeds { result.size == spanning.closing_readings(survey).size }
   claim if succeeds {
-    are_independent(result) and makes_every_loop(survey.readings, result)
+    are_independent(result) and makes_every_loop(survey.links(), result)
   }
 
   claim if succeeds {
-    every found in result { is_loop_of(survey.readings, found) }
+    every found in result { is_loop_of(survey.links(), found) }
   }
 
   var walked = List<Loop>()
   for route in routes {
-    walked.push(Loop.walk(survey, route) else fail Fault.not_a_loop)
+    var found = Loop.walk(survey, route) else fail Fault.not_a_loop
+    if found.route_ending_with_step(survey) is some(turned) {
+      found = Loop.walk(survey, turned) else panic("a loop closes from any of its marks")
+    }
+
+    walked.push(found)
   }
 
   walked.sort_by(found => (found.length, found.readings().min() else 0))
@@ -63,7 +68,7 @@ fn full_set(survey: Survey, routes: [Route]) -> List<Loop> {
   closing = spanning.closing_readings(survey)
   if walked.size != closing.size { fail Fault.wrong_count }
   ends = elimination.last_readings(walked) else fail Fault.not_independent
-  proof spanning.enough_make_every_loop(survey.readings, closing, walked, ends)
+  proof spanning.enough_make_every_loop(survey.links(), closing, walked, ends)
   walked
 }
 
@@ -73,23 +78,23 @@ pub fn total_length(set: [Loop]) -> Distance {
   set.sum(found => found.length)
 }
 
-// The readings that no loop checks, in order.
+// The links that no loop checks, in order.
 pub fn Comparison.unchecked(self) -> List<Size> {
-  claim every reading in 0..@survey.readings.size {
+  claim every reading in 0..@survey.links().size {
     result.has(reading) == not loops.any_has(@short, reading)
   }
 
   // That's on no loop that could be walked at all, and not just on none that was chosen.
-  claim every reading in 0..@survey.readings.size {
-    result.has(reading) == not loops.is_on_some_loop(@survey.readings, reading)
+  claim every reading in 0..@survey.links().size {
+    result.has(reading) == not loops.is_on_some_loop(@survey.links(), reading)
   }
 
   claim every at, reading in result {
-    reading < @survey.readings.size and (at == 0 or result[at - 1] < reading)
+    reading < @survey.links().size and (at == 0 or result[at - 1] < reading)
   }
 
-  prove every reading in 0..@survey.readings.size {
-    loops.any_has(@short, reading) == loops.is_on_some_loop(@survey.readings, reading)
+  prove every reading in 0..@survey.links().size {
+    loops.any_has(@short, reading) == loops.is_on_some_loop(@survey.links(), reading)
   } by {
     prove every chosen: Choice {
       if combinations.combination_has(@short, chosen, reading) { loops.any_has(@short, reading) }
@@ -100,7 +105,7 @@ pub fn Comparison.unchecked(self) -> List<Size> {
 
   checked = loops.readings_on(@short)
   var unchecked = List<Size>()
-  for reading in 0..@survey.readings.size {
+  for reading in 0..@survey.links().size {
     invariant every n: Size { unchecked.has(n) == (n < reading and not checked.has(n)) }
 
     if not checked.has(reading) { unchecked.push(reading) }

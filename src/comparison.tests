@@ -1,4 +1,7 @@
+import random
+import ./benchmarks
 import ./samples { Sketch }
+import ./sites
 import ./tree_loops { TreeLoops }
 
 // Two triangles, and the bridge C-D between them.
@@ -55,4 +58,43 @@ test "a loop that's the sum of two others isn't independent" {
     Route { start: 0, readings: [0, 2] },
   ]) fails :not_independent
   expect full_set(survey, [first, second, Route { start: 0, readings: [0, 3] }]).size == 3
+}
+
+// A line BM1-A-BM2-B-BM3, with a spur, and a part that's joined to none of it.
+fn tied_line(known: Str) -> Comparison {
+  rows = "BM1,A,0,10\nA,BM2,0,10\nB,BM2,0,20\nB,BM3,0,20\nB,TANK,0,5\nBM4,GATE,0,5"
+  Comparison.of(benchmarks.tie(Survey.read("from,to,rise,length\n{rows}"), "mark,height\n{known}"))
+}
+
+test "each benchmark after the first in a part adds a loop, and its readings are checked" {
+  expect tied_line("BM1,0\nBM4,0").short.is_empty()
+
+  compared = tied_line("BM1,0\nBM2,0\nBM3,0\nBM4,0")
+  expect compared.short.map(found => found.length) == [20, 40]
+  expect compared.unchecked() == [4, 5, 9]  // the spur, the other part, and its only benchmark
+}
+
+test "a route starts at the benchmark that's first in their file, and ends with the step" {
+  compared = tied_line("BM3,7\nBM1,1\nBM2,3")
+  for set in [compared.short, compared.tree] {
+    expect set.map(found => (found.readings(), found.misclosure))
+      == [([0, 1, 8, 7], -2), ([3, 2, 8, 6], 4)]
+  }
+}
+
+test "with benchmarks, the short set is as short as by Horton's method" (seed: u64) {
+  set_time_limit(120s)
+  var rng = random.new(seed)
+  mark_count = rng.below(61)
+  var survey = sites.survey_of(sites.draw(edit rng, mark_count))
+  survey.benchmarks = sites.choose_benchmarks(edit rng, survey.marks.size)
+
+  expect Comparison.of(survey).short.map(found => found.length) == sites.shortest_lengths(survey)
+}
+
+test "the same holds where loops are small and often tie" (sketch: Sketch, seed: u64) {
+  var rng = random.new(seed), survey = samples.survey_of(sketch)
+  survey.benchmarks = sites.choose_benchmarks(edit rng, survey.marks.size)
+
+  expect Comparison.of(survey).short.map(found => found.length) == sites.shortest_lengths(survey)
 }

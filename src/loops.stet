@@ -1,4 +1,5 @@
 // A loop of readings. Whatever proposes one, it only becomes a Loop by being walked here.
+// A reading's number is its position in `Survey.links`, so it may stand for a benchmark's height.
 import ./survey { Distance, Height, Reading, Survey }
 
 // A proposed loop: the mark to start from, and the readings to follow in turn.
@@ -56,18 +57,18 @@ pub spec fn is_loop_of(readings: [Reading], found: Loop) -> Bool {
 
 // Returns none if the route is empty, breaks off, repeats a reading or doesn't come back.
 pub fn Loop.walk(survey: Survey, route: Route) -> Loop? {
-  claim if result is some(found) { is_loop_of(survey.readings, found) }
+  claim if result is some(found) { is_loop_of(survey.links(), found) }
 
   var legs = List<Leg>(), used = Set<Size>(), at = route.start
   var length: Distance = 0, misclosure: Height = 0
   for number in route.readings {
     invariant legs.is_empty() or (legs[0].from == route.start and legs[legs.size - 1].to == at)
     invariant not legs.is_empty() or at == route.start
-    invariant every leg in legs { used.has(leg.reading) and is_leg_of(survey.readings, leg) }
-    invariant length.units == legs.sum(leg => length_along(survey.readings, leg))
-    invariant misclosure.units == legs.sum(leg => rise_along(survey.readings, leg))
+    invariant every leg in legs { used.has(leg.reading) and is_leg_of(survey.links(), leg) }
+    invariant length.units == legs.sum(leg => length_along(survey.links(), leg))
+    invariant misclosure.units == legs.sum(leg => rise_along(survey.links(), leg))
 
-    reading = try survey.readings.get(number)
+    reading = try survey.link(number)
     is_forward = reading.from == at
     if not is_forward and reading.to != at { return none }
     if not used.add(number) { return none }
@@ -81,6 +82,20 @@ pub fn Loop.walk(survey: Survey, route: Route) -> Loop? {
 
   if legs.is_empty() or at != route.start { return none }
   Loop { legs, length, misclosure }
+}
+
+// If the loop steps between benchmarks, this is its route from whichever comes first in their file,
+// round to the step.
+pub fn Loop.route_ending_with_step(self, survey: Survey) -> Route? {
+  readings = @readings()
+  first = try readings.filter(number => survey.is_benchmark_link(number)).min()
+  at = readings.find(first) else panic("it's one of them")
+  leg = @legs[at]
+  if leg.is_forward {
+    Route { start: leg.to, readings: readings[at + 1..] + readings[..at + 1] }
+  } else {
+    Route { start: leg.from, readings: (readings[at..] + readings[..at]).reversed() }
+  }
 }
 
 pub fn Loop.readings(self) -> List<Size> { @legs.map(leg => leg.reading) }

@@ -32,21 +32,24 @@ pub fn find(survey: Survey) -> List<Route> {
 type Finder {
   survey: read Survey,
   network: Network,
-  millimetres: List<u32>,  // each reading's length
+  millimetres: List<u32>,  // each link's length
   search: Search,          // kept between searches, so that each costs only as much as it visits
 }
 
 fn Finder.new(survey: Survey) -> Finder {
-  ends = survey.readings.map(reading => (Int(reading.from), Int(reading.to)))
+  links = survey.links()
+  ends = links.map(link => (Int(link.from), Int(link.to)))
+  count = survey.datum() + 1
   Finder {
     survey,
-    network: Network.undirected(survey.marks.size, ends) else panic("a survey is under 2^30 lines"),
-    millimetres: survey.readings.map(reading => u32(reading.length.units)),
-    search: Search.new(2 * survey.marks.size),
+    network: Network.undirected(count, ends) else panic("a survey is under 2^30 lines"),
+    millimetres: links.map(link => u32(link.length.units)),
+    search: Search.new(2 * count),
   }
 }
 
-// Every loop uses some reading outside a spanning tree, so each of those starts a witness.
+// Every loop uses some reading outside a spanning tree, so each of those starts a witness. The
+// benchmarks' links have no length, so they're all in this tree, and never in a witness.
 fn Finder.first_witnesses(self) -> List<ReadingSet> {
   var is_in_tree = List.filled(@millimetres.size, false)
   for reading in @network.minimum_spanning_tree(@millimetres) { is_in_tree[reading] = true }
@@ -77,26 +80,34 @@ fn Finder.shortest_odd_loop(edit self, witness: ReadingSet) -> Route {
 // Searches two copies of the survey, in which the witness's readings cross from one copy to the
 // other. Paths to both copies of a mark then join into a closed walk that's odd. The search only
 // has to go half the walk's length, since the two paths leave the start in opposite directions.
+//
+// It never goes on from the datum, which would visit every benchmark for each loop. So the paths of
+// a loop with a step have to meet at the datum, and one of them may be more than half of it.
 fn Finder.odd_walk_from(
   edit self,
   start: Size,
   witness: ReadingSet,
   shorter_than: Int,
 ) -> (Route, Int)? {
-  var meeting: Size? = none, best_length = shorter_than
+  var meeting: Size? = none, best_length = shorter_than, to_datum: Int? = none
 
   // allow(slow-guard): the list that's checked has one item.
   @search.start([Step { to: node(start, is_odd: false), cost: 0 }])
-  while @search.next() is some((at, length)) and 2 * length < best_length {
+  while @search.next() is some((at, length)) and length + (to_datum else length) < best_length {
     mark = at / 2
     is_odd = at % 2 == 1
-    neighbors = @network.successors(mark)
-    for i, reading in @network.out_edges(mark) {
-      to = node(neighbors[i], is_odd: is_odd != witness.has(reading))
-      _ = @search.relax(Step { to, cost: @millimetres[reading], edge: reading })
+    if mark == @survey.datum() {
+      to_datum = to_datum else length
+    } else {
+      neighbors = @network.successors(mark)
+      for i, reading in @network.out_edges(mark) {
+        to = node(neighbors[i], is_odd: is_odd != witness.has(reading))
+        _ = @search.relax(Step { to, cost: @millimetres[reading], edge: reading })
+      }
     }
 
     // This follows the steps above, since a reading from a mark to itself reaches the other copy.
+    // Two paths that reach the datum by one benchmark have met there first, and a tie keeps that.
     if @search.paths.cost(node(mark, not is_odd)) is some(back) and length + back < best_length {
       meeting = mark
       best_length = length + back

@@ -1,6 +1,6 @@
 // Drawn sites of ordinary size, and a model that finds their shortest loops by Horton's method.
 import random
-import ./survey { Distance, Height, Length, Reading, Rise, Survey }
+import ./survey { Benchmark, Distance, Height, Length, Reading, Rise, Survey }
 
 // A row of a survey's file.
 pub data Row { from: Text, to: Text, rise: Rise, length: Length }
@@ -176,6 +176,14 @@ pub fn survey_of(rows: [Row]) -> Survey {
   Survey { marks, readings, copies: [] }
 }
 
+// Usually a few of the marks, but sometimes most or all, in any order. Every height is zero.
+pub fn choose_benchmarks(edit rng: random.Rng, mark_count: Size) -> List<Benchmark> {
+  var marks = List.filled_by(mark_count, mark => Size(mark))
+  rng.shuffle(edit marks)
+  most = if rng.below(4) == 0 { mark_count } else { min(mark_count, 5) }
+  List.filled_by(rng.below(most + 1), at => Benchmark { line: at + 2, mark: marks[at], height: 0 })
+}
+
 // The model keeps a set of readings as bits, which is room for a site of 128 marks.
 type Bits = [u64; 8]
 
@@ -198,7 +206,16 @@ data Way { readings: Bits, length: Distance }
 //
 // Horton showed that it's enough to try the loops that go out from some mark by a shortest way,
 // along one reading, and back by a shortest way. Each is kept if shorter ones can't make it.
-pub fn shortest_lengths(survey: Survey) -> List<Distance> {
+//
+// Stepping between benchmarks costs nothing, so here they're all made one mark.
+pub fn shortest_lengths(take survey: Survey) -> List<Distance> {
+  known = survey.benchmarks.map(benchmark => benchmark.mark)
+  survey.readings = survey.readings.map(reading => Reading {
+    ..reading,
+    from: if known.has(reading.from) { known[0] } else { reading.from },
+    to: if known.has(reading.to) { known[0] } else { reading.to },
+  })
+
   var candidates = Map<Bits, Distance>()
   for start in 0..survey.marks.size {
     ways = shortest_ways(survey, start)

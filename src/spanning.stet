@@ -24,17 +24,16 @@ pub spec fn joins_two_parts(readings: [Reading], n: Int) -> Bool {
 
 // Each reading in turn either joins two parts of the survey, or closes one more independent loop.
 pub fn closing_readings(survey: Survey) -> List<Size> {
-  claim every n in 0..survey.readings.size { result.has(n) or joins_two_parts(survey.readings, n) }
+  claim every n in 0..survey.links().size { result.has(n) or joins_two_parts(survey.links(), n) }
 
-  var joined = Parts(survey.marks.size), closing = List<Size>()
-  for at, reading in survey.readings {
-    invariant every done in survey.readings[..at] {
-      joined.labels[done.from] == joined.labels[done.to]
-    }
+  links = survey.links()
+  var joined = Parts(survey.datum() + 1), closing = List<Size>()
+  for at, reading in links {
+    invariant every done in links[..at] { joined.labels[done.from] == joined.labels[done.to] }
 
     spec inside = marks_labelled(joined.labels, joined.labels[reading.from])
     if joined.join(reading.from, reading.to) {
-      prove is_first_across(survey.readings, at, inside)
+      prove is_first_across(links, at, inside)
     } else {
       closing.push(at)
     }

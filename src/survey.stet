@@ -15,7 +15,10 @@ pub type Length = Distance where 0 < it <= 1_000_000, "must be above 0 and at mo
 pub type MarkName = Text where not it.is_empty(), "can't be blank"
 
 // Mark `to` was found to be `rise` above mark `from`. Its line in the file is a reading's name.
-pub data Reading { line: Size, from: Size, to: Size, rise: Rise, length: Length }
+pub data Reading { line: Size, from: Size, to: Size, rise: Rise, length: LinkLength }
+
+// Only the link to a benchmark has no length.
+type LinkLength = Distance where 0 <= it <= 1_000_000
 
 // A row that's left out, since it says just what the reading `original` does.
 pub data CopiedRow { line: Size, original: Size }
@@ -36,8 +39,33 @@ pub data Survey {
   absent: List<AbsentBenchmark> = [],
 }
   where readings.all(reading => reading.from < marks.size and reading.to < marks.size)
+    and readings.all(reading => reading.length > 0)
     and copies.all(copied => copied.original < readings.size)
     and benchmarks.all(benchmark => benchmark.mark < marks.size)
+
+// The level that heights are measured from. It's numbered as one more mark, and is never printed.
+pub fn Survey.datum(self) -> Size { @marks.size }
+
+// All that a loop may follow: the readings, and then each benchmark's height as a reading up from
+// the datum, with no length. A loop steps between two benchmarks by going down one such link and up
+// the other. So the modules that walk and judge loops take every link for a reading.
+pub fn Survey.links(self) -> List<Reading> {
+  @readings + @benchmarks.map(benchmark => benchmark.link_from(@datum()))
+}
+
+pub fn Survey.link(self, number: Size) -> Reading? {
+  claim result == @links().get(number)
+
+  if number < @readings.size { return @readings[number] }
+  benchmark = try @benchmarks.get(number - @readings.size)
+  benchmark.link_from(@datum())
+}
+
+pub fn Survey.is_benchmark_link(self, number: Size) -> Bool { number >= @readings.size }
+
+fn Benchmark.link_from(self, datum: Size) -> Reading {
+  Reading { line: @line, from: datum, to: @mark, rise: @height, length: 0 }
+}
 
 data Row { from: MarkName, to: MarkName, rise: Rise, length: Length }
 
@@ -68,7 +96,7 @@ pub fn Survey.read(text: Str) -> Survey {
 
   var sheet = sheets.open<Row>(text, numbers: ["rise", "length"])
   var marks = Marks.new(), readings = List<Reading>(), copies = List<CopiedRow>()
-  var originals = Map<(Size, Size, Rise, Length), Size>()
+  var originals = Map<(Size, Size, Rise, LinkLength), Size>()
   while sheet.next() is some(row) {
     invariant readings.size + copies.size == Sheet.next.calls.size
     invariant every at, reading in readings {
@@ -78,7 +106,7 @@ pub fn Survey.read(text: Str) -> Survey {
     line = sheet.line()
     from = marks.number(row.from, line)
     to = marks.number(row.to, line)
-    key = (from, to, row.rise, row.length)
+    key: (Size, Size, Rise, LinkLength) = (from, to, row.rise, row.length)
     if originals.get(key) is some(original) {
       copies.push(CopiedRow { line, original })
     } else {

@@ -188,8 +188,8 @@ test "wherever stray quotes fall, a file is refused or each line is a reading or
   copies =
     survey.copies.map(copied => Reading { ..survey.readings[copied.original], line: copied.line })
   found = (survey.readings + copies).sorted_by(reading => reading.line)
-  expect found.map(reading => (Int(reading.line), reading.rise, reading.length))
-    == List.filled_by(rows.size, at => (at + 2, rows[at].rise, rows[at].length))
+  expect found.map(reading => (Int(reading.line), reading.rise, reading.length.units))
+    == List.filled_by(rows.size, at => (at + 2, rows[at].rise, rows[at].length.units))
 }
 
 test "a point between semicolons is refused, since 1.500 may mean 1500" {

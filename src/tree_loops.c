@@ -57,7 +57,7 @@ static Route close_loop(const Mark *marks, const Ends *ends, int64_t reading, in
   return route;
 }
 
-static RouteList tree_loops_from_tree(int64_t mark_count, EndsList readings) {
+static RouteList tree_loops_from_tree(int64_t mark_count, int64_t first_root, EndsList readings) {
   const Ends *ends = readings.data;
   int64_t reading_count = (int64_t)readings.size;
   Mark *marks = stet_allocate(mark_count * sizeof *marks);
@@ -68,6 +68,7 @@ static RouteList tree_loops_from_tree(int64_t mark_count, EndsList readings) {
     stet_push(&marks[ends[reading].to].readings, reading);
   }
 
+  grow_tree(marks, ends, first_root, scratch);
   for (int64_t root = 0; root < mark_count; root++) {
     if (!marks[root].is_reached) grow_tree(marks, ends, root, scratch);
   }

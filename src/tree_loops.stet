@@ -5,11 +5,12 @@ import ./survey { Survey }
 pub data Ends { from: Size, to: Size }
 
 pub port TreeLoops {
-  // Gives a route for each reading that isn't in the tree. Every end is less than `mark_count`.
-  from_tree(mark_count: Size, readings: [Ends]) readonly -> List<Route>
+  // Gives a route for each reading that isn't in the tree. Every mark is less than `mark_count`.
+  from_tree(mark_count: Size, first_root: Size, readings: [Ends]) readonly -> List<Route>
 }
 
+// A tree that grows from the datum reaches all the benchmarks at once, in their file's order.
 pub fn find(survey: Survey) -> List<Route> {
-  ends = survey.readings.map(reading => Ends { from: reading.from, to: reading.to })
-  TreeLoops.from_tree(survey.marks.size, ends)
+  ends = survey.links().map(link => Ends { from: link.from, to: link.to })
+  TreeLoops.from_tree(survey.datum() + 1, first_root: survey.datum(), readings: ends)
 }
