@@ -1,9 +1,10 @@
-// short-loops [--tolerance MM] [FILE]
+// short-loops [--tolerance MM] [--benchmarks FILE] [FILE]
 //
 // Reads a height survey, and prints a report on its loops.
 import cli
 import io
 import system
+import ./benchmarks
 import ./closures { Tolerance }
 import ./comparison { Comparison }
 import ./report { Report }
@@ -13,9 +14,12 @@ import ./survey { Survey }
 data Options {
   file: cli.File?,            // CSV with the columns from, to, rise and length, in metres
   tolerance: Tolerance = 12,  // allow each loop MM times the square root of its length in km
+  benchmarks: cli.File?,      // CSV with the columns mark and height, in metres
 }
 
-Options is cli.Cli { file as "FILE", tolerance as "--tolerance MM" }
+Options is cli.Cli {
+  file as "FILE", tolerance as "--tolerance MM", benchmarks as "--benchmarks FILE"
+}
 
 table Outcome     | exit_code: u8 {
   no_repeats      | 0
@@ -31,9 +35,22 @@ NotUtf8 is Shown {
   fn text(self) -> LogLine { "the survey isn't UTF-8 text, so save it as CSV UTF-8" }
 }
 
-fn read_survey(file: cli.File?) -> Survey {
+data BadBenchmarks { path: Text, fault: Text }
+
+BadBenchmarks is Shown {
+  fn text(self) -> LogLine { "{@path}: {system.unquoted_line(@fault)}" }
+}
+
+fn read_survey(file: cli.File?, benchmarks_file: cli.File?) -> Survey {
+  claim if succeeds { result.is_tied == (benchmarks_file is not none) }
+
   bytes = io.reader_or_stdin(file?.path()).read_all()
-  Survey.read(bytes.utf8() else fail NotUtf8 {})
+  survey = Survey.read(bytes.utf8() else fail NotUtf8 {})
+  known = benchmarks_file else return survey
+
+  // If this fails, its own message names the file.
+  text = io.read_text(known.path())
+  benchmarks.tie(survey, text) catch e { fail BadBenchmarks { path: known.text(), fault: "{e}" } }
 }
 
 fn stop(outcome: Outcome, message: Str) -> u8 {
@@ -43,7 +60,7 @@ fn stop(outcome: Outcome, message: Str) -> u8 {
 fn main() -> u8 {
   // The report is about the survey that was read, at the tolerance that was asked for.
   claim before Report.of(compared, tolerance) {
-    (any read_survey(_) returned survey { compared.survey == survey })
+    (any read_survey(_, _) returned survey { compared.survey == survey })
       and any cli.read<Options>(_, _, _, _, _) returned options { options.tolerance == tolerance }
   }
 
@@ -63,7 +80,7 @@ fn main() -> u8 {
   claim if result <= 1 { cli.read<Options> failed or Report.of returned _ }
 
   options = cli.read<Options>("short-loops") catch e { return cli.report(e) }
-  survey = read_survey(options.file) catch e { return stop(:bad_input, "{e}") }
+  survey = read_survey(options.file, options.benchmarks) catch e { return stop(:bad_input, "{e}") }
   compared = Comparison.of(survey) catch fault {
     return stop(:old_loops_wrong, "the C module's loops are wrong: {fault.message}")
   }

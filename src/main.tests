@@ -120,3 +120,139 @@ test "a drawn site's report reads back against its file" (seed: u64) with scenar
     expect run.exit_code == read_back.expect_true_report(run.stdout, file.rows_by_line, tolerance)
   })
 }
+
+const header = "from,to,rise,length\n"
+
+// The survey may come from a file or from standard input.
+fn expect_tied(known: Str, rows: Str, options: Str = "", exit_code: Int, report: Str) {
+  with_tool(() => {
+    write_file("known.csv", known)
+    write_file("site.csv", header + rows)
+    expected = CommandResult { exit_code, stdout: report }
+    expect run_command("--benchmarks known.csv {options} site.csv") == expected
+    expect run_command("--benchmarks known.csv {options}", input: header + rows) == expected
+  })
+}
+
+test "a blunder on a line between two benchmarks is found" with scenarios {
+  known = "mark,height\nBM1,512.000\nBM2,513.300\n"
+  rows = "BM1,A,1.2,300\nA,B,0.5,250\nB,BM2,-0.3,350\n"
+  expect_tied(known, rows, exit_code: 1, report: """
+    3 readings between 4 marks. A loop is allowed 12 mm x sqrt(km).
+
+                       loops  total m  longest m  failed
+    Short loops (new)      1      900        900       1
+    Tree loops (old)       1      900        900       1
+
+    Readings to repeat: 3
+    line  from  to   likely error                         failed loops
+       2  BM1   A    rise is 88.62 to 111.38 mm too high  S1
+       3  A     B    rise is 88.62 to 111.38 mm too high  S1
+       4  B     BM2  rise is 88.62 to 111.38 mm too high  S1
+
+    Benchmarks to check: 2
+    line  mark  likely error                           failed loops
+       2  BM1   height is 88.62 to 111.38 mm too high  S1
+       3  BM2   height is 88.62 to 111.38 mm too low   S1
+    A likely error assumes one bad reading. If the repeats agree, level their failed loops again.
+
+    Unchecked readings, which lie on no loop: none
+
+    Short loops (new): 1
+    loop  length m  off mm  allowed mm  result  route
+    S1         900  100.00       11.38  FAIL    BM1 (2) A (3) B (4) BM2 (known) BM1
+
+    Tree loops (old): 1
+    loop  length m  off mm  allowed mm  result  route
+    T1         900  100.00       11.38  FAIL    BM1 (2) A (3) B (4) BM2 (known) BM1
+
+    """)
+}
+
+test "a wrong benchmark exits with 1, though no reading is named" with scenarios {
+  known = "mark,height\nBM3,99.5\nBM2,101.53\nBM1,100\n"
+  rows = "BM1,A,0.8,120\nA,BM2,0.701,130\nBM2,B,-2.1,200\nB,BM3,0.098,160\n"
+  expect_tied(known, rows, exit_code: 1, report: """
+    4 readings between 5 marks. A loop is allowed 12 mm x sqrt(km).
+
+                       loops  total m  longest m  failed
+    Short loops (new)      2      610        360       2
+    Tree loops (old)       2      610        360       2
+
+    Readings to repeat: none
+
+    Benchmarks to check: 1
+    line  mark  likely error                          failed loops
+       3  BM2   height is 23.00 to 35.00 mm too high  S1 S2
+    A likely error assumes one bad reading. If the repeats agree, level their failed loops again.
+
+    Unchecked readings, which lie on no loop: none
+
+    Short loops (new): 2
+    loop  length m  off mm  allowed mm  result  route
+    S1         250   29.00        6.00  FAIL    BM2 (3) A (2) BM1 (known) BM2
+    S2         360  -28.00        7.20  FAIL    BM3 (5) B (4) BM2 (known) BM3
+
+    Tree loops (old): 2
+    loop  length m  off mm  allowed mm  result  route
+    T1         250   29.00        6.00  FAIL    BM2 (3) A (2) BM1 (known) BM2
+    T2         360  -28.00        7.20  FAIL    BM3 (5) B (4) BM2 (known) BM3
+
+    """)
+}
+
+test "a loop that passes clears its benchmarks" with scenarios {
+  known = "mark,height\nBM1,20\nBM2,21\n"
+  rows = "BM1,A,0.4,90\nA,BM2,0.601,160\nBM1,B,1.5,210\nBM2,B,0.46,280\n"
+  expect_tied(known, rows, options: "--tolerance 8", exit_code: 1, report: """
+    4 readings between 4 marks. A loop is allowed 8 mm x sqrt(km).
+
+                       loops  total m  longest m  failed
+    Short loops (new)      2      740        490       1
+    Tree loops (old)       2      740        490       1
+
+    Readings to repeat: 2
+    line  from  to  likely error                        failed loops
+       4  BM1   B   rise is 34.40 to 45.60 mm too high  S2
+       5  BM2   B   rise is 34.40 to 45.60 mm too low   S2
+    A likely error assumes one bad reading. If the repeats agree, level their failed loops again.
+
+    Unchecked readings, which lie on no loop: none
+
+    Short loops (new): 2
+    loop  length m  off mm  allowed mm  result  route
+    S1         250    1.00        4.00  ok      BM1 (2) A (3) BM2 (known) BM1
+    S2         490   40.00        5.60  FAIL    BM1 (4) B (5) BM2 (known) BM1
+
+    Tree loops (old): 2
+    loop  length m  off mm  allowed mm  result  route
+    T1         250    1.00        4.00  ok      BM1 (2) A (3) BM2 (known) BM1
+    T2         490   40.00        5.60  FAIL    BM1 (4) B (5) BM2 (known) BM1
+
+    """)
+}
+
+test "any fault in the benchmarks' file exits with 2, and names the file" with scenarios {
+  (rows, message) = each(
+    ("BM1,512.000\nBM2,513.300\nBM1,512.000\n", "the mark BM1 is given twice, on lines 2 and 4"),
+    (
+      "BM1,512.000\nbm2,513.300\n",
+      "the names BM2 on line 3 of the survey and bm2 on line 3 differ only in capitals",
+    ),
+    ("BM1,100001", "height: must be from -100000 to 100000 m, on line 2"),
+  )
+  with_tool(() => {
+    write_file("known.csv", "mark,height\n{rows}")
+    expect run_command("--benchmarks known.csv", input: "{header}BM1,A,1.2,300\nA,BM2,0.1,250\n")
+      == refused("\"known.csv\": {message}")
+  })
+}
+
+test "so does a file of benchmarks that can't be read" with scenarios {
+  with_tool(() => {
+    write_file("latin1.csv", concat(["mark,height\n", [0xd1], ",1\n"]))
+    expect run_command("--benchmarks latin1.csv triangle.csv")
+      == refused("\"latin1.csv\": it isn't UTF-8 text")
+    expect run_command("--benchmarks x triangle.csv") == refused("\"x\": no such file or folder")
+  })
+}

@@ -6,17 +6,18 @@ import ./comparison { Comparison }
 import ./loops { Loop }
 import ./survey { Distance, Height, Survey }
 
+// `has_repeats` is true if there's a reading to repeat or a benchmark to check.
 pub data Report { text: Text, has_repeats: Bool }
 
 pub fn Report.of(compared: Comparison, tolerance: Tolerance) -> Report {
-  // There's something to repeat just when a short loop fails, and never if the readings are
-  // perfect.
+  // There's something to repeat just when a short loop fails, and never if the readings and
+  // benchmarks are perfect.
   claim result.has_repeats == closures.any_misses(compared.short, tolerance)
   claim every heights: List<Int> {
-    if loops.is_perfect(compared.survey.readings, heights) { not result.has_repeats }
+    if loops.is_perfect(compared.survey.links(), heights) { not result.has_repeats }
   } by {
     prove every found in compared.short { found.misclosure == 0 } by {
-      loops.perfect_readings_add_to_zero(compared.survey.readings, heights, found)
+      loops.perfect_readings_add_to_zero(compared.survey.links(), heights, found)
     }
   }
 
@@ -26,6 +27,17 @@ pub fn Report.of(compared: Comparison, tolerance: Tolerance) -> Report {
       listed == found and closures.is_judged(judged, compared.short, tolerance)
     }
   }
+
+  // So do the benchmarks to check, and they're listed if there are any.
+  claim after blunders.suspects(_, _) returned found {
+    benchmarks_among(compared.survey, found).is_empty()
+      or any checks_section(_, listed) returned listing {
+        listed == benchmarks_among(compared.survey, found) and result.text.contains(listing)
+      }
+  }
+
+  // A lone blunder is looked for in every reading and every benchmark.
+  claim before blunders.suspects(_, count) { count == compared.survey.links().size }
 
   claim before loops_section(_, method, judged) {
     closures.is_judged(
@@ -40,6 +52,8 @@ pub fn Report.of(compared: Comparison, tolerance: Tolerance) -> Report {
   claim any unchecked_section returned listing { result.text.contains(listing) }
   claim compared.survey.copies.is_empty()
     or any copies_section returned listing { result.text.contains(listing) }
+  claim compared.survey.absent.is_empty()
+    or any absent_section returned listing { result.text.contains(listing) }
   claim every method: Method {
     any loops_section(_, shown, _) returned listing {
       shown == method and result.text.contains(listing)
@@ -49,14 +63,17 @@ pub fn Report.of(compared: Comparison, tolerance: Tolerance) -> Report {
   survey = compared.survey
   tree = closures.judge(compared.tree, tolerance)
   short = closures.judge(compared.short, tolerance)
-  suspects = blunders.suspects(short, survey.readings.size)
+  suspects = blunders.suspects(short, survey.links().size)
+  to_check = benchmarks_among(survey, suspects)
 
   var sections: List<Text> = [
     summary(survey, tolerance, tree, short),
     repeats_section(survey, suspects, tree),
-    unchecked_section(survey, compared.unchecked()),
   ]
+  if not to_check.is_empty() { sections.push(checks_section(survey, to_check)) }
+  sections.push(unchecked_section(survey, compared.unchecked()))
   if not survey.copies.is_empty() { sections.push(copies_section(survey)) }
+  if not survey.absent.is_empty() { sections.push(absent_section(survey)) }
   sections.push(loops_section(survey, :short, short))
   sections.push(loops_section(survey, :tree, tree))
 
@@ -95,31 +112,47 @@ fn failed_count(set: [Closure]) -> Size { set.count(closure => closure.is_failed
 const one_bad_reading =
   "A likely error assumes one bad reading. If the repeats agree, level their failed loops again.\n"
 
+fn readings_among(survey: Survey, suspects: [Suspect]) -> List<Suspect> {
+  suspects.filter(suspect => not survey.is_benchmark_link(suspect.reading))
+}
+
+fn benchmarks_among(survey: Survey, suspects: [Suspect]) -> List<Suspect> {
+  suspects.filter(suspect => survey.is_benchmark_link(suspect.reading))
+}
+
+fn has_range(suspects: [Suspect]) -> Bool { suspects.any(suspect => suspect.error is not none) }
+
 fn repeats_section(survey: Survey, suspects: [Suspect], tree: [Closure]) -> Text {
   proved require every suspect in suspects {
     if suspect.error is some(range) { 0 < range.low <= range.high or range.low <= range.high < 0 }
   }
 
   claim before section(_, rows, _) {
-    rows.size == suspects.size + 1 and every at, suspect in suspects {
+    listed = readings_among(survey, suspects)
+    rows.size == listed.size + 1 and every at, suspect in listed {
       names(survey, suspect.reading, rows[at + 1])
         and rows[at + 1].size == 5
         and says_which_way(suspect, rows[at + 1][3])
     }
   }
 
-  // No range is given without saying what it assumes.
-  claim if suspects.any(suspect => suspect.error is not none) { result.ends_with(one_bad_reading) }
+  // No range is given without saying what it assumes, here or under the benchmarks' ranges.
+  claim if has_range(suspects) and not has_range(benchmarks_among(survey, suspects)) {
+    result.ends_with(one_bad_reading)
+  }
 
   // The list of loops has no limit on its width, so it goes last, where it pads no other row.
   var rows: List<List<Text>> = [["line", "from", "to", "likely error", "failed loops"]]
-  for suspect in suspects {
-    failed = suspect.failed_loops.map(number => "{Method.short.prefix}{number}").join(" ")
-    rows.push(reading_cells(survey, suspect.reading) + [likely_error(suspect), failed])
+  for suspect in readings_among(survey, suspects) {
+    error = likely_error("rise", suspect)
+    rows.push(reading_cells(survey, suspect.reading) + [error, failed_loops(suspect)])
   }
 
   var text = section("Readings to repeat", rows, [:right])
-  if suspects.any(suspect => suspect.error is not none) { text.add(one_bad_reading) }
+  if has_range(suspects) and not has_range(benchmarks_among(survey, suspects)) {
+    text.add(one_bad_reading)
+  }
+
   if suspects.is_empty() and failed_count(tree) > 0 {
     text.add("No short loop fails, but small errors add up along a tree loop. Check the level.\n")
   }
@@ -127,14 +160,47 @@ fn repeats_section(survey: Survey, suspects: [Suspect], tree: [Closure]) -> Text
   text
 }
 
-// A rise is called too high just when it's lowering it that would close its loops.
+fn checks_section(survey: Survey, suspects: [Suspect]) -> Text {
+  proved require every suspect in suspects {
+    if suspect.error is some(range) { 0 < range.low <= range.high or range.low <= range.high < 0 }
+  }
+
+  claim before section(_, rows, _) {
+    rows.size == suspects.size + 1 and every at, suspect in suspects {
+      survey.benchmarks.get(suspect.reading - survey.readings.size) is some(benchmark)
+        and rows[at + 1].size == 4
+        and rows[at + 1][0].bytes == signed_decimal(benchmark.line)
+        and rows[at + 1][1] == survey.marks[benchmark.mark]
+        and says_which_way(suspect, rows[at + 1][2])
+    }
+  }
+
+  claim if has_range(suspects) { result.ends_with(one_bad_reading) }
+
+  var rows: List<List<Text>> = [["line", "mark", "likely error", "failed loops"]]
+  for suspect in suspects {
+    benchmark = survey.benchmarks[suspect.reading - survey.readings.size]
+    error = likely_error("height", suspect)
+    rows.push(["{benchmark.line}", survey.marks[benchmark.mark], error, failed_loops(suspect)])
+  }
+
+  var text = section("Benchmarks to check", rows, [:right])
+  if has_range(suspects) { text.add(one_bad_reading) }
+  text
+}
+
+fn failed_loops(suspect: Suspect) -> Text {
+  suspect.failed_loops.map(number => "{Method.short.prefix}{number}").join(" ")
+}
+
+// A rise or a height is called too high just when lowering it would close its loops.
 spec fn says_which_way(suspect: Suspect, cell: Str) -> Bool {
   cell.ends_with("too high") == (suspect.error is some(range) and range.low > 0 and range.high > 0)
     and cell.ends_with("too low")
       == (suspect.error is some(range) and range.low < 0 and range.high < 0)
 }
 
-fn likely_error(suspect: Suspect) -> Text {
+fn likely_error(quantity: Str, suspect: Suspect) -> Text {
   proved require if suspect.error is some(range) {
     0 < range.low <= range.high or range.low <= range.high < 0
   }
@@ -143,25 +209,29 @@ fn likely_error(suspect: Suspect) -> Text {
 
   range = suspect.error else return "unknown, as several may be wrong"
   if range.low > 0 {
-    "rise is {millimetres(range.low)} to {millimetres(range.high)} mm too high"
+    "{quantity} is {millimetres(range.low)} to {millimetres(range.high)} mm too high"
   } else {
-    "rise is {millimetres(-range.high)} to {millimetres(-range.low)} mm too low"
+    "{quantity} is {millimetres(-range.high)} to {millimetres(-range.low)} mm too low"
   }
 }
 
-fn unchecked_section(survey: Survey, unchecked: [Size]) -> Text {
+fn unchecked_section(survey: Survey, unchecked_links: [Size]) -> Text {
   // Just the readings on no loop at all are listed.
   proved require every reading in 0..survey.readings.size {
-    unchecked.has(reading) == not loops.is_on_some_loop(survey.readings, reading)
+    unchecked_links.has(reading) == not loops.is_on_some_loop(survey.links(), reading)
   }
 
   claim before section(_, rows, _) {
+    unchecked = unchecked_links.filter(link => link < survey.readings.size)
     rows.size == unchecked.size + 1
       and every at, reading in unchecked { names(survey, reading, rows[at + 1]) }
   }
 
   var rows: List<List<Text>> = [["line", "from", "to"]]
-  for reading in unchecked { rows.push(reading_cells(survey, reading)) }
+  for reading in unchecked_links.filter(link => not survey.is_benchmark_link(link)) {
+    rows.push(reading_cells(survey, reading))
+  }
+
   section("Unchecked readings, which lie on no loop", rows, [:right])
 }
 
@@ -182,6 +252,20 @@ fn copies_section(survey: Survey) -> Text {
   }
 
   section("Copied rows, which are left out", rows, [:right])
+}
+
+fn absent_section(survey: Survey) -> Text {
+  claim before section(_, rows, _) {
+    rows.size == survey.absent.size + 1 and every at, missing in survey.absent {
+      rows[at + 1].size == 2
+        and rows[at + 1][0].bytes == signed_decimal(missing.line)
+        and rows[at + 1][1] == missing.name
+    }
+  }
+
+  var rows: List<List<Text>> = [["line", "mark"]]
+  for missing in survey.absent { rows.push(["{missing.line}", missing.name]) }
+  section("Benchmarks not in the survey", rows, [:right])
 }
 
 // The row begins with the reading's line in the file, and its marks.
@@ -224,7 +308,9 @@ fn loops_section(survey: Survey, method: Method, set: [Closure]) -> Text {
 fn route(survey: Survey, path: Loop) -> Text {
   var text = copy survey.marks[path.legs[0].from]
   for leg in path.legs {
-    text.add(" ({survey.readings[leg.reading].line}) {survey.marks[leg.to]}")
+    if leg.to == survey.datum() { continue }
+    way = if leg.from == survey.datum() { "known" } else { "{survey.readings[leg.reading].line}" }
+    text.add(" ({way}) {survey.marks[leg.to]}")
   }
 
   text

@@ -1,4 +1,5 @@
 import random
+import ./benchmarks
 import ./sites
 
 fn report_on(rows: Str) -> Report {
@@ -131,4 +132,33 @@ test "a damaged file is refused or reported on" (position: u16, byte: u8?) {
   if byte is some(damage) { bytes[at] = damage } else { bytes.truncate(at) }
   survey = Survey.read(bytes.utf8() else return) catch _ { return }
   expect Report.of(Comparison.of(survey), 12).text.contains("Readings to repeat")
+}
+
+fn tied_report(known: Str, rows: Str) -> Text {
+  survey = benchmarks.tie(Survey.read("from,to,rise,length\n{rows}"), "mark,height\n{known}")
+  Report.of(Comparison.of(survey), 12).text
+}
+
+// A line with several errors, and far from it a loop with one.
+test "the warning stays under the readings if no benchmark has a range" {
+  text = tied_report("P,0\nQ,0", "P,Q,0.1,10\nP,Q,0.3,20\nX,X,0.1,30")
+  expect text.contains("""
+       3  P     Q   unknown, as several may be wrong     S2
+       4  X     X   rise is 97.93 to 102.07 mm too high  S3
+    {one_bad_reading}
+    Benchmarks to check: 2
+    line  mark  likely error                      failed loops
+       2  P     unknown, as several may be wrong  S1 S2
+       3  Q     unknown, as several may be wrong  S1 S2
+
+    Unchecked
+    """)
+}
+
+test "benchmarks that no reading touches are listed, and change nothing else" {
+  rows = "P,Q,0.1,10\nP,Q,0.1,10"
+  listed = "Benchmarks not in the survey: 2\nline  mark\n   2  Z\n   4  A\n\n"
+  text = tied_report("Z,9\nP,0\nA,9\nQ,0", rows)
+  expect text.contains("   3  P     Q   2\n\n{listed}")
+  expect text.replace(listed, "") == tied_report("\nP,0\n\nQ,0", rows)
 }
