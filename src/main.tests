@@ -158,6 +158,8 @@ test "a blunder on a line between two benchmarks is found" with scenarios {
 
     Unchecked readings, which lie on no loop: none
 
+    Heights: none, until every short loop passes
+
     Short loops (new): 1
     loop  length m  off mm  allowed mm  result  route
     S1         900  100.00       11.38  FAIL    BM1 (2) A (3) B (4) BM2 (known) BM1
@@ -187,6 +189,8 @@ test "a wrong benchmark exits with 1, though no reading is named" with scenarios
     A likely error assumes one bad reading. If the repeats agree, level their failed loops again.
 
     Unchecked readings, which lie on no loop: none
+
+    Heights: none, until every short loop passes
 
     Short loops (new): 2
     loop  length m  off mm  allowed mm  result  route
@@ -219,6 +223,8 @@ test "a loop that passes clears its benchmarks" with scenarios {
 
     Unchecked readings, which lie on no loop: none
 
+    Heights: none, until every short loop passes
+
     Short loops (new): 2
     loop  length m  off mm  allowed mm  result  route
     S1         250    1.00        4.00  ok      BM1 (2) A (3) BM2 (known) BM1
@@ -228,6 +234,117 @@ test "a loop that passes clears its benchmarks" with scenarios {
     loop  length m  off mm  allowed mm  result  route
     T1         250    1.00        4.00  ok      BM1 (2) A (3) BM2 (known) BM1
     T2         490   40.00        5.60  FAIL    BM1 (4) B (5) BM2 (known) BM1
+
+    """)
+}
+
+test "a line that passes gives heights, each with its basis" with scenarios {
+  known = "mark,height\nBM1,512.000\nBM2,513.300\nBM 3,498.210\n"
+  rows = "BM1,A,1.2,300\nA,B,0.5,250\nB,BM2,-0.391,350\nB,TANK,2.317,55\nBM3,GATE,-0.75,80\nA,B,0.5,250\n"
+  expect_tied(known, rows, exit_code: 0, report: """
+    5 readings between 7 marks. A loop is allowed 12 mm x sqrt(km).
+
+                       loops  total m  longest m  failed
+    Short loops (new)      1      900        900       0
+    Tree loops (old)       1      900        900       0
+
+    Readings to repeat: none
+
+    Unchecked readings, which lie on no loop: 2
+    line  from  to
+       5  B     TANK
+       6  BM3   GATE
+
+    Copied rows, which are left out: 1
+    line  from  to  copy of
+       7  A     B   3
+
+    Benchmarks not in the survey: 1
+    line  mark
+       4  BM 3
+
+    Heights: 7
+    mark   height m  basis
+    BM1   512.00000  known
+    A     513.19700  adjusted
+    B     513.69450  adjusted
+    BM2   513.30000  known
+    TANK  516.01150  unchecked
+    BM3           -  no benchmark
+    GATE          -  no benchmark
+
+    Short loops (new): 1
+    loop  length m  off mm  allowed mm  result  route
+    S1         900    9.00       11.38  ok      BM1 (2) A (3) B (4) BM2 (known) BM1
+
+    Tree loops (old): 1
+    loop  length m  off mm  allowed mm  result  route
+    T1         900    9.00       11.38  ok      BM1 (2) A (3) B (4) BM2 (known) BM1
+
+    """)
+}
+
+test "three lines that meet are weighted by their lengths" with scenarios {
+  known = "Height;source;Mark\n645,000;IGM;BM3\n\n640;IGM; BM1\n642,0;site;Pen\u{303}a\n"
+  rows = "BM1,J,1.25,100\nPeña,J,-0.7465,200\nJ,BM3,3.743,400\n"
+  expect_tied(known, rows, exit_code: 0, report: """
+    3 readings between 4 marks. A loop is allowed 12 mm x sqrt(km).
+
+                       loops  total m  longest m  failed
+    Short loops (new)      2      800        500       0
+    Tree loops (old)       2     1100        600       0
+
+    Readings to repeat: none
+
+    Unchecked readings, which lie on no loop: none
+
+    Heights: 4
+    mark   height m  basis
+    BM1   640.00000  known
+    J     641.25200  adjusted
+    Peña  642.00000  known
+    BM3   645.00000  known
+
+    Short loops (new): 2
+    loop  length m  off mm  allowed mm  result  route
+    S1         300   -3.50        6.57  ok      BM1 (2) J (3) Peña (known) BM1
+    S2         500    7.00        8.48  ok      BM3 (4) J (2) BM1 (known) BM3
+
+    Tree loops (old): 2
+    loop  length m  off mm  allowed mm  result  route
+    T1         500    7.00        8.48  ok      BM3 (4) J (2) BM1 (known) BM3
+    T2         600    3.50        9.29  ok      BM3 (4) J (3) Peña (known) BM3
+
+    """)
+}
+
+test "a lone benchmark gives heights, but is itself unchecked" with scenarios {
+  known = "mark,height\nBM1,0.5\n"
+  rows = "BM1,A,-0.9,100\nA,PIT,-1.35,150\nPIT,BM1,2.255,250\n"
+  expect_tied(known, rows, exit_code: 0, report: """
+    3 readings between 3 marks. A loop is allowed 12 mm x sqrt(km).
+
+                       loops  total m  longest m  failed
+    Short loops (new)      1      500        500       0
+    Tree loops (old)       1      500        500       0
+
+    Readings to repeat: none
+
+    Unchecked readings, which lie on no loop: none
+
+    Heights: 3
+    mark  height m  basis
+    BM1    0.50000  known, unchecked
+    A     -0.40100  adjusted
+    PIT   -1.75250  adjusted
+
+    Short loops (new): 1
+    loop  length m  off mm  allowed mm  result  route
+    S1         500   -5.00        8.48  ok      PIT (3) A (2) BM1 (4) PIT
+
+    Tree loops (old): 1
+    loop  length m  off mm  allowed mm  result  route
+    T1         500    5.00        8.48  ok      A (3) PIT (4) BM1 (2) A
 
     """)
 }

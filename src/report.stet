@@ -3,6 +3,7 @@ import unicode
 import ./blunders { Suspect }
 import ./closures { Closure, Millimetres, Tolerance }
 import ./comparison { Comparison }
+import ./heights { Level }
 import ./loops { Loop }
 import ./survey { Distance, Height, Survey }
 
@@ -13,11 +14,11 @@ pub fn Report.of(compared: Comparison, tolerance: Tolerance) -> Report {
   // There's something to repeat just when a short loop fails, and never if the readings and
   // benchmarks are perfect.
   claim result.has_repeats == closures.any_misses(compared.short, tolerance)
-  claim every heights: List<Int> {
-    if loops.is_perfect(compared.survey.links(), heights) { not result.has_repeats }
+  claim every truth: List<Int> {
+    if loops.is_perfect(compared.survey.links(), truth) { not result.has_repeats }
   } by {
     prove every found in compared.short { found.misclosure == 0 } by {
-      loops.perfect_readings_add_to_zero(compared.survey.links(), heights, found)
+      loops.perfect_readings_add_to_zero(compared.survey.links(), truth, found)
     }
   }
 
@@ -47,6 +48,21 @@ pub fn Report.of(compared: Comparison, tolerance: Tolerance) -> Report {
     )
   }
 
+  // No height is given while a short loop fails. Otherwise they're given if there's a file of
+  // benchmarks.
+  claim before heights_section(_, listed) {
+    not closures.any_misses(compared.short, tolerance)
+      and any heights.of(given) returned levels { given == compared and listed == levels }
+  }
+
+  claim if compared.survey.is_tied and closures.any_misses(compared.short, tolerance) {
+    result.text.contains(no_heights)
+  }
+
+  claim not compared.survey.is_tied
+    or closures.any_misses(compared.short, tolerance)
+    or any heights_section returned listing { result.text.contains(listing) }
+
   // No list is left out of the text.
   claim any repeats_section returned listing { result.text.contains(listing) }
   claim any unchecked_section returned listing { result.text.contains(listing) }
@@ -74,6 +90,12 @@ pub fn Report.of(compared: Comparison, tolerance: Tolerance) -> Report {
   sections.push(unchecked_section(survey, compared.unchecked()))
   if not survey.copies.is_empty() { sections.push(copies_section(survey)) }
   if not survey.absent.is_empty() { sections.push(absent_section(survey)) }
+  if survey.is_tied {
+    sections.push(
+      if suspects.is_empty() { heights_section(survey, heights.of(compared)) } else { no_heights }
+    )
+  }
+
   sections.push(loops_section(survey, :short, short))
   sections.push(loops_section(survey, :tree, tree))
 
@@ -280,6 +302,27 @@ spec fn names(survey: Survey, number: Size, row: [Text]) -> Bool {
 fn reading_cells(survey: Survey, number: Size) -> List<Text> {
   reading = survey.readings[number]
   ["{reading.line}", survey.marks[reading.from], survey.marks[reading.to]]
+}
+
+// Adjusting would smear a blunder over the site.
+const no_heights = "Heights: none, until every short loop passes\n"
+
+fn heights_section(survey: Survey, levels: [Level]) -> Text {
+  claim before section(_, rows, _) {
+    rows.size == levels.size + 1 and every mark, level in levels {
+      rows[mark + 1].size == 3
+        and rows[mark + 1][0] == survey.marks[mark]
+        and rows[mark + 1][2] == level.basis.label
+    }
+  }
+
+  var rows: List<List<Text>> = [["mark", "height m", "basis"]]
+  for mark, level in levels {
+    height = if level.height is some(given) { given.text() } else { "-" }
+    rows.push([survey.marks[mark], height, level.basis.label])
+  }
+
+  section("Heights", rows, [:left, :right])
 }
 
 fn loops_section(survey: Survey, method: Method, set: [Closure]) -> Text {

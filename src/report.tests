@@ -162,3 +162,18 @@ test "benchmarks that no reading touches are listed, and change nothing else" {
   expect text.contains("   3  P     Q   2\n\n{listed}")
   expect text.replace(listed, "") == tied_report("\nP,0\n\nQ,0", rows)
 }
+
+test "heights are listed though no benchmark is in the survey" {
+  expect tied_report(each("", "X,1"), "A,B,1,10")
+    .contains("Heights: 2\nmark  height m  basis\nA            -  no benchmark\n")
+  expect tied_report("X,1", "").contains("   2  X\n\nHeights: none\n\n")
+}
+
+test "a failed loop in a part with no benchmark holds back every height" {
+  expect tied_report("P,0", "P,Q,1,10\nX,X,1,10").contains("\n\n{no_heights}\nShort loops")
+}
+
+test "a tree loop that fails alone doesn't hold back the heights" {
+  text = tied_report("A,0", "A,B,0.002,20\nA,B,0,10\nA,B,-0.002,20")
+  expect text.contains("No short loop fails, but") and text.contains("B      0.00000  adjusted\n")
+}
