@@ -3,6 +3,7 @@ import random
 import server/scenarios { CommandResult, run_command, write_file }
 import ./read_back
 import ./sites
+import ./survey { Height }
 import ./tree_loops { TreeLoops }
 
 const site: Str = embed "../examples/site.csv"
@@ -371,5 +372,35 @@ test "so does a file of benchmarks that can't be read" with scenarios {
     expect run_command("--benchmarks latin1.csv triangle.csv")
       == refused("\"latin1.csv\": it isn't UTF-8 text")
     expect run_command("--benchmarks x triangle.csv") == refused("\"x\": no such file or folder")
+  })
+}
+
+test "a drawn site's report reads back against its benchmarks too" (seed: u64) with scenarios {
+  set_time_limit(120s)
+  var rng = random.new(seed)
+  mark_count = rng.below(31)
+  var rows = sites.draw(edit rng, mark_count)
+  var known = sites.draw_known(edit rng, rows)
+  if rng.below(4) > 0 { sites.spoil(edit rng, edit rows) }
+  if rng.below(4) == 0 { sites.paste(edit rng, edit rows) }
+  while not known.is_empty() and rng.below(3) == 0 {
+    at = rng.below(known.size)
+    known[at].height += Height.units(rng.between(-10_000, 10_000))
+  }
+
+  // The loosest tolerance lets the blunders through, and so gives large corrections.
+  file = sites.write(edit rng, rows)
+  tolerances: List<Tolerance> = [0, 12, 12, 30, 10_000]
+  tolerance = tolerances[rng.below(tolerances.size)]
+
+  with_tool(() => {
+    write_file(
+      "known.csv",
+      "mark,height\n" + known.map(each => "{each.mark},{each.height}\n").join(""),
+    )
+    run = run_command("--benchmarks known.csv --tolerance {tolerance}", input: file.text)
+    expect run.stderr == ""
+    expect run.exit_code
+      == read_back.expect_true_report(run.stdout, file.rows_by_line, tolerance, known)
   })
 }

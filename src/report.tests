@@ -1,5 +1,6 @@
 import random
 import ./benchmarks
+import ./exact
 import ./sites
 
 fn report_on(rows: Str) -> Report {
@@ -176,4 +177,27 @@ test "a failed loop in a part with no benchmark holds back every height" {
 test "a tree loop that fails alone doesn't hold back the heights" {
   text = tied_report("A,0", "A,B,0.002,20\nA,B,0,10\nA,B,-0.002,20")
   expect text.contains("No short loop fails, but") and text.contains("B      0.00000  adjusted\n")
+}
+
+test "one wrong benchmark is always named, unless it's the only one in its part" (seed: u64) {
+  var rng = random.new(seed)
+  mark_count = rng.below(20)
+  rows = sites.draw(edit rng, mark_count)
+  var known = sites.draw_known(edit rng, rows)
+  if known.is_empty() { return }
+  bad = rng.below(known.size)
+  known[bad].height += 1
+
+  text = tied_report(
+    known.map(each => "{each.mark},{each.height}").join("\n"),
+    rows.map(row => "{row.from},{row.to},{row.rise},{row.length}").join("\n"),
+  )
+  in_its_part = exact.reached(rows, [known[bad].mark])
+  is_named = text.lines().any(line => {
+    line.words().list().first_items(3) == ["{bad + 2}", known[bad].mark, "height"]
+      and line.contains("too high")
+  })
+
+  expect is_named == (known.count(each => in_its_part.has(each.mark)) > 1)
+  expect is_named == text.contains(no_heights)
 }

@@ -184,6 +184,33 @@ pub fn choose_benchmarks(edit rng: random.Rng, mark_count: Size) -> List<Benchma
   List.filled_by(rng.below(most + 1), at => Benchmark { line: at + 2, mark: marks[at], height: 0 })
 }
 
+// A row of a file of benchmarks.
+pub data Known { mark: Text, height: Rise }
+
+// Benchmarks that agree with these perfect rows, and perhaps some that no row touches.
+pub fn draw_known(edit rng: random.Rng, rows: [Row]) -> List<Known> {
+  var heights = Map<Text, Height>()
+  for start in rows {
+    if heights.has(start.from) { continue }
+    heights[start.from] = Height.units(rng.between(-5_000_000, 5_000_000))
+    for _ in rows {
+      for row in rows {
+        if heights.get(row.from) is some(height) { heights[row.to] = height + row.rise }
+        if heights.get(row.to) is some(height) { heights[row.from] = height - row.rise }
+      }
+    }
+  }
+
+  marks = heights.keys()
+  var known = choose_benchmarks(edit rng, marks.size)
+    .map(chosen => Known { mark: marks[chosen.mark], height: heights[marks[chosen.mark]] })
+  while rng.below(4) == 0 {
+    known.insert(rng.below(known.size + 1), Known { mark: "X{known.size}", height: 1 })
+  }
+
+  known
+}
+
 // The model keeps a set of readings as bits, which is room for a site of 128 marks.
 type Bits = [u64; 8]
 
