@@ -59,6 +59,8 @@ pub fn tie(take survey: Survey, text: Str) -> Survey {
   var benchmarks = List<Benchmark>(), absent = List<AbsentBenchmark>()
   while sheet.next() is some(row) {
     invariant benchmarks.size + absent.size == Sheet.next.calls.size
+    invariant every benchmark in benchmarks { lines.has(benchmark.mark) }
+    invariant benchmarks.all_distinct(benchmark => benchmark.mark)
 
     line = sheet.line()
     mark = marks.number(row.mark, line) catch clash {

@@ -5,7 +5,7 @@
 import ./adjustment { Misfit }
 import ./comparison { Comparison }
 import ./loops { is_perfect }
-import ./survey { Height, Survey }
+import ./survey { Height, Reading, Survey }
 
 pub table Basis  | label: Str {
   only_benchmark | "known, unchecked"
@@ -29,8 +29,12 @@ pub spec fn leads_to_benchmark(survey: Survey, avoid: [Size], mark: Size) -> Boo
 // The datum is inside, and only readings to avoid have one mark inside and one outside.
 spec fn is_border(survey: Survey, avoid: [Size], inside: [Bool]) -> Bool {
   inside.get(survey.datum()) == true and every n, link in survey.links() {
-    (n < survey.readings.size and avoid.has(n)) or inside.get(link.from) == inside.get(link.to)
+    is_avoided(survey, avoid, n) or inside.get(link.from) == inside.get(link.to)
   }
+}
+
+spec fn is_avoided(survey: Survey, avoid: [Size], link: Int) -> Bool {
+  link < survey.readings.size and avoid.has(link)
 }
 
 // Every reading and benchmark agrees with these heights.
@@ -56,6 +60,14 @@ pub fn of(compared: Comparison) -> List<Level> {
   claim every mark, level in result {
     not is_benchmark(compared.survey, mark) or any benchmark in compared.survey.benchmarks {
       benchmark.mark == mark and level.height == benchmark.height
+    }
+  }
+
+  // A benchmark is only called plain known if some loop could step to it.
+  claim every at, benchmark in compared.survey.benchmarks {
+    if compared.survey.benchmarks.all_distinct(other => other.mark) {
+      (result[benchmark.mark].basis is :known)
+        == loops.is_on_some_loop(compared.survey.links(), compared.survey.readings.size + at)
     }
   }
 
@@ -129,8 +141,25 @@ fn carry(survey: Survey, avoid: [Size]) -> List<Height?> {
   found[survey.datum()] = 0
   var queue: List<Size> = [survey.datum()], next = 0
   while queue.get(next) is some(mark) {
+    invariant are_exact(survey, found), found[survey.datum()] is not none
+    invariant every at, given in found {
+      given is none or (queue.has(at) and leads_to_benchmark(survey, avoid, at))
+    }
+
+    invariant next <= queue.size
+    invariant every done in queue[..next] { are_followed(links, touching[done], found) }
+
     height = found[mark] else panic("a mark is queued once it has a height")
-    for number in touching[mark] {
+    for i, number in touching[mark] {
+      invariant are_exact(survey, found), found[survey.datum()] is not none
+      invariant every at, given in found {
+        given is none or (queue.has(at) and leads_to_benchmark(survey, avoid, at))
+      }
+
+      invariant queue.get(next) == mark, found[mark] == height
+      invariant every done in queue[..next] { are_followed(links, touching[done], found) }
+      invariant are_followed(links, touching[mark][..i], found)
+
       link = links[number]
       (other, rise) = if link.from == mark { (link.to, link.rise) } else { (link.from, -link.rise) }
       if found[other] is not none { continue }
@@ -141,10 +170,34 @@ fn carry(survey: Survey, avoid: [Size]) -> List<Height?> {
     next += 1
   }
 
+  // So the marks with no height lie beyond a border.
+  spec inside = found.map(given => given is not none)
+  prove is_border(survey, avoid, inside)
   found
 }
 
+// Both marks of each of these links have a height.
+spec fn are_followed(links: [Reading], numbers: [Size], found: [Height?]) -> Bool {
+  every number in numbers {
+    links.get(number) is some(link) and found[link.from] is not none and found[link.to] is not none
+  }
+}
+
 fn links_by_mark(survey: Survey, avoid: [Size]) -> List<List<Size>> {
+  claim result.size == survey.datum() + 1
+  claim every mark, numbers in result {
+    every number in numbers {
+      survey.links().get(number) is some(link)
+        and (link.from == mark or link.to == mark)
+        and not is_avoided(survey, avoid, number)
+    }
+  }
+
+  claim every number, link in survey.links() {
+    is_avoided(survey, avoid, number)
+      or (result[link.from].has(number) and result[link.to].has(number))
+  }
+
   avoided = Set.of(avoid)
   var touching = List.filled(survey.datum() + 1, List<Size>())
   for number, link in survey.links() {
@@ -167,6 +220,10 @@ fn adjust(survey: Survey, rough: [Height?]) -> List<Height?> {
 
   var misfits = List<Misfit>()
   for reading in survey.readings {
+    invariant every heights: List<Int> {
+      if are_true_heights(survey, heights) { misfits.all(misfit => misfit.off == 0) }
+    }
+
     (some(from), some(to)) = (rough[reading.from], rough[reading.to]) else continue
     misfits.push(Misfit {
       from: stand_in[reading.from],

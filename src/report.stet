@@ -98,10 +98,13 @@ pub fn Report.of(compared: Comparison, tolerance: Tolerance) -> Report {
 
   sections.push(loops_section(survey, :short, short))
   sections.push(loops_section(survey, :tree, tree))
+  Report { text: with_gaps(sections), has_repeats: not suspects.is_empty() }
+}
 
-  text = sections.join("\n")
-  prove every listing in sections { text.contains(listing) }
-  Report { text, has_repeats: not suspects.is_empty() }
+fn with_gaps(sections: [Text]) -> Text {
+  claim every listing in sections { result.contains(listing) }
+
+  sections.join("\n")
 }
 
 table Method | title: Str          | prefix: Str {
@@ -312,6 +315,11 @@ fn heights_section(survey: Survey, levels: [Level]) -> Text {
     rows.size == levels.size + 1 and every mark, level in levels {
       rows[mark + 1].size == 3
         and rows[mark + 1][0] == survey.marks[mark]
+        and (if level.height is some(given) {
+          rows[mark + 1][1] == given.text()
+        } else {
+          rows[mark + 1][1] == "-"
+        })
         and rows[mark + 1][2] == level.basis.label
     }
   }

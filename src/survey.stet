@@ -42,6 +42,7 @@ pub data Survey {
     and readings.all(reading => reading.length > 0)
     and copies.all(copied => copied.original < readings.size)
     and benchmarks.all(benchmark => benchmark.mark < marks.size)
+    and readings.size + benchmarks.size <= 1 << 48  // so that one list can hold both
 
 // The level that heights are measured from. It's numbered as one more mark, and is never printed.
 pub fn Survey.datum(self) -> Size { @marks.size }
