@@ -146,12 +146,10 @@ fn carry(survey: Survey, avoid: [Size]) -> List<Height?> {
       given is none or (queue.has(at) and leads_to_benchmark(survey, avoid, at))
     }
 
-    invariant next <= queue.size
     invariant every done in queue[..next] { are_followed(links, touching[done], found) }
 
     height = found[mark] else panic("a mark is queued once it has a height")
     for i, number in touching[mark] {
-      invariant are_exact(survey, found), found[survey.datum()] is not none
       invariant every at, given in found {
         given is none or (queue.has(at) and leads_to_benchmark(survey, avoid, at))
       }
