@@ -3,7 +3,8 @@
 Heights added around a loop should come back to zero. A long loop is allowed to miss by more, so it
 can hide a small mistake. This command chooses the shortest loops from which all others can be made
 (a minimum cycle basis), in place of the loops that an older C module forms from a spanning tree. It
-prints both sets, the readings worth repeating, and the readings that no loop checks.
+prints both sets, the readings worth repeating, and the readings that no loop checks. Given
+benchmarks, it checks those too, and works out each mark's height.
 
 ## Running it
 Building needs a C compiler. Keep the folder out/ together, since the C module is in it.
@@ -11,6 +12,7 @@ Building needs a C compiler. Keep the folder out/ together, since the C module i
     stet release -o out/short-loops
     out/short-loops examples/site.csv
     out/short-loops --tolerance 30 < examples/site.csv
+    out/short-loops --benchmarks known.csv survey.csv
 
 A survey is CSV in UTF-8. Each line says how far `to` is above `from`, and the distance levelled,
 both in metres. Other columns are ignored. With semicolons, write decimal commas: `A1;A2;0,8753;160`.
@@ -47,15 +49,44 @@ A loop fails if it misses zero by more than 12 mm times the square root of its l
 Any one of those errors would explain the failure. [examples/site.txt](examples/site.txt) has the
 whole report, where a route such as `A4 (10) A3` goes from A4 to A3 by the reading on line 10.
 
-The exit code is 0 if there's nothing to repeat, 1 if there is, 2 for bad input, 3 if the report
+The exit code is 0 if every short loop passes, 1 if any fails, 2 for bad input, 3 if the report
 couldn't be written, and 4 if the C module's loops are wrong. Even with 0, readings may still be
-unchecked, or a tree loop may fail. It means only that there's nothing to repeat.
+unchecked, or a tree loop may fail. It means only that there's nothing to repeat or check.
 
-A square grid of 20,000 readings takes about a second and 100 MB, and one of 135,000 about 30 s and
-1.6 GB. A long, narrow survey costs more, since its tree loops are long and all are printed. Two
-lines tied at every mark, with 15,000 readings in all, take 1.7 GB and give a report of 300 MB.
+A square grid of 20,000 readings takes a second or two and 100 MB, heights included, and one of
+135,000 about 30 s and 1.7 GB. A long, narrow survey costs more, since its tree loops are long and
+all are printed. Two lines tied at every mark, with 15,000 readings in all, take 1.7 GB and give a
+report of 300 MB.
+
+## Benchmarks and heights
+`--benchmarks FILE` gives known heights, in metres. The file is read as a survey is, and the rules
+on accents and capitals hold across both. A mark may be given only once. Any that no reading touches
+may be mistyped, so they're listed under "Benchmarks not in the survey".
+
+    mark,height
+    BM1,512.000
+    BM2,513.300
+
+A loop may then step from one benchmark to another, which adds no length. So a line between two is
+checked like any loop: `BM1 (2) A (3) BM2 (known) BM1`. A benchmark's height is judged as a reading
+is, and any that could explain a failure are listed under "Benchmarks to check", with their lines in
+their own file.
+
+Adjusting would smear a blunder over the site, so no height is given until every short loop passes.
+Then benchmarks keep their heights, and the others are adjusted by least squares, with each reading
+weighted by one over its length. Each mark's basis is the first of these that fits:
+- `known, unchecked`: the only benchmark in its connected part. If it's wrong, so is every height
+  there.
+- `known`: any other benchmark.
+- `no benchmark`: no readings lead from it to one, so its height is `-`.
+- `unchecked`: every way from it to a benchmark uses an unchecked reading.
+- `adjusted`: any other mark.
 
 ## How sure it is
+The checks and proofs take each benchmark's height as one more reading, of no length, up from a
+common zero. A step goes down one of those and up another. So what's said here of loops, and of
+naming a bad reading, covers steps and wrong benchmarks too.
+
 **Checked on every run,** before anything is printed. Neither search is proved, so an answer that
 fails these checks is refused. It's proved that they can't be skipped, and that passing them means
 what's said here.
@@ -72,8 +103,12 @@ what's said here.
 - No reading that's used is a copy of another, and there are as many readings and copies as rows
   that were read. That just the copies are left out, each matched with its first row, and that they
   change nothing else in the report, is only tested.
+- No mark has two known heights, and none is listed as not in the survey because of its capitals or
+  accents. There are as many benchmarks, used or listed, as rows that were read. That each has its
+  own row's mark and height, and which files are refused, is only tested.
 - A loop's length and misclosure are the exact sums of its readings. It fails exactly when it misses
-  by more than its allowance, whatever the rounding, so perfect readings leave nothing to repeat.
+  by more than its allowance, whatever the rounding, so perfect readings and benchmarks leave
+  nothing to repeat or check.
 - A reading is unchecked exactly when no loop at all could be walked through it.
 - Failed loops that share readings are taken together. If correcting one reading that's on them all
   would close all of its loops, just such readings are named, each with exactly the range of errors
@@ -85,24 +120,36 @@ what's said here.
   failed loops, each fails some that share no reading with another's, and correcting each would
   close its own loops. Any other reading that's named is on just the same failed loops as one of
   them.
-- The report's tables are given just those readings, each with its own line and marks, and each loop
-  with its verdict. "Too high" and "too low" are worded the right way round. The proof stops at the
-  cells: the other cells, and laying them out as text, are only tested.
-- If any reading is given a range, that list ends with the warning that it assumes one bad reading.
-  Its wording, and that it appears nowhere else, are only tested.
+- No heights are listed while a short loop fails. Otherwise, given a file of benchmarks, every mark
+  is listed.
+- Just the benchmarks are called known, and they keep their heights. One is `known, unchecked` just
+  when no loop could step to it. That it's then the only one in its part is only tested.
+- Any other mark has a height just when readings lead from it to a benchmark, and is called adjusted
+  just when they do so without an unchecked reading.
+- If the readings and benchmarks are perfect, every height that's given is exact.
+- The report's tables are given just those readings and benchmarks, each with its own line and
+  marks, each loop with its verdict, and each mark with its height and basis. "Too high" and "too
+  low" are worded the right way round. The proof stops at the cells: the other cells, and laying
+  them out as text, are only tested.
+- If any reading or benchmark is given a range, the last list that has one ends with the warning
+  that it assumes one bad reading. Its wording, and that it appears nowhere else, are only tested.
 - Once there's a report, the command prints just that, and exits with 1 if a short loop fails and 0
-  if none does, or with 3 if the write failed. A survey that can't be read exits with 2, and wrong
-  loops from C with 4, with no report.
+  if none does, or with 3 if the write failed. If either file can't be read it exits with 2, and
+  with wrong loops from C with 4, with no report.
 
 **Only tested**
 - No full set is shorter than the new one. That's compared with trying every set of readings in
-  small surveys, and with Horton's method on drawn sites of up to 120 marks with uneven lengths.
+  small surveys, and with Horton's method on drawn sites of up to 120 marks with uneven lengths,
+  or up to 60 with benchmarks.
+- Adjusted heights are within 0.01 mm of the least-squares answer. They're worked out in floating
+  point, and compared with exact fractions on drawn networks, with lengths from 1 mm to 1,000 km.
+- The old tree grows from all the benchmarks at once, and a route ends with its step.
 - Both searches finish and pass the checks, so that a valid survey gets a report.
 - Reading the file, and the printed routes, numbers and totals. For drawn sites of up to 40 marks,
-  with blunders and pasted rows, the whole report and the exit code are read back and checked
-  against the file. Drawn files also show that blank rows, other columns and spaces change no
-  reading, and that stray quotes lose none. Drawn names in four alphabets are compared with a model
-  of their letters.
+  with blunders, pasted rows and benchmarks, the whole report and the exit code are read back and
+  checked against the files. Drawn files also show that blank rows, other columns and spaces change
+  no reading, and that stray quotes lose none. Drawn names in four alphabets are compared with a
+  model of their letters.
 
 Errors on the same loop can cancel, or look like a third, so run the command again after you repeat
 any.
