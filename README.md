@@ -146,10 +146,10 @@ what's said here.
 - The old tree grows from all the benchmarks at once, and a route ends with its step.
 - Both searches finish and pass the checks, so that a valid survey gets a report.
 - Reading the file, and the printed routes, numbers and totals. For drawn sites of up to 40 marks,
-  with blunders, pasted rows and benchmarks, the whole report and the exit code are read back and
-  checked against the files. Drawn files also show that blank rows, other columns and spaces change
-  no reading, and that stray quotes lose none. Drawn names in four alphabets are compared with a
-  model of their letters.
+  or 30 with benchmarks, with blunders and pasted rows, the whole report and the exit code are read
+  back and checked against the files. Drawn files also show that blank rows, other columns and
+  spaces change no reading, and that stray quotes lose none. Drawn names in four alphabets are
+  compared with a model of their letters.
 
 Errors on the same loop can cancel, or look like a third, so run the command again after you repeat
 any.
