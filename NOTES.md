@@ -1,7 +1,10 @@
 # Notes
 
 ## Open questions
-None.
+- Should a copy take the place of a row that's set aside? The ticket for `--set-aside` says that the
+  report is as if the row were blank, which would make its copy a reading. That breaks rule 8, and
+  brings the bad reading back under another line. So a copy stays a copy, wherever it is in the
+  file: it's left out, and listed with the line that was set aside.
 
 ## Rules that must always hold
 1. Every loop closes on its starting mark, and uses no reading twice.
@@ -13,13 +16,14 @@ None.
 6. If one bad reading is all that makes short loops fail, I'm told to repeat that reading.
 7. No report has two marks whose names differ only in capitals or in how an accent is stored.
 8. Pasting any of a file's readings again at its end changes nothing but the list of copied rows.
-9. Below the survey's header, every row that isn't blank is either used as a reading or listed as a
-   copy, unless the file is refused.
+9. Below the survey's header, every row that isn't blank is either used as a reading, or listed as a
+   copy or as set aside, unless the file is refused.
 10. If one wrong benchmark height is all that makes short loops fail, I'm told to check that
     benchmark.
 11. No height is given while a short loop fails, and none that rests on an unchecked reading is
     called adjusted.
 12. If the readings and any benchmarks are perfect, no loop fails, and every height given is exact.
+13. A row that's set aside is never used, in a loop or for a height.
 
 ## Other rules
 - A loop is as short as the distance levelled around it, however many readings it has.
@@ -41,8 +45,14 @@ None.
 - In each, those on the most failed loops come first, and then they go by line. Each set of loops is
   listed shortest first.
 - Unchecked readings don't change the exit code.
-- Copied rows are listed after the unchecked readings, in file order, and only if there are any.
-- Benchmarks that no reading touches are listed next, in the same way, and change nothing else.
+- Rows that are set aside are listed after the unchecked readings, in file order, and only if there
+  are any. Copied rows come next, in the same way, and then benchmarks that no reading touches,
+  which change nothing else.
+- A copy isn't a reading, so its line can't be set aside. Nor can the later lines of a row that
+  takes several. A line number has no sign, spaces or leading zeros.
+- The form of `--set-aside` is checked first, then both files, and then that each number is a
+  reading's line. Of several that aren't, the lowest is given.
+- A row that's set aside, or a copy of one, spells a mark's accents as the rest of the report does.
 - Heights come next, whenever `--benchmarks` is given, even if no benchmark is in the survey. Marks
   are in order of first appearance in the survey.
 - Two readings between the same marks make a loop, unless one is a copy, and so does one from a mark
