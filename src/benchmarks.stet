@@ -34,6 +34,7 @@ pub fn tie(take survey: Survey, text: Str) -> Survey {
       and result.marks == old survey.marks
       and result.readings == old survey.readings
       and result.copies == old survey.copies
+      and result.set_aside == old survey.set_aside
   }
 
   // No mark has two heights.

@@ -5,7 +5,7 @@ import ./closures { Closure, Millimetres, Tolerance }
 import ./comparison { Comparison }
 import ./heights { Level }
 import ./loops { Loop }
-import ./survey { Distance, Height, Survey }
+import ./survey { AsideRow, Distance, Height, Survey }
 
 // `has_repeats` is true if there's a reading to repeat or a benchmark to check.
 pub data Report { text: Text, has_repeats: Bool }
@@ -66,6 +66,8 @@ pub fn Report.of(compared: Comparison, tolerance: Tolerance) -> Report {
   // No list is left out of the text.
   claim any repeats_section returned listing { result.text.contains(listing) }
   claim any unchecked_section returned listing { result.text.contains(listing) }
+  claim compared.survey.set_aside.is_empty()
+    or any aside_section returned listing { result.text.contains(listing) }
   claim compared.survey.copies.is_empty()
     or any copies_section returned listing { result.text.contains(listing) }
   claim compared.survey.absent.is_empty()
@@ -88,6 +90,7 @@ pub fn Report.of(compared: Comparison, tolerance: Tolerance) -> Report {
   ]
   if not to_check.is_empty() { sections.push(checks_section(survey, to_check)) }
   sections.push(unchecked_section(survey, compared.unchecked()))
+  if not survey.set_aside.is_empty() { sections.push(aside_section(survey)) }
   if not survey.copies.is_empty() { sections.push(copies_section(survey)) }
   if not survey.absent.is_empty() { sections.push(absent_section(survey)) }
   if survey.is_tied {
@@ -260,20 +263,43 @@ fn unchecked_section(survey: Survey, unchecked_links: [Size]) -> Text {
   section("Unchecked readings, which lie on no loop", rows, [:right])
 }
 
+fn aside_section(survey: Survey) -> Text {
+  claim before section(_, rows, _) {
+    rows.size == survey.set_aside.size + 1 and every at, row in survey.set_aside {
+      rows[at + 1].size == 3
+        and rows[at + 1][0].bytes == signed_decimal(row.line)
+        and rows[at + 1][1] == row.from
+        and rows[at + 1][2] == row.to
+    }
+  }
+
+  var rows: List<List<Text>> = [["line", "from", "to"]]
+  for row in survey.set_aside { rows.push(aside_cells(row)) }
+  section("Rows set aside", rows, [:right])
+}
+
+fn aside_cells(row: AsideRow) -> List<Text> { ["{row.line}", row.from, row.to] }
+
 fn copies_section(survey: Survey) -> Text {
   claim before section(_, rows, _) {
     rows.size == survey.copies.size + 1 and every at, copied in survey.copies {
       rows[at + 1].size == 4
         and rows[at + 1][0].bytes == signed_decimal(copied.line)
-        and rows[at + 1][3].bytes == signed_decimal(survey.readings[copied.original].line)
+        and rows[at + 1][3].bytes == signed_decimal(match copied.original {
+          :used(number) => survey.readings[number].line
+          :aside(number) => survey.set_aside[number].line
+        })
     }
   }
 
   var rows: List<List<Text>> = [["line", "from", "to", "copy of"]]
   for copied in survey.copies {
-    original = survey.readings[copied.original]
-    (from, to) = (survey.marks[original.from], survey.marks[original.to])
-    rows.push(["{copied.line}", from, to, "{original.line}"])
+    original = match copied.original {
+      :used(number) => reading_cells(survey, number)
+      :aside(number) => aside_cells(survey.set_aside[number])
+    }
+
+    rows.push(["{copied.line}", original[1], original[2], original[0]])
   }
 
   section("Copied rows, which are left out", rows, [:right])

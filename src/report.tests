@@ -3,8 +3,8 @@ import ./benchmarks
 import ./exact
 import ./sites
 
-fn report_on(rows: Str) -> Report {
-  Report.of(Comparison.of(Survey.read("from,to,rise,length\n{rows}")), 12)
+fn report_on(rows: Str, aside: [Size] = []) -> Report {
+  Report.of(Comparison.of(Survey.read("from,to,rise,length\n{rows}", Set.of(aside))), 12)
 }
 
 test "a survey with no loops is wholly unchecked" {
@@ -91,6 +91,35 @@ test "copies anywhere change nothing but their own list, as if they were blank" 
   found = report_on(pasted)
   rest = found.text.split_text("\n\n").filter(part => not part.starts_with("Copied rows"))
   expect Report { ..found, text: rest.join("\n\n") } == report_on(blanked)
+}
+
+test "a copy doesn't take the place of a row that's set aside" {
+  found =
+    report_on("A,PEG,5,10\nA,B,1,10\nA,B,1.1,20\nA,PEG,5,10\nA,B,1,10\nA,B,1.1,20", aside: [4, 2])
+  expect not found.has_repeats and found.text.starts_with("1 reading between 2 marks")
+  expect found.text.contains("""
+    Unchecked readings, which lie on no loop: 1
+    line  from  to
+       3  A     B
+
+    Rows set aside: 2
+    line  from  to
+       2  A     PEG
+       4  A     B
+
+    Copied rows, which are left out: 3
+    line  from  to   copy of
+       5  A     PEG  2
+       6  A     B    3
+       7  A     B    4
+
+    Short loops (new): none
+    """)
+}
+
+test "every reading may be set aside" {
+  found = report_on("A,A,1,10", aside: [2])
+  expect not found.has_repeats and found.text.starts_with("0 readings between 0 marks")
 }
 
 test "two bad readings side by side get no estimate" {

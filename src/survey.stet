@@ -20,8 +20,14 @@ pub data Reading { line: Size, from: Size, to: Size, rise: Rise, length: LinkLen
 // Only the link to a benchmark has no length.
 type LinkLength = Distance where 0 <= it <= 1_000_000
 
-// A row that's left out, since it says just what the reading `original` does.
-pub data CopiedRow { line: Size, original: Size }
+// A reading that the surveyor asked to leave out. Its marks may not be among the survey's.
+pub data AsideRow { line: Size, from: Text, to: Text, rise: Rise, length: Length }
+
+// A row that's left out, since it says just what an earlier one does.
+pub data CopiedRow { line: Size, original: Original }
+
+// A position among the readings, or among the rows that are set aside.
+pub type Original = used(Size) | aside(Size)
 
 // A mark whose height is known. Its line is in the benchmarks' own file.
 pub data Benchmark { line: Size, mark: Size, height: Rise }
@@ -34,13 +40,17 @@ pub data Survey {
   marks: List<Text>,
   readings: List<Reading>,
   copies: List<CopiedRow>,
+  set_aside: List<AsideRow> = [],
   is_tied: Bool = false,  // a file of benchmarks was given, though it may have none
   benchmarks: List<Benchmark> = [],
   absent: List<AbsentBenchmark> = [],
 }
   where readings.all(reading => reading.from < marks.size and reading.to < marks.size)
     and readings.all(reading => reading.length > 0)
-    and copies.all(copied => copied.original < readings.size)
+    and copies.all(copied => match copied.original {
+      :used(at) => at < readings.size
+      :aside(at) => at < set_aside.size
+    })
     and benchmarks.all(benchmark => benchmark.mark < marks.size)
     and readings.size + benchmarks.size <= 1 << 48  // so that one list can hold both
 
@@ -72,7 +82,14 @@ data Row { from: MarkName, to: MarkName, rise: Rise, length: Length }
 
 Row is csv.Csv
 
-pub fn Survey.read(text: Str) -> Survey {
+pub data NotAReading { line: Size }
+
+NotAReading is Shown {
+  fn text(self) -> LogLine { "line {@line} isn't a reading, so it can't be set aside" }
+}
+
+// The readings on the lines in `aside` are left out, and bring no marks into the survey.
+pub fn Survey.read(text: Str, aside: Set<Size> = Set()) -> Survey {
   // No two marks have names that differ only in capitals, or in how an accent is stored.
   claim if succeeds {
     every at, name in result.marks {
@@ -92,31 +109,44 @@ pub fn Survey.read(text: Str) -> Survey {
 
   // No row is dropped. The last call is the one that finds the end of the file.
   claim if succeeds {
-    result.readings.size + result.copies.size == Sheet.next.calls.size - 1
+    result.readings.size + result.copies.size + result.set_aside.size == Sheet.next.calls.size - 1
   }
 
   var sheet = sheets.open<Row>(text, numbers: ["rise", "length"])
   var marks = Marks.new(), readings = List<Reading>(), copies = List<CopiedRow>()
-  var originals = Map<(Size, Size, Rise, LinkLength), Size>()
+  var set_aside = List<AsideRow>(), originals = Map<(Text, Text, Rise, LinkLength), Original>()
   while sheet.next() is some(row) {
-    invariant readings.size + copies.size == Sheet.next.calls.size
-    invariant every at, reading in readings {
-      originals.get((reading.from, reading.to, reading.rise, reading.length)) == at
-    }
+    invariant readings.size + copies.size + set_aside.size == Sheet.next.calls.size
 
     line = sheet.line()
-    from = marks.number(row.from, line)
-    to = marks.number(row.to, line)
-    key: (Size, Size, Rise, LinkLength) = (from, to, row.rise, row.length)
+    key: (Text, Text, Rise, LinkLength) =
+      (unicode.nfc(row.from), unicode.nfc(row.to), row.rise, row.length)
     if originals.get(key) is some(original) {
       copies.push(CopiedRow { line, original })
+    } else if aside.has(line) {
+      // Its copies stay copies, or one would bring the bad reading back.
+      originals[key] = :aside(set_aside.size)
+      set_aside.push(AsideRow {
+        line,
+        from: row.from,
+        to: row.to,
+        rise: row.rise,
+        length: row.length,
+      })
     } else {
-      originals[key] = readings.size
+      from = marks.number(row.from, line)
+      to = marks.number(row.to, line)
+      originals[key] = :used(readings.size)
       readings.push(Reading { line, from, to, rise: row.rise, length: row.length })
     }
   }
 
-  Survey { marks: marks.names, readings, copies }
+  found = Set.of(set_aside.map(row => row.line))
+  if aside.keys().filter(line => not found.has(line)).min() is some(line) {
+    fail NotAReading { line }
+  }
+
+  Survey { marks: marks.names, readings, copies, set_aside }
 }
 
 spec fn is_copy(a: Reading, b: Reading) -> Bool {

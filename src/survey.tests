@@ -4,8 +4,8 @@ import ./spellings
 
 const header = "from,to,rise,length\n"
 
-fn refusal(text: Str) -> Text {
-  _ = Survey.read(text) catch e { return "{e}" }
+fn refusal(text: Str, aside: [Size] = []) -> Text {
+  _ = Survey.read(text, Set.of(aside)) catch e { return "{e}" }
   "accepted"
 }
 
@@ -185,8 +185,11 @@ test "wherever stray quotes fall, a file is refused or each line is a reading or
 
   text = lines.map(line => order.map(at => line[at]).join(",")).join("\n")
   survey = Survey.read(text) catch _ { return }
-  copies =
-    survey.copies.map(copied => Reading { ..survey.readings[copied.original], line: copied.line })
+  copies = survey.copies.map(copied => {
+    :used(original) = copied.original else panic("nothing is set aside")
+    Reading { ..survey.readings[original], line: copied.line }
+  })
+
   found = (survey.readings + copies).sorted_by(reading => reading.line)
   expect found.map(reading => (Int(reading.line), reading.rise, reading.length.units))
     == List.filled_by(rows.size, at => (at + 2, rows[at].rise, rows[at].length.units))
@@ -220,4 +223,20 @@ test "a bad cell is refused with its line, and never rounded" {
     ("A,B,1,1000000.001", not_a_length),
   )
   expect refusal("{header}{row}") == "{message}, on line 2"
+}
+
+test "a row that's set aside isn't a reading, and brings no marks" {
+  survey = Survey.read("{header}GATE,B,1,80\nA,B,2,90", aside: Set.of([2]))
+  expect survey.marks == ["A", "B"]
+  expect survey.readings == [Reading { line: 3, from: 0, to: 1, rise: 2, length: 90 }]
+  expect survey.set_aside == [AsideRow { line: 2, from: "GATE", to: "B", rise: 1, length: 80 }]
+}
+
+test "only a reading's line can be set aside, and the lowest that isn't one is given" {
+  // Line 3 is blank, line 5 ends a note, and line 6 is a copy.
+  text = "from,to,rise,length,note\nA,B,1,80,\n\nB,C,1,80,\"windy,\nlow sun\"\nA,B,1,80,\n"
+  line: Size = each(0, 1, 3, 5, 6, 7)
+  expect refusal(text, aside: [99, 2, line])
+    == "line {line} isn't a reading, so it can't be set aside"
+  expect refusal(text, aside: [4, 2]) == "accepted"
 }
