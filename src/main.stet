@@ -1,9 +1,10 @@
-// short-loops [--tolerance MM] [--benchmarks FILE] [FILE]
+// short-loops [--tolerance MM] [--benchmarks FILE] [--set-aside LINES] [FILE]
 //
 // Reads a height survey, and prints a report on its loops.
 import cli
 import io
 import system
+import ./aside
 import ./benchmarks
 import ./closures { Tolerance }
 import ./comparison { Comparison }
@@ -15,10 +16,14 @@ data Options {
   file: cli.File?,            // CSV with the columns from, to, rise and length, in metres
   tolerance: Tolerance = 12,  // allow each loop MM times the square root of its length in km
   benchmarks: cli.File?,      // CSV with the columns mark and height, in metres
+  set_aside: List<Text>,      // leave out the readings on these lines, such as 13,27
 }
 
 Options is cli.Cli {
-  file as "FILE", tolerance as "--tolerance MM", benchmarks as "--benchmarks FILE"
+  file as "FILE",
+  tolerance as "--tolerance MM",
+  benchmarks as "--benchmarks FILE",
+  set_aside as "--set-aside LINES"
 }
 
 table Outcome     | exit_code: u8 {
@@ -41,16 +46,32 @@ BadBenchmarks is Shown {
   fn text(self) -> LogLine { "{@path}: {system.unquoted_line(@fault)}" }
 }
 
-fn read_survey(file: cli.File?, benchmarks_file: cli.File?) -> Survey {
+fn read_survey(file: cli.File?, benchmarks_file: cli.File?, aside_lists: [Text]) -> Survey {
   claim if succeeds { result.is_tied == (benchmarks_file is not none) }
 
+  lines = aside.parse_lines(aside_lists)
   bytes = io.reader_or_stdin(file?.path()).read_all()
-  survey = Survey.read(bytes.utf8() else fail NotUtf8 {})
-  known = benchmarks_file else return survey
+  text = bytes.utf8() else fail NotUtf8 {}
 
-  // If this fails, its own message names the file.
-  text = io.read_text(known.path())
-  benchmarks.tie(survey, text) catch e { fail BadBenchmarks { path: known.text(), fault: "{e}" } }
+  // Both files are first read in full, so that setting a row aside hides no fault.
+  var whole = Survey.read(text)
+  known = read_known(benchmarks_file)
+  whole = tie(whole, known)
+  if lines.is_empty() { return whole }
+  tie(Survey.read(text, aside: lines), known)
+}
+
+data KnownFile { path: Text, text: Text }
+
+// If this fails, its own message names the file.
+fn read_known(benchmarks_file: cli.File?) -> KnownFile? {
+  file = try benchmarks_file
+  KnownFile { path: file.text(), text: io.read_text(file.path()) }
+}
+
+fn tie(take survey: Survey, known: KnownFile?) -> Survey {
+  file = known else return survey
+  benchmarks.tie(survey, file.text) catch e { fail BadBenchmarks { path: file.path, fault: "{e}" } }
 }
 
 fn stop(outcome: Outcome, message: Str) -> u8 {
@@ -60,7 +81,7 @@ fn stop(outcome: Outcome, message: Str) -> u8 {
 fn main() -> u8 {
   // The report is about the survey that was read, at the tolerance that was asked for.
   claim before Report.of(compared, tolerance) {
-    (any read_survey(_, _) returned survey { compared.survey == survey })
+    (any read_survey(_, _, _) returned survey { compared.survey == survey })
       and any cli.read<Options>(_, _, _, _, _) returned options { options.tolerance == tolerance }
   }
 
@@ -80,7 +101,10 @@ fn main() -> u8 {
   claim if result <= 1 { cli.read<Options> failed or Report.of returned _ }
 
   options = cli.read<Options>("short-loops") catch e { return cli.report(e) }
-  survey = read_survey(options.file, options.benchmarks) catch e { return stop(:bad_input, "{e}") }
+  survey = read_survey(options.file, options.benchmarks, options.set_aside) catch e {
+    return stop(:bad_input, "{e}")
+  }
+
   compared = Comparison.of(survey) catch fault {
     return stop(:old_loops_wrong, "the C module's loops are wrong: {fault.message}")
   }
