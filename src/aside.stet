@@ -1,4 +1,6 @@
 // The rows that --set-aside names.
+import unicode
+import ./survey { Survey }
 
 pub data NotALineNumber { text: Text }
 
@@ -23,4 +25,18 @@ pub fn parse_lines(lists: [Text]) -> Set<Size> {
 fn parse_line(text: Str) -> Size? {
   line = try Size.of(try text.to_int())
   if "{line}" == text { line } else { none }
+}
+
+// A row that's set aside may store an accent in another way than the rows that are left, or than
+// the benchmarks' file. This gives it their spelling, so that no mark is printed as two.
+pub fn respell(take survey: Survey) -> Survey {
+  names = survey.marks + survey.absent.map(missing => missing.name)
+  var spellings = Map.of(names, name => (unicode.nfc(name), name))
+  var set_aside = survey.set_aside
+  for edit row in set_aside {
+    row.from = spellings.get_or_insert(unicode.nfc(row.from), row.from)
+    row.to = spellings.get_or_insert(unicode.nfc(row.to), row.to)
+  }
+
+  Survey { ..survey, set_aside }
 }

@@ -58,7 +58,7 @@ fn read_survey(file: cli.File?, benchmarks_file: cli.File?, aside_lists: [Text])
   known = read_known(benchmarks_file)
   whole = tie(whole, known)
   if lines.is_empty() { return whole }
-  tie(Survey.read(text, aside: lines), known)
+  aside.respell(tie(Survey.read(text, aside: lines), known))
 }
 
 data KnownFile { path: Text, text: Text }

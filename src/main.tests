@@ -600,3 +600,29 @@ test "a fault is refused just as before, even in a row that's set aside" with sc
     expect run_command("--benchmarks known.csv --set-aside 4", input) == refused(message)
   })
 }
+
+// Peña stays in the survey, Niño is left only as a benchmark, and Año is in neither.
+test "rows that are set aside spell each mark as the rest of the report does" with scenarios {
+  rows = "Peña,Niño,1,10\nAño,A,1,10\nA,An\u{303}o,1,10\nPen\u{303}a,A,1,10\nPeña,Niño,1,10\n"
+  with_tool(() => {
+    write_file("known.csv", "mark,height\nNin\u{303}o,5\n")
+    run = run_command("--benchmarks known.csv --set-aside 2,3,4", input: header + rows)
+    expect run.stdout.contains("""
+         5  Pen\u{303}a  A
+
+      Rows set aside: 3
+      line  from  to
+         2  Pen\u{303}a  Nin\u{303}o
+         3  Año   A
+         4  A     Año
+
+      Copied rows, which are left out: 1
+      line  from  to    copy of
+         6  Pen\u{303}a  Nin\u{303}o  2
+
+      Benchmarks not in the survey: 1
+      line  mark
+         2  Nin\u{303}o
+      """)
+  })
+}
