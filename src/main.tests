@@ -375,6 +375,10 @@ test "so does a file of benchmarks that can't be read" with scenarios {
   })
 }
 
+fn known_file(known: [sites.Known]) -> Text {
+  "mark,height\n" + known.map(each => "{each.mark},{each.height}\n").join("")
+}
+
 test "a drawn site's report reads back against its benchmarks too" (seed: u64) with scenarios {
   set_time_limit(120s)
   var rng = random.new(seed)
@@ -394,10 +398,7 @@ test "a drawn site's report reads back against its benchmarks too" (seed: u64) w
   tolerance = tolerances[rng.below(tolerances.size)]
 
   with_tool(() => {
-    write_file(
-      "known.csv",
-      "mark,height\n" + known.map(each => "{each.mark},{each.height}\n").join(""),
-    )
+    write_file("known.csv", known_file(known))
     run = run_command("--benchmarks known.csv --tolerance {tolerance}", input: file.text)
     expect run.stderr == ""
     expect run.exit_code
@@ -624,5 +625,81 @@ test "rows that are set aside spell each mark as the rest of the report does" wi
       line  mark
          2  Nin\u{303}o
       """)
+  })
+}
+
+fn setting_aside(lines: [Int]) -> Text { "--set-aside " + lines.map(line => "{line}").join(",") }
+
+test "a drawn site's report reads back with rows set aside" (seed: u64) with scenarios {
+  set_time_limit(120s)
+  var rng = random.new(seed)
+  mark_count = rng.below(16)
+  var rows = sites.draw(edit rng, mark_count)
+  known = sites.draw_known(edit rng, rows)
+  sites.spoil(edit rng, edit rows)
+  sites.paste(edit rng, edit rows)
+  file = sites.write(edit rng, rows)
+  lines = sites.choose_lines(edit rng, file.rows_by_line)
+  if lines.is_empty() { return }
+  tolerance: Tolerance = if rng.below(2) == 0 { 12 } else { 10_000 }
+
+  with_tool(() => {
+    write_file("known.csv", known_file(known))
+    options = "--benchmarks known.csv --tolerance {tolerance} {setting_aside(lines)}"
+    run = run_command(options, input: file.text)
+    expect run.stderr == ""
+    expect run.exit_code
+      == read_back.expect_true_report(run.stdout, file.rows_by_line, tolerance, known, lines)
+  })
+}
+
+fn without_list(run: CommandResult, title: Str) -> CommandResult {
+  parts = run.stdout.split_text("\n\n").filter(part => not part.starts_with(title))
+  CommandResult { ..run, stdout: parts.join("\n\n") }
+}
+
+// Gives a drawn mark an accent, stored in either way.
+fn accented(edit rng: random.Rng, mark: Str) -> Text {
+  if rng.below(2) == 0 { "ñ{mark}" } else { "n\u{303}{mark}" }
+}
+
+test "setting rows aside is just like blanking them, even if they're pasted again" (seed: u64)
+    with scenarios {
+  set_time_limit(120s)
+  var rng = random.new(seed)
+  mark_count = rng.below(12)
+  var rows = sites.draw(edit rng, mark_count)
+  var known = sites.draw_known(edit rng, rows)
+  for edit each in known { each.mark = accented(edit rng, each.mark) }
+  sites.spoil(edit rng, edit rows)
+  by_line = sites.without_copies(Map.of_pairs(List.filled_by(rows.size, at => (at + 2, rows[at]))))
+  lines = sites.choose_lines(edit rng, by_line)
+  if lines.is_empty() { return }
+
+  var whole = copy header, blanked = copy header, pasted = ""
+  for line in 2..rows.size + 2 {
+    text = if by_line.get(line) is some(row) {
+      "{accented(edit rng, row.from)},{accented(edit rng, row.to)},{row.rise},{row.length}\n"
+    } else {
+      "\n"
+    }
+
+    whole.add(text)
+    blanked.add(if lines.has(line) { "\n" } else { text })
+    if rng.below(2) == 0 { pasted.add(text) }
+  }
+
+  options = if rng.below(4) == 0 { "" } else { "--benchmarks known.csv" }
+  with_tool(() => {
+    write_file("known.csv", known_file(known))
+    run = run_command("{options} {setting_aside(lines)}", input: whole)
+    expect run.stderr == ""
+    expect without_list(run, "Rows set aside") == run_command(options, input: blanked)
+
+    again = run_command("{options} {setting_aside(lines)}", input: whole + pasted)
+    expect without_list(again, "Copied rows") == run
+
+    names = Set.of(again.stdout.words().list())
+    expect not names.any(name => name.starts_with("ñ") and names.has(name.replace("ñ", "n\u{303}")))
   })
 }

@@ -24,13 +24,20 @@ pub fn expect_true_report(
   all_rows: RowsByLine,
   tolerance: Millimetres,
   benchmarks: List<Known>? = none,
+  aside: [Int] = [],
 ) -> Int {
   var parts = report.split_text("\n\n").list()
-  rows = sites.without_copies(all_rows)
+  var rows = sites.without_copies(all_rows)
+  rows.retain((line, _) => not aside.has(line))
   marks = Set.of(rows.values().flat_map(row => [row.from, row.to]))
   known = benchmarks else []
   checks = if parts[3].starts_with("Benchmarks to check") { parts.remove(3) } else { none }
-  copies = all_rows.keys().filter(line => not rows.has(line))
+  if not aside.is_empty() {
+    expect cells(parts.remove(4), "Rows set aside")
+      == all_rows.keys().filter(line => aside.has(line)).map(line => naming(all_rows, line))
+  }
+
+  copies = all_rows.keys().filter(line => not rows.has(line) and not aside.has(line))
   if not copies.is_empty() {
     expect cells(parts.remove(4), "Copied rows, which are left out")
       == copies.map(line => naming(all_rows, line) + ["{sites.first_like(all_rows, line)}"])

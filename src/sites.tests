@@ -90,6 +90,16 @@ pub fn without_copies(rows: Map<Int, Row>) -> Map<Int, Row> {
   )
 }
 
+// Usually a few of the readings' lines, but sometimes most. Some come twice.
+pub fn choose_lines(edit rng: random.Rng, rows: Map<Int, Row>) -> List<Int> {
+  lines = without_copies(rows).keys()
+  if lines.is_empty() { return [] }
+  most = if rng.below(4) == 0 { 2 * lines.size } else { 4 }
+  var chosen = List<Int>()
+  for _ in 0..=rng.below(most) { chosen.push(pick(edit rng, lines)) }
+  chosen
+}
+
 const other_headings: List<Text> = ["note", "Note", "", " ", "rise 2"]
 
 const notes: List<Text> = [
