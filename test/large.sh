@@ -39,6 +39,11 @@ expect_report 1 \
   'on no loop: 1$' \
   '^19802 +99/99 +spur$'
 
+# With that reading set aside, the two squares beside it are one loop, which passes.
+options="--set-aside $(grep -n ',0.255,' survey.csv | cut -d: -f1)"
+expect_report 0 '^Short loops \(new\) +9800 +392020 +60 +0$' '^Rows set aside: 1$'
+options=
+
 # One loop of 100,000 readings, each with the greatest rise and length allowed.
 awk 'BEGIN {
   print "from,to,rise,length"
@@ -52,6 +57,16 @@ tail -n +2 survey.csv > readings
 cat readings >> survey.csv
 expect_report 1 '^Copied rows, which are left out: 100000$' '^200001 +99999 +0 +100001$'
 sed '/^Copied rows/,/^$/d' out | cmp - once
+
+# Half of its readings are set aside, in lists of 1,000, and none comes back as its copy.
+options=$(awk 'BEGIN {
+  for (i = 0; i < 50000; i++) printf "%s%d", (i % 1000 ? "," : " --set-aside "), i + 2
+}')
+expect_report 0 \
+  '^50,000 readings between 50,001 marks' \
+  '^Rows set aside: 50000$' \
+  '^Copied rows, which are left out: 100000$' \
+  '^100002 +0 +1 +2$'
 
 # The grid again, tied along two sides to benchmarks that are 9.9 mm further apart than it says. So
 # every reading across it is adjusted by just 0.1 mm.
