@@ -1,6 +1,6 @@
 // The rows that --set-aside names.
 import unicode
-import ./survey { Survey }
+import ./survey { AsideRow, Survey }
 
 pub data NotALineNumber { text: Text }
 
@@ -30,6 +30,12 @@ fn parse_line(text: Str) -> Size? {
 // A row that's set aside may store an accent in another way than the rows that are left, or than
 // the benchmarks' file. This gives it their spelling, so that no mark is printed as two.
 pub fn respell(take survey: Survey) -> Survey {
+  // Nothing else changes.
+  claim result == Survey { ..old survey, set_aside: result.set_aside }
+  claim result.set_aside.size == old survey.set_aside.size and every at, row in result.set_aside {
+    row == AsideRow { ..old survey.set_aside[at], from: row.from, to: row.to }
+  }
+
   names = survey.marks + survey.absent.map(missing => missing.name)
   var spellings = Map.of(names, name => (unicode.nfc(name), name))
   var set_aside = survey.set_aside

@@ -49,6 +49,17 @@ BadBenchmarks is Shown {
 fn read_survey(file: cli.File?, benchmarks_file: cli.File?, aside_lists: [Text]) -> Survey {
   claim if succeeds { result.is_tied == (benchmarks_file is not none) }
 
+  // No reading is on a line that was given, and just those lines are listed as set aside.
+  claim if succeeds {
+    any aside.parse_lines(lists) returned asked {
+      lists == aside_lists
+        and (every reading in result.readings { not asked.has(reading.line) })
+        and every line: Size {
+          asked.has(line) == result.set_aside.any(row => row.line == line)
+        }
+    }
+  }
+
   lines = aside.parse_lines(aside_lists)
   bytes = io.reader_or_stdin(file?.path()).read_all()
   text = bytes.utf8() else fail NotUtf8 {}
@@ -83,6 +94,11 @@ fn main() -> u8 {
   claim before Report.of(compared, tolerance) {
     (any read_survey(_, _, _) returned survey { compared.survey == survey })
       and any cli.read<Options>(_, _, _, _, _) returned options { options.tolerance == tolerance }
+  }
+
+  // The rows that are set aside are those that were asked for.
+  claim before read_survey(_, _, lists) {
+    any cli.read<Options>(_, _, _, _, _) returned options { options.set_aside == lists }
   }
 
   // Unless it exits with 3, it prints just that report, and exits with 1 just if a short loop

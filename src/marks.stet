@@ -9,6 +9,7 @@ pub type Marks {
   by_letters: Map<(Casing, Text), Size> = Map(),
 }
   claim every at, name in @names { @by_name.get(unicode.nfc(name)) == at }
+  claim every composed, at in @by_name { at < @names.size and unicode.nfc(@names[at]) == composed }
   claim every at, name in @names { @by_letters.get((:usual, unicode.name_key(name))) == at }
 
 pub data CapitalsClash { first: Text, first_line: Size, second: Text, second_line: Size }
@@ -24,6 +25,10 @@ pub fn Marks.new() -> Marks { Marks {} }
 
 // Adds the mark if it's new. A name in other capitals may be a slip or another mark, so it fails.
 pub fn Marks.number(edit self, name: Str, line: Size) -> Size {
+  claim if succeeds {
+    result < @names.size and unicode.nfc(@names[result]) == unicode.nfc(name)
+  }
+
   composed = unicode.nfc(name)
   if @by_name.get(composed) is some(known) { return known }
 

@@ -107,6 +107,24 @@ pub fn Survey.read(text: Str, aside: Set<Size> = Set()) -> Survey {
     }
   }
 
+  // Just the lines that were asked for are set aside, and none of them is a reading's.
+  claim if succeeds {
+    every line: Size {
+      aside.has(line) == result.set_aside.any(row => row.line == line)
+    }
+  }
+
+  claim if succeeds {
+    every reading in result.readings { not aside.has(reading.line) }
+  }
+
+  // Nor does one come back under another line, as a pasted row.
+  claim if succeeds {
+    every reading in result.readings {
+      every row in result.set_aside { not says_the_same(result.marks, reading, row) }
+    }
+  }
+
   // No row is dropped. The last call is the one that finds the end of the file.
   claim if succeeds {
     result.readings.size + result.copies.size + result.set_aside.size == Sheet.next.calls.size - 1
@@ -117,6 +135,23 @@ pub fn Survey.read(text: Str, aside: Set<Size> = Set()) -> Survey {
   var set_aside = List<AsideRow>(), originals = Map<(Text, Text, Rise, LinkLength), Original>()
   while sheet.next() is some(row) {
     invariant readings.size + copies.size + set_aside.size == Sheet.next.calls.size
+    invariant every at, reading in readings {
+      reading.from < marks.names.size
+        and reading.to < marks.names.size
+        and originals.get(
+          (
+            unicode.nfc(marks.names[reading.from]),
+            unicode.nfc(marks.names[reading.to]),
+            reading.rise,
+            reading.length,
+          )
+        ) == :used(at)
+    }
+
+    invariant every at, left in set_aside {
+      originals.get((unicode.nfc(left.from), unicode.nfc(left.to), left.rise, left.length))
+        == :aside(at)
+    }
 
     line = sheet.line()
     key: (Text, Text, Rise, LinkLength) =
@@ -151,4 +186,13 @@ pub fn Survey.read(text: Str, aside: Set<Size> = Set()) -> Survey {
 
 spec fn is_copy(a: Reading, b: Reading) -> Bool {
   a.from == b.from and a.to == b.to and a.rise == b.rise and a.length == b.length
+}
+
+spec fn says_the_same(marks: [Text], reading: Reading, row: AsideRow) -> Bool {
+  marks.get(reading.from) is some(from)
+    and unicode.nfc(from) == unicode.nfc(row.from)
+    and marks.get(reading.to) is some(to)
+    and unicode.nfc(to) == unicode.nfc(row.to)
+    and reading.rise == row.rise
+    and reading.length == row.length
 }
