@@ -13,6 +13,7 @@ Building needs a C compiler. Keep the folder out/ together, since the C module i
     out/short-loops examples/site.csv
     out/short-loops --tolerance 30 < examples/site.csv
     out/short-loops --benchmarks known.csv survey.csv
+    out/short-loops --set-aside 13 examples/site.csv
 
 A survey is CSV in UTF-8. Each line says how far `to` is above `from`, and the distance levelled,
 both in metres. Other columns are ignored. With semicolons, write decimal commas: `A1;A2;0,8753;160`.
@@ -82,6 +83,24 @@ weighted by one over its length. Each mark's basis is the first of these that fi
 - `unchecked`: every way from it to a benchmark uses an unchecked reading.
 - `adjusted`: any other mark.
 
+## Setting a reading aside
+`--set-aside 13,27` leaves out the readings on those lines of the survey, so that you can have
+heights before you level them again. The option may be repeated. The report and the exit code are
+as if those rows were blank, so the other rows keep their lines, and a mark that only they touch is
+no longer in the survey. They're listed after the unchecked readings:
+
+    Rows set aside: 1
+    line  from  to
+      13  A4    B4
+
+A copy of such a row doesn't take its place. It's still left out, and listed as a copy.
+
+A number that isn't a reading's line, even a copy's, exits with 2. So does any other form, such as
+`3-5`, and any file that would be refused without the option.
+
+Setting a good reading aside can hide a bad one, by breaking the loop that showed it. So look at the
+unchecked readings again.
+
 ## How sure it is
 The checks and proofs take each benchmark's height as one more reading, of no length, up from a
 common zero. A step goes down one of those and up another. So what's said here of loops, and of
@@ -98,11 +117,15 @@ what's said here.
 
 **Proved,** of the survey as it was read, in any run that gets as far as a report
 - No two marks have names that differ only in capitals or in how an accent is stored, going by the
-  `unicode` library's `name_key` and `nfc`. Turkish capitals, which files are refused, and that each
-  name finds the right mark, are only tested.
-- No reading that's used is a copy of another, and there are as many readings and copies as rows
-  that were read. That just the copies are left out, each matched with its first row, and that they
-  change nothing else in the report, is only tested.
+  `unicode` library's `name_key` and `nfc`. Turkish capitals, which files are refused, that each
+  name finds the right mark, and the names in rows that are set aside, are only tested.
+- No reading that's used is a copy of another, and there are as many readings, copies and rows set
+  aside as rows that were read. That only real copies are taken for copies, each matched with its
+  first row, and that they change nothing else in the report, is only tested.
+- Just the lines that were asked for are listed as set aside. No reading that's used, in a loop or
+  for a height, is on one of them or is a copy of one. Reading the numbers in the option, the list's
+  order, which files are refused, and that the rest of the report is as if those rows were blank,
+  are only tested.
 - No mark has two known heights, and none is listed as not in the survey because of its capitals or
   accents. There are as many benchmarks, used or listed, as rows that were read. That each has its
   own row's mark and height, and which files are refused, is only tested.
@@ -146,10 +169,10 @@ what's said here.
 - The old tree grows from all the benchmarks at once, and a route ends with its step.
 - Both searches finish and pass the checks, so that a valid survey gets a report.
 - Reading the file, and the printed routes, numbers and totals. For drawn sites of up to 40 marks,
-  or 30 with benchmarks, with blunders and pasted rows, the whole report and the exit code are read
-  back and checked against the files. Drawn files also show that blank rows, other columns and
-  spaces change no reading, and that stray quotes lose none. Drawn names in four alphabets are
-  compared with a model of their letters.
+  30 with benchmarks or 15 with rows set aside, with blunders and pasted rows, the whole report and
+  the exit code are read back and checked against the files. Drawn files also show that blank rows,
+  other columns and spaces change no reading, and that stray quotes lose none. Drawn names in four
+  alphabets are compared with a model of their letters.
 
 Errors on the same loop can cancel, or look like a third, so run the command again after you repeat
 any.
