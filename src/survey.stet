@@ -131,57 +131,85 @@ pub fn Survey.read(text: Str, aside: Set<Size> = Set()) -> Survey {
   }
 
   var sheet = sheets.open<Row>(text, numbers: ["rise", "length"])
-  var marks = Marks.new(), readings = List<Reading>(), copies = List<CopiedRow>()
-  var set_aside = List<AsideRow>(), originals = Map<(Text, Text, Rise, LinkLength), Original>()
+  var rows = SortedRows { marks: Marks.new() }
   while sheet.next() is some(row) {
-    invariant readings.size + copies.size + set_aside.size == Sheet.next.calls.size
-    invariant every at, reading in readings {
-      reading.from < marks.names.size
-        and reading.to < marks.names.size
-        and originals.get(
-          (
-            unicode.nfc(marks.names[reading.from]),
-            unicode.nfc(marks.names[reading.to]),
-            reading.rise,
-            reading.length,
-          )
-        ) == :used(at)
-    }
-
-    invariant every at, left in set_aside {
-      originals.get((unicode.nfc(left.from), unicode.nfc(left.to), left.rise, left.length))
-        == :aside(at)
-    }
+    invariant rows.count() == Sheet.next.calls.size
+    invariant every reading in rows.readings { not aside.has(reading.line) }
+    invariant every left in rows.set_aside { aside.has(left.line) }
 
     line = sheet.line()
-    key: (Text, Text, Rise, LinkLength) =
-      (unicode.nfc(row.from), unicode.nfc(row.to), row.rise, row.length)
-    if originals.get(key) is some(original) {
-      copies.push(CopiedRow { line, original })
-    } else if aside.has(line) {
-      // Its copies stay copies, or one would bring the bad reading back.
-      originals[key] = :aside(set_aside.size)
-      set_aside.push(AsideRow {
-        line,
-        from: row.from,
-        to: row.to,
-        rise: row.rise,
-        length: row.length,
-      })
-    } else {
-      from = marks.number(row.from, line)
-      to = marks.number(row.to, line)
-      originals[key] = :used(readings.size)
-      readings.push(Reading { line, from, to, rise: row.rise, length: row.length })
-    }
+    rows.add(row, line, aside)
   }
 
-  found = Set.of(set_aside.map(row => row.line))
-  if aside.keys().filter(line => not found.has(line)).min() is some(line) {
-    fail NotAReading { line }
+  if lowest_missing(aside, rows.set_aside) is some(line) { fail NotAReading { line } }
+  Survey {
+    marks: rows.marks.names,
+    readings: rows.readings,
+    copies: rows.copies,
+    set_aside: rows.set_aside,
+  }
+}
+
+// The rows so far, sorted into those that are used and those that are left out.
+type SortedRows {
+  marks: Marks,
+  readings: List<Reading> = [],
+  copies: List<CopiedRow> = [],
+  set_aside: List<AsideRow> = [],
+  originals: Map<(Text, Text, Rise, LinkLength), Original> = Map(),  // with names in NFC
+}
+  claim every at, reading in @readings {
+    reading.from < @marks.names.size
+      and reading.to < @marks.names.size
+      and @originals.get(
+        (
+          unicode.nfc(@marks.names[reading.from]),
+          unicode.nfc(@marks.names[reading.to]),
+          reading.rise,
+          reading.length,
+        )
+      ) == :used(at)
+  }
+  claim every at, row in @set_aside {
+    @originals.get((unicode.nfc(row.from), unicode.nfc(row.to), row.rise, row.length)) == :aside(at)
   }
 
-  Survey { marks: marks.names, readings, copies, set_aside }
+spec fn SortedRows.count(self) -> Int { @readings.size + @copies.size + @set_aside.size }
+
+fn SortedRows.add(edit self, row: Row, line: Size, aside: Set<Size>) {
+  claim if succeeds { @count() == old @count() + 1 }
+  claim every reading in @readings { (old @readings).has(reading) or not aside.has(reading.line) }
+  claim every left in @set_aside { (old @set_aside).has(left) or aside.has(left.line) }
+
+  key: (Text, Text, Rise, LinkLength) =
+    (unicode.nfc(row.from), unicode.nfc(row.to), row.rise, row.length)
+  if @originals.get(key) is some(original) {
+    @copies.push(CopiedRow { line, original })
+  } else if aside.has(line) {
+    // Its copies stay copies, or one would bring the bad reading back.
+    @originals[key] = :aside(@set_aside.size)
+    @set_aside.push(AsideRow {
+      line,
+      from: row.from,
+      to: row.to,
+      rise: row.rise,
+      length: row.length,
+    })
+  } else {
+    from = @marks.number(row.from, line)
+    to = @marks.number(row.to, line)
+    @originals[key] = :used(@readings.size)
+    @readings.push(Reading { line, from, to, rise: row.rise, length: row.length })
+  }
+}
+
+fn lowest_missing(lines: Set<Size>, rows: [AsideRow]) -> Size? {
+  claim if result is none {
+    every line in lines { rows.any(row => row.line == line) }
+  }
+
+  found = Set.of(rows.map(row => row.line))
+  lines.keys().filter(line => not found.has(line)).min()
 }
 
 spec fn is_copy(a: Reading, b: Reading) -> Bool {
