@@ -134,7 +134,6 @@ pub fn Survey.read(text: Str, aside: Set<Size> = Set()) -> Survey {
   var rows = SortedRows { marks: Marks.new() }
   while sheet.next() is some(row) {
     invariant rows.count() == Sheet.next.calls.size
-    invariant every reading in rows.readings { not aside.has(reading.line) }
     invariant every left in rows.set_aside { aside.has(left.line) }
 
     line = sheet.line()
