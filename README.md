@@ -98,10 +98,17 @@ A copy of such a row doesn't take its place. It's still left out, and listed as 
 A number that isn't a reading's line, even a copy's, exits with 2. So does any other form, such as
 `3-5`, and any file that would be refused without the option.
 
-Setting a good reading aside can hide a bad one, by breaking the loop that showed it. So look at the
-unchecked readings again.
+Setting a good reading aside can hide a bad one, by breaking the loop that showed it. The bad one
+may then be listed as unchecked. But it may instead pass in a longer loop, and spoil heights that
+are called adjusted, as `--set-aside 12` does in the example. So if several readings were named, a
+pass doesn't show that you set the right one aside.
 
 ## How sure it is
+The checks and proofs start from the rows as they were read. Reading the options and the files,
+with each row's names, numbers and line, is only tested. **It has a known bug:** ditto marks (`"`)
+in three or more columns can lose a reading or a benchmark without a word. Write such cells out, or
+leave them empty. [REVIEWS.md](REVIEWS.md) has an example.
+
 The checks and proofs take each benchmark's height as one more reading, of no length, up from a
 common zero. A step goes down one of those and up another. So what's said here of loops, and of
 naming a bad reading, covers steps and wrong benchmarks too.
@@ -115,20 +122,19 @@ what's said here.
   number of times.
 - Both sets have the same number of loops, and the new total length is no greater.
 
-**Proved,** of the survey as it was read, in any run that gets as far as a report
+**Proved,** in any run that gets as far as a report
 - No two marks have names that differ only in capitals or in how an accent is stored, going by the
-  `unicode` library's `name_key` and `nfc`. Turkish capitals, which files are refused, that each
-  name finds the right mark, and the names in rows that are set aside, are only tested.
+  `unicode` library's `name_key` and `nfc`. This leaves out Turkish capitals, and the names in rows
+  that are set aside. Those are only tested, as is that each name finds the right mark.
 - No reading that's used is a copy of another, and there are as many readings, copies and rows set
   aside as rows that were read. That only real copies are taken for copies, each matched with its
   first row, and that they change nothing else in the report, is only tested.
 - Just the lines that were asked for are listed as set aside. No reading that's used, in a loop or
-  for a height, is on one of them or is a copy of one. Reading the numbers in the option, the list's
-  order, which files are refused, and that the rest of the report is as if those rows were blank,
-  are only tested.
+  for a height, is on one of them or is a copy of one. The list's order is only tested, as is that
+  the rest of the report is as if those rows were blank.
 - No mark has two known heights, and none is listed as not in the survey because of its capitals or
   accents. There are as many benchmarks, used or listed, as rows that were read. That each has its
-  own row's mark and height, and which files are refused, is only tested.
+  own row's mark and height is only tested.
 - A loop's length and misclosure are the exact sums of its readings. It fails exactly when it misses
   by more than its allowance, whatever the rounding, so perfect readings and benchmarks leave
   nothing to repeat or check.
@@ -139,26 +145,27 @@ what's said here.
   named.
 - So each failed loop has a reading to repeat. If some short loops fail, and none would once a
   single blunder was corrected, that reading is named, with a range that holds its error.
-- Blunders that lie far apart are each named in the same way. That's when they account for all the
-  failed loops, each fails some that share no reading with another's, and correcting each would
-  close its own loops. Any other reading that's named is on just the same failed loops as one of
-  them.
+- Several blunders are each named in the same way, if they lie far apart. That means that each fails
+  some loop, correcting them would leave none failing, and no failed loop of one shares a reading
+  with a failed loop of another. Any other reading that's named is on just the same failed loops as
+  one of them.
 - No heights are listed while a short loop fails. Otherwise, given a file of benchmarks, every mark
   is listed.
-- Just the benchmarks are called known, and they keep their heights. One is `known, unchecked` just
-  when no loop could step to it. That it's then the only one in its part is only tested.
+- Just the benchmarks are called known, and they keep their heights. A benchmark is
+  `known, unchecked` just when no loop could step to it. That it's then the only one in its part is
+  only tested.
 - Any other mark has a height just when readings lead from it to a benchmark, and is called adjusted
   just when they do so without an unchecked reading.
 - If the readings and benchmarks are perfect, every height that's given is exact.
-- The report's tables are given just those readings and benchmarks, each with its own line and
-  marks, each loop with its verdict, and each mark with its height and basis. "Too high" and "too
-  low" are worded the right way round. The proof stops at the cells: the other cells, and laying
-  them out as text, are only tested.
+- In the report's tables, each reading or benchmark that's named has its own line and marks, each
+  loop has its verdict, and each mark has its height and basis. "Too high" and "too low" are worded
+  the right way round. The rest of the printing is only tested: dividing what's named between
+  "Readings to repeat" and "Benchmarks to check", the other cells, and the layout.
 - If any reading or benchmark is given a range, the last list that has one ends with the warning
   that it assumes one bad reading. Its wording, and that it appears nowhere else, are only tested.
 - Once there's a report, the command prints just that, and exits with 1 if a short loop fails and 0
-  if none does, or with 3 if the write failed. If either file can't be read it exits with 2, and
-  with wrong loops from C with 4, with no report.
+  if none does, or with 3 if the write failed. It prints no report if a file is refused (exit
+  code 2), or if the C module's loops are wrong (4).
 
 **Only tested**
 - No full set is shorter than the new one. That's compared with trying every set of readings in
@@ -168,11 +175,11 @@ what's said here.
   point, and compared with exact fractions on drawn networks, with lengths from 1 mm to 1,000 km.
 - The old tree grows from all the benchmarks at once, and a route ends with its step.
 - Both searches finish and pass the checks, so that a valid survey gets a report.
-- Reading the file, and the printed routes, numbers and totals. For drawn sites of up to 40 marks,
-  30 with benchmarks or 15 with rows set aside, with blunders and pasted rows, the whole report and
-  the exit code are read back and checked against the files. Drawn files also show that blank rows,
-  other columns and spaces change no reading, and that stray quotes lose none. Drawn names in four
-  alphabets are compared with a model of their letters.
+- Reading the files, which ones are refused, and the printed routes, numbers and totals. For drawn
+  sites of up to 40 marks, 30 with benchmarks or 15 with rows set aside, with blunders and pasted
+  rows, the whole report and the exit code are read back and checked against the files. Drawn files
+  also show that blank rows, other columns and spaces change no reading, and that one stray quote
+  to a line loses none. Drawn names in four alphabets are compared with a model of their letters.
 
 Errors on the same loop can cancel, or look like a third, so run the command again after you repeat
 any.
