@@ -16,8 +16,8 @@
 6. If one bad reading is all that makes short loops fail, I'm told to repeat that reading.
 7. No report has two marks whose names differ only in capitals or in how an accent is stored.
 8. Pasting any of a file's readings again at its end changes nothing but the list of copied rows.
-9. Below the survey's header, every row that isn't blank is either used as a reading, or listed as a
-   copy or as set aside, unless the file is refused.
+9. Below either file's header, every line that isn't blank is used or listed under its own number,
+   unless the file is refused.
 10. If one wrong benchmark height is all that makes short loops fail, I'm told to check that
     benchmark.
 11. No height is given while a short loop fails, and none that rests on an unchecked reading is
@@ -48,8 +48,8 @@
 - Rows that are set aside are listed after the unchecked readings, in file order, and only if there
   are any. Copied rows come next, in the same way, and then benchmarks that no reading touches,
   which change nothing else.
-- A copy isn't a reading, so its line can't be set aside. Nor can the later lines of a row that
-  takes several. A line number has no sign, spaces or leading zeros.
+- A copy isn't a reading, so its line can't be set aside. A line number has no sign, spaces or
+  leading zeros.
 - The form of `--set-aside` is checked first, then both files, and then that each number is a
   reading's line. Of several that aren't, the lowest is given.
 - A row that's set aside, or a copy of one, spells a mark's accents as the rest of the report does.
@@ -69,8 +69,8 @@
 - Column names may be in any case and order, and only those that are read have to be unique.
   Blank rows are skipped, even above the header, and every other row has as many cells as the
   header. The header alone decides whether commas, semicolons, tabs or bars separate the cells.
-- A cell in quotes may take several lines, unless that hides a line that looks like a reading, as
-  two ditto marks (`"`) in a column would. Such a file is refused.
+- A line ends with LF or CR LF. A quote opens only at the start of a cell, so a lone one elsewhere,
+  as in `5" pipe`, is refused with a message of its own.
 - A rise has at most 5 decimal places and is within 100 km of zero. A length has at most 3, is above
   zero and is at most 1,000 km. A tolerance has at most 2, after a point, and is from 0 to 10,000
   mm. Anything else is refused, and never rounded.

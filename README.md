@@ -22,6 +22,10 @@ both in metres. Other columns are ignored. With semicolons, write decimal commas
     BM1,A1,0.4121,40
     BM1,B1,-0.2304,150
 
+A row is one line. A cell may be in quotes, but if a quote is still open at the end of a line, the
+file is refused, even in the header or an honest note. So remove any ditto marks (`"`), and keep
+each cell on one line.
+
 Names that differ only in how an accented letter is stored are one mark, spelled as it first
 appears. If two differ in capitals, as `Peña` and `PEÑA` do, the file is refused, with the line of
 each. No other slip is caught: `Pena` and `Peña` are two marks, and so are `BM1` and `BM 1`. Such a
@@ -105,9 +109,7 @@ pass doesn't show that you set the right one aside.
 
 ## How sure it is
 The checks and proofs start from the rows as they were read. Reading the options and the files,
-with each row's names, numbers and line, is only tested. **It has a known bug:** ditto marks (`"`)
-in three or more columns can lose a reading or a benchmark without a word. Write such cells out, or
-leave them empty. [REVIEWS.md](REVIEWS.md) has an example.
+with each row's names, numbers and line, is only tested.
 
 The checks and proofs take each benchmark's height as one more reading, of no length, up from a
 common zero. A step goes down one of those and up another. So what's said here of loops, and of
@@ -178,8 +180,9 @@ what's said here.
 - Reading the files, which ones are refused, and the printed routes, numbers and totals. For drawn
   sites of up to 40 marks, 30 with benchmarks or 15 with rows set aside, with blunders and pasted
   rows, the whole report and the exit code are read back and checked against the files. Drawn files
-  also show that blank rows, other columns and spaces change no reading, and that one stray quote
-  to a line loses none. Drawn names in four alphabets are compared with a model of their letters.
+  also show that blank rows, other columns and spaces change no reading, and that with quotes
+  in any columns of either file, each line is read as itself or the file is refused. Drawn names in
+  four alphabets are compared with a model of their letters.
 
 Errors on the same loop can cancel, or look like a third, so run the command again after you repeat
 any.

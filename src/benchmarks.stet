@@ -55,7 +55,7 @@ pub fn tie(take survey: Survey, text: Str) -> Survey {
     result.benchmarks.size + result.absent.size == Sheet.next.calls.size - 1
   }
 
-  var sheet = sheets.open<Row>(text, numbers: ["height"])
+  var sheet = sheets.open<Row>(text)
   var marks = marks_of(survey), lines = Map<Size, Size>()
   var benchmarks = List<Benchmark>(), absent = List<AbsentBenchmark>()
   while sheet.next() is some(row) {

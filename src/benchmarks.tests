@@ -23,7 +23,7 @@ test "the file is read by the survey's rules" {
   text = each(
     "\u{feff}Height;source;Mark\r\n642,5;IGM, 1998;\u{a0}Pen\u{303}a\r\n;;\r\n",
     "MARK\theight\nPeña\t642.50\n",
-    "note|mark|note|height\n\"in the wall,\nlow down\"|Peña||642.5",
+    "note|mark|note|height\n\"in the wall|low down\"|Peña||642.5",
   )
   expect tie(site(), text) == tie(site(), "{header}Peña,642.5")
 }
@@ -66,5 +66,5 @@ test "a height has a rise's limits, and is never rounded" {
 
 test "two ditto marks can't turn a benchmark into part of a note" {
   expect refusal("mark,height,source\nA,1,IGM\nBM1,2,\"\nBM2,3,\"")
-    .ends_with("so remove any ditto marks, on line 3")
+    .starts_with("a quote is still open at the end of line 3, so remove any ditto marks")
 }

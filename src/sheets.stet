@@ -8,49 +8,43 @@ MissingColumn is Shown {
   fn text(self) -> LogLine { "the header has no column named {@name}" }
 }
 
-pub data HiddenReading { line: Size }
+pub data OpenQuote { line: Size }
 
-HiddenReading is Shown {
+OpenQuote is Shown {
   fn text(self) -> LogLine {
-    "a quote joins a later reading to this row, so remove any ditto marks, on line {@line}"
+    advice: LogLine = "so remove any ditto marks, and keep each cell on one line"
+    "a quote is still open at the end of line {@line}, {advice}"
   }
 }
 
 // A file whose header has been read. `csv.named_reader` can't be given the file itself, since it
 // refuses some blank rows and repeated names before they can be ignored.
 pub type Sheet<Row> {
-  rows: csv.Reader,
-  separator: csv.Separator,
+  rows: Rows,
   width: Size,               // how many cells the header has
   columns: Map<Text, Size>,  // the position of each of Row's fields
-  numbers: List<Size>,       // the positions of those that are numbers
 }
 
 const separators: List<csv.Separator> = [',', ';', '\t', '|']
 
-// `numbers` names the columns that hold numbers.
-//
 // The header decides the separator, since decimal commas and notes can mislead a guess from the
 // rows. If no separator gives it every column, the guess only chooses which fault to report.
-pub fn open<Row: csv.Csv + Owned>(text: Str, numbers: [Str]) -> Sheet<Row> {
+pub fn open<Row: csv.Csv + Owned>(text: Str) -> Sheet<Row> {
   for separator in separators {
-    return open_with<Row>(text, numbers, separator) catch _ { continue }
+    return open_with<Row>(text, separator) catch e {
+      // No other separator would close it, and it can mislead the guess.
+      if e is OpenQuote(fault) { fail fault }
+      continue
+    }
   }
 
-  open_with<Row>(text, numbers, csv.guess_separator(text))
+  open_with<Row>(text, csv.guess_separator(text))
 }
 
-fn open_with<Row: csv.Csv + Owned>(
-  text: Str,
-  numbers: [Str],
-  separator: csv.Separator,
-) -> Sheet<Row> {
-  var rows = csv.reader(text, separator)
-  names: List<Text> = if next_filled(edit rows) {
-    rows.row.map(name => trim(name).lower_ascii())
-  } else {
-    []
-  }
+fn open_with<Row: csv.Csv + Owned>(text: Str, separator: csv.Separator) -> Sheet<Row> {
+  var rows = Rows { lines: text.lines(), separator }
+  header = rows.next_filled() else []
+  names = header.map(name => trim(name).lower_ascii())
 
   var columns = Map<Text, Size>()
   for name in csv.column_names<Row>() {
@@ -60,64 +54,51 @@ fn open_with<Row: csv.Csv + Owned>(
     }
   }
 
-  sheet = Sheet<Row> {
-    rows,
-    separator,
-    width: names.size,
-    numbers: numbers.map(name => columns[name]),
-    columns,
-  }
-
-  // A stray quote here can add a reading's cells to the header's, so its width is no guide.
-  if sheet.lines_like_readings(min_cells: 0) > 0 { fail HiddenReading { line: sheet.rows.line } }
-  sheet
+  Sheet<Row> { rows, width: names.size, columns }
 }
 
-// The line on which the latest row began.
+// The latest row's line.
 pub fn Sheet.line(self) -> Size { @rows.line }
 
 pub fn Sheet.next<Row: csv.Csv + Owned>(edit self) -> Row? {
-  if not next_filled(edit @rows) { return none }
+  cells = try @rows.next_filled()
   line = @rows.line
-  if @lines_like_readings(min_cells: @width) > 1 { fail HiddenReading { line } }
-  if @rows.row.size != @width { fail csv.ParseError { line, kind: :wrong_cell_count } }
-  @decode(@rows.row) catch csv.RecordError(fault) { fail csv.RecordError { ..fault, line } }
+  if cells.size != @width { fail csv.ParseError { line, kind: :wrong_cell_count } }
+  @decode(cells) catch csv.RecordError(fault) { fail csv.RecordError { ..fault, line } }
 }
-
-// To CSV, two ditto marks are the quotes around one cell, which holds every line between them. This
-// counts the current row's lines that have enough cells, and a number where a row has one.
-fn Sheet.lines_like_readings(self, min_cells: Size) -> Size {
-  separator = "{Char(@separator)}"
-  unquoted = @rows.row.map(cell => if cell.has('\n') { cell } else { cell.replace(separator, "") })
-  unquoted.join(separator).lines().count(line => {
-    cells = line.split(@separator).list()
-    cells.size >= min_cells and @numbers.any(at => cells.get(at) is some(cell) and is_number(cell))
-  })
-}
-
-fn is_number(cell: Str) -> Bool { trim(cell).replace(",", ".").to_float() is not none }
 
 // The library only decodes what it has read itself, so it's given a file of just this row.
 fn Sheet.decode<Row: csv.Csv + Owned>(self, cells: [Text]) -> Row {
-  var writer = csv.Writer.for_programs(@separator)
+  var writer = csv.Writer.for_programs(@rows.separator)
   writer.write_row(@columns.keys())
   writer.write_row(@columns.values().map(at => copy trim(cells[at])))
   file = writer.take_text()
 
-  var alone = csv.named_reader(file, @separator)
+  var alone = csv.named_reader(file, @rows.separator)
   if not alone.next() { panic("a row was just written") }
   alone.decode<Row>(csv.RecordOptions {
-    decimal_mark: if @separator == ';' { :comma } else { :point },
+    decimal_mark: if @rows.separator == ';' { :comma } else { :point },
   })
 }
 
-// Moves to the next row that isn't blank. Returns false if there's none.
-fn next_filled(edit rows: csv.Reader) -> Bool {
-  while rows.next() {
-    if not rows.row.all(cell => cell.is_blank()) { return true }
+// A row is one line, and each is parsed alone. Given several, CSV would take two ditto marks for
+// the quotes around one cell, which holds every line between them.
+type Rows { lines: List<Str>, separator: csv.Separator, line: Size = 0 }
+
+// Moves to the next row that isn't blank, and returns its cells.
+fn Rows.next_filled(edit self) -> List<Text>? {
+  while @lines.get(@line) is some(text) {
+    @line += 1
+    var alone = csv.reader(text, @separator)
+    has_row = alone.next() catch fault {
+      if fault.kind is :unclosed_quote { fail OpenQuote { line: @line } }
+      fail csv.ParseError { ..fault, line: @line }
+    }
+
+    if has_row and not alone.row.all(cell => cell.is_blank()) { return alone.row }
   }
 
-  false
+  none
 }
 
 // Pasted text brings no-break and zero-width spaces, which would make two marks out of one.

@@ -107,8 +107,8 @@ const notes: List<Text> = [
   "20",
   "nail",
   "\"5\"\" pipe\"",
-  "\"windy,\nlow sun\"",
-  "\"staff 2\nwindy, cold, wet, dark, late, tired, rushed\"",
+  "\"windy, low sun\"",
+  "\"staff 2; windy|cold\twet, dark, late, tired, rushed\"",
 ]
 
 // Writes the rows as some spreadsheet or person might, among blank rows and other columns.

@@ -130,7 +130,7 @@ pub fn Survey.read(text: Str, aside: Set<Size> = Set()) -> Survey {
     result.readings.size + result.copies.size + result.set_aside.size == Sheet.next.calls.size - 1
   }
 
-  var sheet = sheets.open<Row>(text, numbers: ["rise", "length"])
+  var sheet = sheets.open<Row>(text)
   var rows = SortedRows { marks: Marks.new() }
   while sheet.next() is some(row) {
     invariant rows.count() == Sheet.next.calls.size

@@ -25,22 +25,22 @@ test "a Chilean spreadsheet's file reads the same" {
 
 test "decimal commas and notes don't hide the semicolons" {
   lines = [
-    "From;length;to;note;RISE",
-    "M4;1045,542;M5;;12,54322",
+    "From;length;to;note on sky, sun, wind, rain, dust, or heat;RISE",
+    "M4;1045,542;M5;dry, calm;12,54322",
     "",
-    "M1;463,057;M2;;14,75894",
-    "M0;475,337;M6;;33,14045",
-    "M0;979,991;M4;;-5,99313",
-    "M7;371,266;M1;;-15,83064",
-    "M5;510,902;M1;;-11,65542",
-    `M0;284,153;M1;"windy,`,
-    `low sun";-5,10602`,
-    "M2;598,303;M0;;-9,65305",
-    `M1;242,301;M0;"windy,`,
-    `low sun";5,04411`,
+    "M1;463,057;M2;dry, calm;14,75894",
+    "M0;475,337;M6;dry, calm;33,14045",
+    "M0;979,991;M4;dry, calm;-5,99313",
+    "M7;371,266;M1;dry, calm;-15,83064",
+    "M5;510,902;M1;dry, calm;-11,65542",
+    `M0;284,153;M1;"windy, low sun";-5,10602`,
+    "M2;598,303;M0;dry, calm;-9,65305",
+    `M1;242,301;M0;"windy, low sun";5,04411`,
   ]
-  survey = Survey.read(lines.join("\r\n"))
-  expect survey.readings.map(reading => reading.line) == [2, 4, 5, 6, 7, 8, 9, 11, 12]
+  text = lines.join("\r\n")
+  expect csv.guess_separator(text) != ';'
+  survey = Survey.read(text)
+  expect survey.readings.map(reading => reading.line) == [2, 4, 5, 6, 7, 8, 9, 10, 11]
 }
 
 test "tabs and bars separate cells too" {
@@ -136,25 +136,40 @@ test "names that differ in any other way are two marks" {
   expect Survey.read("{header}{one},{other},1,80").marks == [one, other]
 }
 
-const hidden_reading = "a quote joins a later reading to this row, so remove any ditto marks"
+fn open_quote(line: Int) -> Text {
+  advice = "so remove any ditto marks, and keep each cell on one line"
+  "a quote is still open at the end of line {line}, {advice}"
+}
 
 test "two ditto marks can't turn a reading into part of a note" {
   lines = ["from,to,rise,length,note", "A,B,1,100,windy", `B,C,1,100,"`, `A,C,2.05,50,"`]
-  expect refusal(lines.join("\n")) == "{hidden_reading}, on line 3"
+  expect refusal(lines.join("\n")) == open_quote(3)
 }
 
 test "two ditto marks can't give one reading's marks another's rise" {
   lines = ["from,to,note,rise,length", `A,B,",1,100`, `B,C,",2,50`, "B,A,,-1,100"]
-  expect refusal(lines.join("\n")) == "{hidden_reading}, on line 2"
+  expect refusal(lines.join("\n")) == open_quote(2)
 }
 
 test "a stray quote can't make a reading part of the header" {
-  expect refusal("from,to,rise,length,\"note\nA,\",1,100,windy") == "{hidden_reading}, on line 1"
+  text = each(
+    "from,to,rise,length,\"note\nA,\",1,100,windy",
+    "from,to,rise,length,\"a\nnote\"\nA,B,1,100,windy",
+    "\"from,to,rise,length\nA,B,1,100",
+  )
+  expect refusal(text.replace(",", each(",", ";", "\t", "|"))) == open_quote(1)
 }
 
-test "a note of two lines is read, though numbers follow it" {
+test "a note is read only if its quotes close on its own line" {
   text = "from,to,rise,length,note,temp,hPa,setups\nA,B,1,80,\"windy,\nlow sun\",20,1013,4"
-  expect Survey.read(text) == Survey.read("{header}A,B,1,80")
+  expect refusal(text) == open_quote(2)
+  expect Survey.read(text.replace("windy,\n", "windy, ")) == Survey.read("{header}A,B,1,80")
+}
+
+test "a quote is open at the end of the last line too, but an earlier fault comes first" {
+  rows = "from,to,rise,length,note\nA,B,1,80,\nB,C,1,80,\"{each("", "\n", "\r\n")}"
+  expect refusal(rows) == open_quote(3)
+  expect refusal(rows.replace("A,B,1,80", "A,B,1,0")).ends_with("on line 2")
 }
 
 test "wherever stray quotes fall, a file is refused or each line is a reading or a copy" (
@@ -233,8 +248,8 @@ test "a row that's set aside isn't a reading, and brings no marks" {
 }
 
 test "only a reading's line can be set aside, and the lowest that isn't one is given" {
-  // Line 3 is blank, line 5 ends a note, and line 6 is a copy.
-  text = "from,to,rise,length,note\nA,B,1,80,\n\nB,C,1,80,\"windy,\nlow sun\"\nA,B,1,80,\n"
+  // Lines 3 and 5 are blank, and line 6 is a copy.
+  text = "from,to,rise,length,note\nA,B,1,80,\n\nB,C,1,80,\"windy, low sun\"\n,,\nA,B,1,80,\n"
   line: Size = each(0, 1, 3, 5, 6, 7)
   expect refusal(text, aside: [99, 2, line])
     == "line {line} isn't a reading, so it can't be set aside"
