@@ -773,3 +773,16 @@ test "even an honest note of two lines is refused" with scenarios {
     expect run_command("", input: lines.join("\r\n")) == refused(open_quote(4))
   })
 }
+
+const benchmarks_twice =
+  "--benchmarks: can be given only once, so put them all in one file (see --help)"
+
+test "a second file of benchmarks can't drop the first" with scenarios {
+  with_tool(() => {
+    write_file("a.csv", "mark,height\nBM1,100\nBM2,102.1\n")
+    write_file("b.csv", "mark,height\nBM3,103.1\n")
+    write_file("site.csv", "{header}BM1,A,1,100\nA,BM2,1,100\nBM2,BM3,1,100\n")
+    expect run_command("--benchmarks a.csv --benchmarks {each("b.csv", "a.csv")} site.csv")
+      == refused(benchmarks_twice)
+  })
+}
