@@ -786,3 +786,28 @@ test "a second file of benchmarks can't drop the first" with scenarios {
       == refused(benchmarks_twice)
   })
 }
+
+test "all that a command line gives shows in the report, or it's refused" (seed: u64)
+    with scenarios {
+  var rng = random.new(seed)
+  files = List.filled_by(rng.below(4), _ => rng.below(2))
+  surveys = 1 + rng.below(5) / 4
+  lines = List.filled_by(rng.below(3), at => at + 2)
+  joint = if rng.below(2) == 0 { " " } else { "=" }
+  var words = files.map(n => "--benchmarks{joint}{n}.csv")
+    + lines.map(line => "--set-aside{joint}{line}")
+    + List.filled(surveys, copy "triangle.csv")
+  rng.shuffle(edit words)
+
+  with_tool(() => {
+    for n in 0..2 { write_file("{n}.csv", "mark,height\nBM{n},100\n") }
+    run = run_command(words.join(" "))
+    if run.exit_code == 2 {
+      expect run.stdout == "" and (files.size > 1 or surveys > 1)
+      expect surveys > 1 or run == refused(benchmarks_twice)
+    } else {
+      expect surveys == 1 and files.all(n => run.stdout.contains("BM{n}"))
+      expect lines.is_empty() or run.stdout.contains("Rows set aside: {lines.size}\n")
+    }
+  })
+}
