@@ -50,8 +50,9 @@
   which change nothing else.
 - A copy isn't a reading, so its line can't be set aside. A line number has no sign, spaces or
   leading zeros.
-- The form of `--set-aside` is checked first, then both files, and then that each number is a
-  reading's line. Of several that aren't, the lowest is given.
+- A second `--benchmarks` is refused first. The form of `--set-aside` is checked next, then both
+  files, and then that each number is a reading's line. Of several that aren't, the lowest is given.
+- If `--tolerance` is repeated, the last one counts, as the report's first line shows.
 - A row that's set aside, or a copy of one, spells a mark's accents as the rest of the report does.
 - Heights come next, whenever `--benchmarks` is given, even if no benchmark is in the survey. Marks
   are in order of first appearance in the survey.

@@ -64,9 +64,10 @@ all are printed. Two lines tied at every mark, with 15,000 readings in all, take
 report of 300 MB.
 
 ## Benchmarks and heights
-`--benchmarks FILE` gives known heights, in metres. The file is read as a survey is, and the rules
-on accents and capitals hold across both. A mark may be given only once. Any that no reading touches
-may be mistyped, so they're listed under "Benchmarks not in the survey".
+`--benchmarks FILE` gives known heights, in metres. They all go in one file, and the option is
+refused if it's given twice. The file is read as a survey is, and the rules on accents and capitals
+hold across both. A mark may be given only once. Any that no reading touches may be mistyped, so
+they're listed under "Benchmarks not in the survey".
 
     mark,height
     BM1,512.000

@@ -26,6 +26,18 @@ Options is cli.Cli {
   set_aside as "--set-aside LINES"
 }
 
+// The library keeps just an option's last value. Its `reject_repeats` would cover --tolerance too,
+// and with a List, the help would say that this one can be repeated.
+fn is_repeated(option: Str) -> Bool {
+  var count = 0
+  for word in Env.args() {
+    if word == "--" { break }
+    if word.cut('=').0 == option { count += 1 }
+  }
+
+  count > 1
+}
+
 table Outcome     | exit_code: u8 {
   no_repeats      | 0
   repeats         | 1
@@ -117,6 +129,10 @@ fn main() -> u8 {
   claim if result <= 1 { cli.read<Options> failed or Report.of returned _ }
 
   options = cli.read<Options>("short-loops") catch e { return cli.report(e) }
+  if is_repeated("--benchmarks") {
+    return stop(:bad_input, "--benchmarks can be given only once, so put them all in one file")
+  }
+
   survey = read_survey(options.file, options.benchmarks, options.set_aside) catch e {
     return stop(:bad_input, "{e}")
   }

@@ -774,8 +774,7 @@ test "even an honest note of two lines is refused" with scenarios {
   })
 }
 
-const benchmarks_twice =
-  "--benchmarks: can be given only once, so put them all in one file (see --help)"
+const benchmarks_twice = "--benchmarks can be given only once, so put them all in one file"
 
 test "a second file of benchmarks can't drop the first" with scenarios {
   with_tool(() => {
@@ -809,5 +808,14 @@ test "all that a command line gives shows in the report, or it's refused" (seed:
       expect surveys == 1 and files.all(n => run.stdout.contains("BM{n}"))
       expect lines.is_empty() or run.stdout.contains("Rows set aside: {lines.size}\n")
     }
+  })
+}
+
+test "a survey may have that option's name, and the last --tolerance counts" with scenarios {
+  with_tool(() => {
+    write_file("--benchmarks", triangle)
+    write_file("known.csv", "mark,height\nA,100\n")
+    run = run_command("--tolerance 1 --benchmarks known.csv --tolerance 30 -- --benchmarks")
+    expect run.exit_code == 0 and run.stdout.contains("A loop is allowed 30 mm")
   })
 }
