@@ -819,3 +819,71 @@ test "a survey may have that option's name, and the last --tolerance counts" wit
     expect run.exit_code == 0 and run.stdout.contains("A loop is allowed 30 mm")
   })
 }
+
+test "a no-break space inside a name doesn't break its loop" with scenarios {
+  rows = "BM 1,A,1,100,\"windy, low sun\"\nA,B,1,110,\"\"\"\"\nB,BM\u{a0}1,-2.1,120,-\n"
+  report = """
+    3 readings between 3 marks. A loop is allowed 12 mm x sqrt(km).
+
+                       loops  total m  longest m  failed
+    Short loops (new)      1      330        330       1
+    Tree loops (old)       1      330        330       1
+
+    Readings to repeat: 3
+    line  from  to    likely error                        failed loops
+       2  BM 1  A     rise is 93.11 to 106.89 mm too low  S1
+       3  A     B     rise is 93.11 to 106.89 mm too low  S1
+       4  B     BM 1  rise is 93.11 to 106.89 mm too low  S1
+    A likely error assumes one bad reading. If the repeats agree, level their failed loops again.
+
+    Unchecked readings, which lie on no loop: none
+
+    Short loops (new): 1
+    loop  length m  off mm  allowed mm  result  route
+    S1         330  100.00        6.89  FAIL    B (3) A (2) BM 1 (4) B
+
+    Tree loops (old): 1
+    loop  length m   off mm  allowed mm  result  route
+    T1         330  -100.00        6.89  FAIL    A (3) B (4) BM 1 (2) A
+
+    """
+  with_tool(() => {
+    expect run_command("", input: "from,to,rise,length,note\n{rows}")
+      == CommandResult { exit_code: 1, stdout: report }
+  })
+}
+
+test "a direction mark doesn't take a benchmark out of the survey" with scenarios {
+  known = "mark,height\nBM1,100\nBM2\u{200e},102.1\n"
+  expect_tied(known, "BM1,A,1,100\nA,BM2,1,150\n", exit_code: 1, report: """
+    2 readings between 3 marks. A loop is allowed 12 mm x sqrt(km).
+
+                       loops  total m  longest m  failed
+    Short loops (new)      1      250        250       1
+    Tree loops (old)       1      250        250       1
+
+    Readings to repeat: 2
+    line  from  to   likely error                        failed loops
+       2  BM1   A    rise is 94.00 to 106.00 mm too low  S1
+       3  A     BM2  rise is 94.00 to 106.00 mm too low  S1
+
+    Benchmarks to check: 2
+    line  mark  likely error                           failed loops
+       2  BM1   height is 94.00 to 106.00 mm too low   S1
+       3  BM2   height is 94.00 to 106.00 mm too high  S1
+    A likely error assumes one bad reading. If the repeats agree, level their failed loops again.
+
+    Unchecked readings, which lie on no loop: none
+
+    Heights: none, until every short loop passes
+
+    Short loops (new): 1
+    loop  length m   off mm  allowed mm  result  route
+    S1         250  -100.00        6.00  FAIL    BM1 (2) A (3) BM2 (known) BM1
+
+    Tree loops (old): 1
+    loop  length m   off mm  allowed mm  result  route
+    T1         250  -100.00        6.00  FAIL    BM1 (2) A (3) BM2 (known) BM1
+
+    """)
+}
