@@ -1,7 +1,6 @@
 // Reads the file of known heights, and finds its marks in the survey.
 import csv
-import unicode
-import ./marks { CapitalsClash, Marks }
+import ./marks { CapitalsClash, Marks, caseless_key, key }
 import ./sheets { Sheet }
 import ./survey { AbsentBenchmark, Benchmark, MarkName, Rise, Survey }
 
@@ -40,12 +39,12 @@ pub fn tie(take survey: Survey, text: Str) -> Survey {
   // No mark has two heights.
   claim if succeeds { result.benchmarks.all_distinct(benchmark => benchmark.mark) }
 
-  // None is listed as absent because of its capitals, or how an accent is stored.
+  // None is listed as absent because of its capitals, stored accents, kinds of space or invisible
+  // characters.
   claim if succeeds {
     every missing in result.absent {
       every name in result.marks {
-        unicode.name_key(missing.name) != unicode.name_key(name)
-          and unicode.nfc(missing.name) != unicode.nfc(name)
+        caseless_key(missing.name) != caseless_key(name) and key(missing.name) != key(name)
       }
     }
   }

@@ -887,3 +887,53 @@ test "a direction mark doesn't take a benchmark out of the survey" with scenario
 
     """)
 }
+
+// Ways to paste one name. The brackets keep any from being part of another.
+fn pasted_forms(mark: Str) -> List<Text> {
+  ["[P {mark}]", "[P\u{a0}{mark}]", "[P\u{2009}{mark}\u{2060}]", "[\u{200b}P {mark}\u{34f}]"]
+}
+
+test "however its names are pasted, a report is the same, and spells each in one way" (seed: u64)
+    with scenarios {
+  set_time_limit(120s)
+  var rng = random.new(seed)
+  mark_count = rng.below(10)
+  var rows = sites.draw(edit rng, mark_count)
+  known = sites.draw_known(edit rng, rows)
+  sites.spoil(edit rng, edit rows)
+  sites.paste(edit rng, edit rows)
+  by_line = Map.of_pairs(List.filled_by(rows.size, at => (at + 2, rows[at])))
+  lines = sites.choose_lines(edit rng, by_line)
+  options = if lines.is_empty() or rng.below(3) == 0 { "" } else { setting_aside(lines) }
+  names = Set.of(rows.flat_map(row => [row.from, row.to]) + known.map(each => each.mark))
+
+  with_tool(() => {
+    // The first run has only the plain form.
+    var runs = List<CommandResult>()
+    for form_count in [1, 4] {
+      var survey = copy header, heights = "mark,height\n"
+      for row in rows {
+        from = pasted_forms(row.from)[rng.below(form_count)]
+        to = pasted_forms(row.to)[rng.below(form_count)]
+        survey.add("{from},{to},{row.rise},{row.length}\n")
+      }
+
+      for each in known {
+        heights.add("{pasted_forms(each.mark)[rng.below(form_count)]},{each.height}\n")
+      }
+
+      write_file("known.csv", heights)
+      runs.push(run_command("--benchmarks known.csv {options}", input: survey))
+    }
+
+    var tidied = copy runs[1].stdout
+    for name in names {
+      forms = pasted_forms(name)
+      printed = forms.filter(form => runs[1].stdout.contains(form))
+      expect printed.size == 1
+      tidied = tidied.replace(printed[0], forms[0])
+    }
+
+    expect runs[0].stderr == "" and runs[0] == CommandResult { ..runs[1], stdout: tidied }
+  })
+}

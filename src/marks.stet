@@ -1,6 +1,21 @@
 // Tells which mark a name stands for. One that's taken for a new mark would break its loops.
 import unicode
 
+// Two names are one mark just when they have the same key. Invisible characters are dropped first,
+// since one may stand between a letter and its accent, or keep a space from the end of the name.
+pub fn key(name: Str) -> Text {
+  var visible = ""
+  for char in name.chars {
+    if unicode.is_default_ignorable(char) { continue }
+    visible.push_char(if char.is_space() { ' ' } else { char })
+  }
+
+  unicode.nfc(visible.trim())
+}
+
+// Names that have this in common, but not their keys, differ only in capitals.
+pub fn caseless_key(name: Str) -> Text { unicode.name_key(key(name)) }
+
 // Marks are numbered in the order that they first appear, and keep that spelling.
 pub type Marks {
   pub readonly names: List<Text> = [],

@@ -25,7 +25,19 @@ const letters: List<Letter> = [
   Letter { small: ["\u{10428}"], capital: ["\u{10400}"] },
 ]
 
-pub data Name { letters: List<Size>, capitals: List<Bool> }
+// Unicode's White_Space, apart from the two that end a line.
+const spaces = " \t\u{b}\u{c}\u{85}\u{a0}\u{1680}\u{2000}\u{2007}\u{200a}\u{2028}\u{2029}\u{202f}\u{205f}\u{3000}"
+
+// Some of its default ignorables. The zero-width ones are dropped from the ends of a cell.
+const zero_width = "\u{200b}\u{200c}\u{200d}\u{2060}\u{feff}"
+
+const unseen =
+  "\u{ad}\u{34f}\u{61c}\u{180e}\u{200e}\u{200f}\u{202c}\u{2066}\u{3164}\u{fe0f}\u{e0001}"
+
+// `gap` is how many spaces come between the letters.
+pub data Name { letters: List<Size>, gap: Size = 0, capitals: List<Bool> }
+
+pub fn Name.is_like(self, other: Name) -> Bool { @letters == other.letters and @gap == other.gap }
 
 // A few short names, so that some have the same letters.
 pub fn draw(edit rng: random.Rng) -> List<Name> {
@@ -38,6 +50,7 @@ pub fn draw(edit rng: random.Rng) -> List<Name> {
       name.letters = names[rng.below(names.size)].letters
     }
 
+    if name.letters.size > 1 { name.gap = rng.below(3) }
     for _ in name.letters { name.capitals.push(rng.below(2) == 0) }
     names.push(name)
   }
@@ -45,13 +58,37 @@ pub fn draw(edit rng: random.Rng) -> List<Name> {
   names
 }
 
-// Stores each letter in any of its ways.
+// Stores each letter and space in any of its ways, with invisible characters anywhere among them.
 pub fn Name.spell(self, edit rng: random.Rng) -> Text {
-  var text = ""
+  var plain = ""
   for at, letter in @letters {
+    if at > 0 {
+      for _ in 0..@gap { plain.push_char(one_of(edit rng, spaces)) }
+    }
+
     ways = if @capitals[at] { letters[letter].capital } else { letters[letter].small }
-    text.add(ways[rng.below(ways.size)])
+    plain.add(ways[rng.below(ways.size)])
   }
 
-  text
+  var text = ""
+  for char in plain.chars {
+    if not text.is_empty() and rng.below(6) == 0 {
+      text.push_char(one_of(edit rng, zero_width + unseen))
+    }
+
+    text.push_char(char)
+  }
+
+  (space, end) = (one_of(edit rng, spaces), one_of(edit rng, unseen))
+  match rng.below(12) {
+    0 => "{end}{text}"
+    1 => "{text}{end}"
+    2 => "{end}{space}{text}"
+    3 => "{text}{space}{end}"
+    else => text
+  }
+}
+
+fn one_of(edit rng: random.Rng, choices: Str) -> Char {
+  choices.char_list()[rng.below(choices.char_count())]
 }

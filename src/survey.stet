@@ -90,12 +90,13 @@ NotAReading is Shown {
 
 // The readings on the lines in `aside` are left out, and bring no marks into the survey.
 pub fn Survey.read(text: Str, aside: Set<Size> = Set()) -> Survey {
-  // No two marks have names that differ only in capitals, or in how an accent is stored.
+  // No two marks have names that differ only in capitals, stored accents, kinds of space or
+  // invisible characters.
   claim if succeeds {
     every at, name in result.marks {
       every other in result.marks[..at] {
-        unicode.name_key(name) != unicode.name_key(other)
-          and unicode.nfc(name) != unicode.nfc(other)
+        marks.caseless_key(name) != marks.caseless_key(other)
+          and marks.key(name) != marks.key(other)
       }
     }
   }
@@ -215,11 +216,11 @@ spec fn is_copy(a: Reading, b: Reading) -> Bool {
   a.from == b.from and a.to == b.to and a.rise == b.rise and a.length == b.length
 }
 
-spec fn says_the_same(marks: [Text], reading: Reading, row: AsideRow) -> Bool {
-  marks.get(reading.from) is some(from)
-    and unicode.nfc(from) == unicode.nfc(row.from)
-    and marks.get(reading.to) is some(to)
-    and unicode.nfc(to) == unicode.nfc(row.to)
+spec fn says_the_same(names: [Text], reading: Reading, row: AsideRow) -> Bool {
+  names.get(reading.from) is some(from)
+    and marks.key(from) == marks.key(row.from)
+    and names.get(reading.to) is some(to)
+    and marks.key(to) == marks.key(row.to)
     and reading.rise == row.rise
     and reading.length == row.length
 }

@@ -90,7 +90,7 @@ test "however names are spelled, each is one mark, or the first clash is refused
       name = names[rng.below(names.size)]
       spelled = name.spell(edit rng)
       text.add("{spelled},")
-      at = firsts.find_where(first => first.name.letters == name.letters) else firsts.size
+      at = firsts.find_where(first => first.name.is_like(name)) else firsts.size
       if at == firsts.size { firsts.push(FirstUse { name, text: spelled, line }) }
       ends.push(at)
 
@@ -129,6 +129,9 @@ test "names that differ in any other way are two marks" {
     ("Pena", "Peña"),
     ("PENA", "Peña"),
     ("BM1", "BM 1"),
+    ("BM\u{200b}1", "BM\u{a0}1"),
+    ("BM 1", "BM  1"),
+    ("BM1", "\u{412}\u{41c}1"),
     ("A2", "A²"),
     ("kır", "kir"),
     ("KIR", "KİR"),
