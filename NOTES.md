@@ -14,7 +14,8 @@
 4. A reading that lies on no loop is always reported as unchecked, and no other reading is.
 5. A loop fails just when it misses zero by more than its allowance, so perfect readings never fail.
 6. If one bad reading is all that makes short loops fail, I'm told to repeat that reading.
-7. No report has two marks whose names differ only in capitals or in how an accent is stored.
+7. No report has two marks whose names differ only in capitals, stored accents, kinds of space or
+   invisible characters.
 8. Pasting any of a file's readings again at its end changes nothing but the list of copied rows.
 9. Below either file's header, every line that isn't blank is used or listed under its own number,
    unless the file is refused.
@@ -53,16 +54,18 @@
 - A second `--benchmarks` is refused first. The form of `--set-aside` is checked next, then both
   files, and then that each number is a reading's line. Of several that aren't, the lowest is given.
 - If `--tolerance` is repeated, the last one counts, as the report's first line shows.
-- A row that's set aside, or a copy of one, spells a mark's accents as the rest of the report does.
+- A row that's set aside, or a copy of one, spells a mark as the rest of the report does.
 - Heights come next, whenever `--benchmarks` is given, even if no benchmark is in the survey. Marks
   are in order of first appearance in the survey.
 - Two readings between the same marks make a loop, unless one is a copy, and so does one from a mark
   to itself. A survey may be in several unconnected parts.
 - The benchmarks' file is read by the survey's rules, and a height has a rise's limits. A mark
   that's given twice there is refused, even with the same height, or if no reading touches it. The
-  rules on accents and capitals hold across both files, and the survey's spelling is printed. If
-  both files have faults, the survey's is given.
+  rules on names hold across both files, and the survey's spelling is printed. If both files have faults, the survey's is given.
 - Spaces around a cell are dropped, even no-break and zero-width ones.
+- In a name, a space is any of Unicode's White_Space, so a tab is one. A zero-width space is
+  invisible, and isn't. Two spaces aren't the same as one, but none at either end of a name counts,
+  even behind an invisible character.
 - Capitals are matched by Unicode's full case folding, which takes ß for ss, so `Straße` clashes
   with `STRASSE` and with `Strasse`. Turkish capitals count too, so `KIR` clashes with `kir` and
   with `kır`, though those are two marks. Of several clashes, the first met is given, reading each

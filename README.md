@@ -26,10 +26,12 @@ A row is one line. A cell may be in quotes, but if a quote is still open at the 
 file is refused, even in the header or an honest note. So remove any ditto marks (`"`), and keep
 each cell on one line.
 
-Names that differ only in how an accented letter is stored are one mark, spelled as it first
-appears. If two differ in capitals, as `Peña` and `PEÑA` do, the file is refused, with the line of
-each. No other slip is caught: `Pena` and `Peña` are two marks, and so are `BM1` and `BM 1`. Such a
-slip can hide a blunder, so check the count of marks and the unchecked readings.
+Names are one mark, spelled as it first appears, if they differ only in how an accented letter is
+stored, in the kind of a space, or in invisible characters (Unicode's default ignorable ones). If
+two differ in capitals too, as `Peña` and `PEÑA` do, the file is refused, with the line of each. No
+other slip is caught: `Pena` and `Peña` are two marks, and so are `BM1` and `BM 1`, and names with
+look-alike letters, such as a Latin and a Cyrillic `B`. Such a slip can hide a blunder, so check the
+count of marks and the unchecked readings.
 
 A row with the same `from`, `to`, rise and length as an earlier one is a copy, whatever its other
 columns say. It's left out, and listed with the line that it copies. The file can't show whether an
@@ -65,9 +67,9 @@ report of 300 MB.
 
 ## Benchmarks and heights
 `--benchmarks FILE` gives known heights, in metres. They all go in one file, and the option is
-refused if it's given twice. The file is read as a survey is, and the rules on accents and capitals
-hold across both. A mark may be given only once. Any that no reading touches may be mistyped, so
-they're listed under "Benchmarks not in the survey".
+refused if it's given twice. The file is read as a survey is, and the rules on names hold across
+both. A mark may be given only once. Any that no reading touches may be mistyped, so they're listed
+under "Benchmarks not in the survey".
 
     mark,height
     BM1,512.000
@@ -126,18 +128,19 @@ what's said here.
 - Both sets have the same number of loops, and the new total length is no greater.
 
 **Proved,** in any run that gets as far as a report
-- No two marks have names that differ only in capitals or in how an accent is stored, going by the
-  `unicode` library's `name_key` and `nfc`. This leaves out Turkish capitals, and the names in rows
-  that are set aside. Those are only tested, as is that each name finds the right mark.
+- No two marks' names are the same once they're put in a standard form, with or without capitals.
+  That this form removes just the differences of stored accents, kinds of space and invisible
+  characters is only tested. So are Turkish capitals, the names in rows that are set aside, and that
+  each name finds the right mark.
 - No reading that's used is a copy of another, and there are as many readings, copies and rows set
   aside as rows that were read. That only real copies are taken for copies, each matched with its
   first row, and that they change nothing else in the report, is only tested.
 - Just the lines that were asked for are listed as set aside. No reading that's used, in a loop or
   for a height, is on one of them or is a copy of one. The list's order is only tested, as is that
   the rest of the report is as if those rows were blank.
-- No mark has two known heights, and none is listed as not in the survey because of its capitals or
-  accents. There are as many benchmarks, used or listed, as rows that were read. That each has its
-  own row's mark and height is only tested.
+- No mark has two known heights, and none that's listed as not in the survey has a mark's name, in
+  that standard form. There are as many benchmarks, used or listed, as rows that were read. That
+  each has its own row's mark and height is only tested.
 - A loop's length and misclosure are the exact sums of its readings. It fails exactly when it misses
   by more than its allowance, whatever the rounding, so perfect readings and benchmarks leave
   nothing to repeat or check.
@@ -183,7 +186,8 @@ what's said here.
   rows, the whole report and the exit code are read back and checked against the files. Drawn files
   also show that blank rows, other columns and spaces change no reading, and that with quotes
   in any columns of either file, each line is read as itself or the file is refused. Drawn names in
-  four alphabets are compared with a model of their letters.
+  four alphabets, with odd spaces and invisible characters, are compared with a model of their
+  letters.
 
 Errors on the same loop can cancel, or look like a third, so run the command again after you repeat
 any.

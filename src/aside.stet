@@ -1,5 +1,5 @@
 // The rows that --set-aside names.
-import unicode
+import ./marks
 import ./survey { AsideRow, Survey }
 
 pub data NotALineNumber { text: Text }
@@ -27,8 +27,8 @@ fn parse_line(text: Str) -> Size? {
   if "{line}" == text { line } else { none }
 }
 
-// A row that's set aside may store an accent in another way than the rows that are left, or than
-// the benchmarks' file. This gives it their spelling, so that no mark is printed as two.
+// A row that's set aside may spell a mark in another way than the rows that are left, or than the
+// benchmarks' file. This gives it their spelling, so that no mark is printed as two.
 pub fn respell(take survey: Survey) -> Survey {
   // Nothing else changes.
   claim result == Survey { ..old survey, set_aside: result.set_aside }
@@ -37,11 +37,11 @@ pub fn respell(take survey: Survey) -> Survey {
   }
 
   names = survey.marks + survey.absent.map(missing => missing.name)
-  var spellings = Map.of(names, name => (unicode.nfc(name), name))
+  var spellings = Map.of(names, name => (marks.key(name), name))
   var set_aside = survey.set_aside
   for edit row in set_aside {
-    row.from = spellings.get_or_insert(unicode.nfc(row.from), row.from)
-    row.to = spellings.get_or_insert(unicode.nfc(row.to), row.to)
+    row.from = spellings.get_or_insert(marks.key(row.from), row.from)
+    row.to = spellings.get_or_insert(marks.key(row.to), row.to)
   }
 
   Survey { ..survey, set_aside }

@@ -20,12 +20,12 @@ pub fn caseless_key(name: Str) -> Text { unicode.name_key(key(name)) }
 pub type Marks {
   pub readonly names: List<Text> = [],
   first_lines: List<Size> = [],
-  by_name: Map<Text, Size> = Map(),  // in NFC, so that it doesn't matter how an accent is stored
+  by_key: Map<Text, Size> = Map(),
   by_letters: Map<(Casing, Text), Size> = Map(),
 }
-  claim every at, name in @names { @by_name.get(unicode.nfc(name)) == at }
-  claim every composed, at in @by_name { at < @names.size and unicode.nfc(@names[at]) == composed }
-  claim every at, name in @names { @by_letters.get((:usual, unicode.name_key(name))) == at }
+  claim every at, name in @names { @by_key.get(key(name)) == at }
+  claim every plain, at in @by_key { at < @names.size and key(@names[at]) == plain }
+  claim every at, name in @names { @by_letters.get((:usual, caseless_key(name))) == at }
 
 pub data CapitalsClash { first: Text, first_line: Size, second: Text, second_line: Size }
 
@@ -40,15 +40,13 @@ pub fn Marks.new() -> Marks { Marks {} }
 
 // Adds the mark if it's new. A name in other capitals may be a slip or another mark, so it fails.
 pub fn Marks.number(edit self, name: Str, line: Size) -> Size {
-  claim if succeeds {
-    result < @names.size and unicode.nfc(@names[result]) == unicode.nfc(name)
-  }
+  claim if succeeds { result < @names.size and key(@names[result]) == key(name) }
 
-  composed = unicode.nfc(name)
-  if @by_name.get(composed) is some(known) { return known }
+  plain = key(name)
+  if @by_key.get(plain) is some(known) { return known }
 
-  usual = (Casing.usual, unicode.name_key(name))
-  turkish = (Casing.turkish, unicode.name_key(composed.replace("I", "ı").replace("İ", "i")))
+  usual = (Casing.usual, caseless_key(name))
+  turkish = (Casing.turkish, unicode.name_key(plain.replace("I", "ı").replace("İ", "i")))
   if (@by_letters.get(usual) else @by_letters.get(turkish)) is some(other) {
     fail CapitalsClash {
       first: @names[other],
@@ -61,7 +59,7 @@ pub fn Marks.number(edit self, name: Str, line: Size) -> Size {
   number = @names.size
   @names.push(name)
   @first_lines.push(line)
-  @by_name[composed] = number
+  @by_key[plain] = number
   @by_letters[usual] = number
   @by_letters[turkish] = number
   number

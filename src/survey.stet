@@ -1,6 +1,5 @@
 // A height survey: named marks, and the readings that were levelled between them.
 import csv
-import unicode
 import ./marks { Marks }
 import ./sheets { Sheet }
 
@@ -156,22 +155,22 @@ type SortedRows {
   readings: List<Reading> = [],
   copies: List<CopiedRow> = [],
   set_aside: List<AsideRow> = [],
-  originals: Map<(Text, Text, Rise, LinkLength), Original> = Map(),  // with names in NFC
+  originals: Map<(Text, Text, Rise, LinkLength), Original> = Map(),  // by the names' keys
 }
   claim every at, reading in @readings {
     reading.from < @marks.names.size
       and reading.to < @marks.names.size
       and @originals.get(
         (
-          unicode.nfc(@marks.names[reading.from]),
-          unicode.nfc(@marks.names[reading.to]),
+          marks.key(@marks.names[reading.from]),
+          marks.key(@marks.names[reading.to]),
           reading.rise,
           reading.length,
         )
       ) == :used(at)
   }
   claim every at, row in @set_aside {
-    @originals.get((unicode.nfc(row.from), unicode.nfc(row.to), row.rise, row.length)) == :aside(at)
+    @originals.get((marks.key(row.from), marks.key(row.to), row.rise, row.length)) == :aside(at)
   }
 
 spec fn SortedRows.count(self) -> Int { @readings.size + @copies.size + @set_aside.size }
@@ -182,7 +181,7 @@ fn SortedRows.add(edit self, row: Row, line: Size, aside: Set<Size>) {
   claim every left in @set_aside { (old @set_aside).has(left) or aside.has(left.line) }
 
   key: (Text, Text, Rise, LinkLength) =
-    (unicode.nfc(row.from), unicode.nfc(row.to), row.rise, row.length)
+    (marks.key(row.from), marks.key(row.to), row.rise, row.length)
   if @originals.get(key) is some(original) {
     @copies.push(CopiedRow { line, original })
   } else if aside.has(line) {
