@@ -937,3 +937,11 @@ test "however its names are pasted, a report is the same, and spells each in one
     expect runs[0].stderr == "" and runs[0] == CommandResult { ..runs[1], stdout: tidied }
   })
 }
+
+test "a ditto mark that a spreadsheet saved isn't a mark" with scenarios {
+  rows = ["A,B,1.000,100", `"""",C,2.050,100`, "B,C,1.000,100", ""]
+  with_tool(() => {
+    expect run_command("", input: header + rows.join("\n"))
+      == refused("from: must have a visible letter or digit, on line 3")
+  })
+}
