@@ -1,6 +1,7 @@
-// Drawn files of both kinds, with quotes in any number of their other columns.
+// Drawn files of both kinds, with quotes and ditto marks in any of their columns.
 import random
 import ./benchmarks
+import ./spellings
 import ./survey { Survey }
 
 const closed_notes: List<Text> = ["", "Soto", "20", `""`, `""""`, `"5"" pipe"`, `"wet, cold; 2|3"`]
@@ -84,5 +85,31 @@ test "so is every line of a file of benchmarks" (seed: u64) {
     listed = tied.absent.map(missing => (Int(missing.line), missing.name))
     expect (used + listed).sorted() == file.filled_lines.map(line => (line, "M{line}"))
     expect tied.benchmarks.all(benchmark => benchmark.height.to_int(:down) == benchmark.line)
+  }
+}
+
+fn quoted(cell: Str) -> Text { "\"{cell.replace(`"`, `""`)}\"" }
+
+test "in either file, a name is read just if it has a visible letter or digit" (seed: u64) {
+  var rng = random.new(seed)
+  columns = ["from", "to", "mark"]
+  for column in columns {
+    var name = spellings.draw_signs(edit rng)
+    note = quoted(name)
+    is_named = rng.below(2) == 0
+    if is_named {
+      name.push_char(spellings.draw_letter_or_digit(edit rng))
+      if rng.below(2) == 0 { name.add(spellings.draw_signs(edit rng)) }
+    }
+
+    cells = columns.map(other => if other == column { quoted(name) } else { copy other })
+    survey = "from,to,rise,length,note\nA,B,1,80,{note}\n{cells[0]},{cells[1]},1,80,"
+    known = "mark,height,note\nA,1,{note}\n{cells[2]},1,"
+    tied = benchmarks.tie(Survey.read(survey), known) catch e {
+      expect not is_named and "{e}" == "{column}: must have a visible letter or digit, on line 3"
+      continue
+    }
+
+    expect is_named and tied.marks.size == 4 and tied.absent.size == 1
   }
 }

@@ -92,3 +92,22 @@ pub fn Name.spell(self, edit rng: random.Rng) -> Text {
 fn one_of(edit rng: random.Rng, choices: Str) -> Char {
   choices.char_list()[rng.below(choices.char_count())]
 }
+
+// Ditto marks and dashes of several kinds, other signs, a lone accent and letters that don't show.
+const signs = "\"'”“„\u{2033}\u{3003}»´`-–—_=.?*#/+°$↑✓📍\u{301}\u{115f}\u{3164}\u{ffa0}"
+
+// Latin, Greek, Cyrillic, Hebrew, Chinese and Deseret letters, and digits of several kinds.
+const letters_and_digits = "xÑΩжא山\u{10400}7٣७７①Ⅳ"
+
+// A cell that isn't blank, though it has no visible letter or digit.
+pub fn draw_signs(edit rng: random.Rng) -> Text {
+  var text = "{one_of(edit rng, signs + unseen)}"
+  while rng.below(2) == 0 {
+    char = one_of(edit rng, signs + unseen + zero_width + spaces)
+    text = if rng.below(2) == 0 { "{char}{text}" } else { "{text}{char}" }
+  }
+
+  text
+}
+
+pub fn draw_letter_or_digit(edit rng: random.Rng) -> Char { one_of(edit rng, letters_and_digits) }
