@@ -66,6 +66,7 @@
 - In a name, a space is any of Unicode's White_Space, so a tab is one. A zero-width space is
   invisible, and isn't. Two spaces aren't the same as one, but none at either end of a name counts,
   even behind an invisible character.
+- A letter or digit is any that Unicode classes as a letter or a number, so `①` and `Ⅳ` are names.
 - Capitals are matched by Unicode's full case folding, which takes ß for ss, so `Straße` clashes
   with `STRASSE` and with `Strasse`. Turkish capitals count too, so `KIR` clashes with `kir` and
   with `kır`, though those are two marks. Of several clashes, the first met is given, reading each

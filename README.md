@@ -26,6 +26,10 @@ A row is one line. A cell may be in quotes, but if a quote is still open at the 
 file is refused, even in the header or an honest note. So remove any ditto marks (`"`), and keep
 each cell on one line.
 
+A name must have a visible letter or digit, of any alphabet, or the file is refused with its line.
+So a ditto mark or a dash can't stand for a name, though other columns may hold one, such as the
+`""""` that a spreadsheet saves.
+
 Names are one mark, spelled as it first appears, if they differ only in how an accented letter is
 stored, in the kind of a space, or in invisible characters (Unicode's default ignorable ones). If
 two differ in capitals too, as `Peña` and `PEÑA` do, the file is refused, with the line of each. No

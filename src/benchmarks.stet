@@ -1,8 +1,8 @@
 // Reads the file of known heights, and finds its marks in the survey.
 import csv
-import ./marks { CapitalsClash, Marks, caseless_key, key }
+import ./marks { CapitalsClash, MarkName, Marks, caseless_key, key }
 import ./sheets { Sheet }
-import ./survey { AbsentBenchmark, Benchmark, MarkName, Rise, Survey }
+import ./survey { AbsentBenchmark, Benchmark, Rise, Survey }
 
 data Row { mark: MarkName, height: Rise }
 

@@ -1,6 +1,20 @@
 // Tells which mark a name stands for. One that's taken for a new mark would break its loops.
 import unicode
 
+type Filled = Text where not it.is_empty(), "can't be blank"
+
+// Anything less is likely a ditto mark, or a dash for one.
+pub type MarkName = Filled where has_letter_or_digit(it), "must have a visible letter or digit"
+
+// A few letters are invisible, such as the Hangul filler.
+fn has_letter_or_digit(name: Str) -> Bool {
+  name.chars.any(
+    char => not unicode.is_default_ignorable(char)
+      and (unicode.is_letter(char)
+        or unicode.category(char) is :decimal_number | :letter_number | :other_number)
+  )
+}
+
 // Two names are one mark just when they have the same key. Invisible characters are dropped first,
 // since one may stand between a letter and its accent, or keep a space from the end of the name.
 pub fn key(name: Str) -> Text {

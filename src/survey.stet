@@ -1,6 +1,6 @@
 // A height survey: named marks, and the readings that were levelled between them.
 import csv
-import ./marks { Marks }
+import ./marks { MarkName, Marks }
 import ./sheets { Sheet }
 
 // Both are in metres. A digital level reads heights to a hundredth of a millimetre.
@@ -10,8 +10,6 @@ pub type Distance = Decimal(3)
 // These ranges are beyond any real reading, and keep the sums around a loop exact.
 pub type Rise = Height where -100_000 <= it <= 100_000, "must be from -100000 to 100000 m"
 pub type Length = Distance where 0 < it <= 1_000_000, "must be above 0 and at most 1000000 m"
-
-pub type MarkName = Text where not it.is_empty(), "can't be blank"
 
 // Mark `to` was found to be `rise` above mark `from`. Its line in the file is a reading's name.
 pub data Reading { line: Size, from: Size, to: Size, rise: Rise, length: LinkLength }
