@@ -175,7 +175,7 @@ test "a quote is open at the end of the last line too, but an earlier fault come
   expect refusal(rows.replace("A,B,1,80", "A,B,1,0")).ends_with("on line 2")
 }
 
-test "wherever stray quotes fall, a file is refused or each line is a reading or a copy" (
+test "the first stray quote gets a file refused, and with none each line is a reading or a copy" (
   seed: u64,
 ) {
   var rng = random.new(seed)
@@ -191,8 +191,9 @@ test "wherever stray quotes fall, a file is refused or each line is a reading or
 
   // Quotes that pair up in one column leave the right number of cells, so they're the worst.
   usual = rng.below(5)
+  has_strays = rng.below(4) > 0
   for edit line in lines {
-    if rng.below(3) > 0 { continue }
+    if not has_strays or rng.below(3) > 0 { continue }
     edit cell = line[if rng.below(8) == 0 { rng.below(5) } else { usual }]
     cell = match rng.below(4) {
       0 => "\"{cell}"
@@ -202,7 +203,14 @@ test "wherever stray quotes fall, a file is refused or each line is a reading or
   }
 
   text = lines.map(line => order.map(at => line[at]).join(",")).join("\n")
-  survey = Survey.read(text) catch _ { return }
+  if text.lines().find_where(line => line.has('"')) is some(first) {
+    message = refusal(text)
+    expect message == open_quote(first + 1)
+      or message.starts_with("an unquoted cell contains a quote, on line {first + 1} ")
+    return
+  }
+
+  survey = Survey.read(text)
   copies = survey.copies.map(copied => {
     :used(original) = copied.original else panic("nothing is set aside")
     Reading { ..survey.readings[original], line: copied.line }
