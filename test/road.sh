@@ -40,3 +40,28 @@ expect_quick() {
 set_limit 5000
 road 5000 > rows
 expect_quick 'out, back and across' L5000 R5000
+
+# Reorders a road by a seed. Its two edges and its ties each go forward, backward, from the middle,
+# to the middle, by odds and evens or at random. They follow in any order, or are dealt together.
+reorder() {
+  awk -F, -v seed="$1" -v n="$2" 'BEGIN {
+    srand(seed)
+    is_dealt = rand() < 0.25
+    for (part = 0; part < 3; part++) { way[part] = int(6 * rand()); turn[part] = rand() }
+  } {
+    part = $4 == 10 ? 2 : $1 ~ /^R/
+    at = substr($1, 2) / n
+    out = at < 0.5 ? 1 - 2 * at : 2 * at - 1
+    w = way[part]
+    key = w == 0 ? at : w == 1 ? 1 - at : w == 2 ? out : w == 3 ? 1 - out : w == 4 ? NR % 2 : rand()
+    printf "%.6f %.6f %s\n", is_dealt ? 0 : turn[part], key, $0
+  }' | sort -s -k1,1 -k2,2 | cut -d' ' -f3
+}
+
+n=2500
+benchmarks=('' 'L1 R1' "L$n R$n" "L1 R$n" "R$((n / 2))" "$(seq -f 'L%g' 1 500 $n)")
+set_limit $n
+for seed in $(seq 36); do
+  road $n | reorder "$seed" $n > rows
+  expect_quick "order $seed" ${benchmarks[seed % ${#benchmarks[@]}]}
+done
