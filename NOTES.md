@@ -27,7 +27,8 @@
 13. A row that's set aside is never used, in a loop or for a height.
 
 ## Other rules
-- A loop is as short as the distance levelled around it, however many readings it has.
+- A loop is as short as the distance levelled around it, however many readings it has. Where lengths
+  tie, any shortest set will do, so the order of the rows may decide which is printed and judged.
 - In both sets, a loop may step from one benchmark to another by their known heights. The step adds
   no length, and isn't counted as a reading. Such a route starts at whichever of its two benchmarks
   comes first in their file, and ends with the step.

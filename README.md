@@ -66,8 +66,8 @@ unchecked, or a tree loop may fail. It means only that there's nothing to repeat
 
 A square grid of 20,000 readings takes a second or two and 100 MB, heights included, and one of
 135,000 about 30 s and 1.7 GB. A long, narrow survey costs more, since its tree loops are long and
-all are printed. Two lines tied at every mark, with 15,000 readings in all, take 1.7 GB and give a
-report of 300 MB.
+all are printed. Two lines tied at every mark, with 15,000 readings in all, take up to about 4 s and
+1.8 GB in any order of rows, and give a report of up to 340 MB.
 
 ## Benchmarks and heights
 `--benchmarks FILE` gives known heights, in metres. They all go in one file, and the option is
@@ -185,6 +185,8 @@ what's said here.
   point, and compared with exact fractions on drawn networks, with lengths from 1 mm to 1,000 km.
 - The old tree grows from all the benchmarks at once, and a route ends with its step.
 - Both searches finish and pass the checks, so that a valid survey gets a report.
+- A long road takes at most about twice as long in other orders of rows as in a quick one with a
+  report of full size. That's timed for 37 orders, with and without benchmarks.
 - Reading the files, which ones are refused, and the printed routes, numbers and totals. For drawn
   sites of up to 40 marks, 30 with benchmarks or 15 with rows set aside, with blunders and pasted
   rows, the whole report and the exit code are read back and checked against the files. Drawn files

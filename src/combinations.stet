@@ -102,3 +102,24 @@ pub proof fn comes_from_a_loop(set: [Loop], chosen: Choice, reading: Int) {
 
   if set.size > 0 { comes_from_a_loop(set[..set.size - 1], chosen, reading) }
 }
+
+// This loop uses the reading, and no other does.
+pub spec fn is_only_user(set: [Loop], at: Int, reading: Int) -> Bool {
+  0 <= at < set.size and every other, found in set { found.has_reading(reading) == (other == at) }
+}
+
+pub proof fn own_readings_stay(set: [Loop], chosen: Choice, at: Int) {
+  claim every reading: Size {
+    if is_only_user(set, at, reading) { combination_has(set, chosen, reading) == chosen.has(at) }
+  }
+
+  if set.size == 0 { return }
+
+  earlier = set[..set.size - 1]
+  own_readings_stay(earlier, chosen, at)
+  prove every reading: Size {
+    if combination_has(earlier, chosen, reading) { loops.any_has(earlier, reading) }
+  } by {
+    comes_from_a_loop(earlier, chosen, reading)
+  }
+}

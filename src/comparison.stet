@@ -67,8 +67,8 @@ fn full_set(survey: Survey, routes: [Route]) -> List<Loop> {
 
   closing = spanning.closing_readings(survey)
   if walked.size != closing.size { fail Fault.wrong_count }
-  ends = elimination.last_readings(walked) else fail Fault.not_independent
-  proof spanning.enough_make_every_loop(survey.links(), closing, walked, ends)
+  if not elimination.is_independent(walked) { fail Fault.not_independent }
+  proof spanning.enough_make_every_loop(survey.links(), closing, walked)
   walked
 }
 

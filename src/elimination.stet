@@ -1,74 +1,144 @@
 // Tells whether loops are independent, by Gaussian elimination.
 import ./combinations {
-  Choice, are_independent, combination_has, ends_at, is_some_of, only, some_ends_at, toggled,
+  Choice, are_independent, combination_has, ends_at, is_some_of, only, toggled,
 }
-import ./loops { Loop }
+import ./loops { Loop, any_has }
 import ./reading_sets { ReadingSet }
 
 // What's left of a loop once some earlier ones have been combined with it.
 type Remainder { left: ReadingSet, chosen: ProofOnly<Choice> }
 
-spec fn is_remainder_of(set: [Loop], count: Int, rest: Remainder) -> Bool {
-  is_some_of(rest.chosen, count) and every n: Size {
+// It chooses some of the first `count` loops, but none that's skipped.
+spec fn is_among(chosen: Choice, count: Int, skipped: Set<Size>) -> Bool {
+  is_some_of(chosen, count) and every at in skipped { not chosen.has(at) }
+}
+
+spec fn is_remainder_of(set: [Loop], count: Int, skipped: Set<Size>, rest: Remainder) -> Bool {
+  is_among(rest.chosen, count, skipped) and every n: Size {
     rest.left.readings.has(n) == combination_has(set, rest.chosen, n)
   }
 }
 
-// Every combination of the first `count` loops ends at one of these readings.
-spec fn are_all_ends(set: [Loop], count: Int, ends: Map<Size, Remainder>) -> Bool {
+// Every combination of those loops ends at one of these readings.
+spec fn are_all_ends(
+  set: [Loop],
+  count: Int,
+  skipped: Set<Size>,
+  ends: Map<Size, Remainder>,
+) -> Bool {
   every chosen: Choice {
-    if is_some_of(chosen, count) {
+    if is_among(chosen, count, skipped) {
       any last: Size { ends.has(last) and ends_at(set, chosen, last) }
     }
   }
 }
 
-// Gives a different reading for each loop, at which some combination of the loops ends. Returns
-// none if a loop can be made from the earlier ones, since they then reduce it to nothing.
-pub fn last_readings(set: [Loop]) -> List<Size>? {
-  claim (result is not none) == are_independent(set)
-  claim if result is some(ends) {
-    ends.size == set.size
-      and ends.all_distinct(last => last)
-      and every last in ends { some_ends_at(set, last) }
-  }
+// A loop can be made from the earlier ones if they reduce it to nothing.
+//
+// One with a reading of its own can't cancel out, so it's skipped. That's every loop from a tree.
+// Those are long and overlap, so reducing them could take time that grows as the cube of their
+// number, depending on the order of the readings.
+pub fn is_independent(set: [Loop]) -> Bool {
+  claim result == are_independent(set)
 
+  skipped = with_own_readings(set)
   var by_last_reading = Map<Size, Remainder>()
   for at, found in set {
-    invariant by_last_reading.size == at
     invariant every last, kept in by_last_reading {
-      is_remainder_of(set, at, kept) and ends_at(set, kept.chosen, last)
+      is_remainder_of(set, at, skipped, kept) and ends_at(set, kept.chosen, last)
     }
 
     // A combination that ends somewhere hasn't cancelled out, so the loops so far are independent.
-    invariant are_all_ends(set, at, by_last_reading)
+    invariant are_all_ends(set, at, skipped, by_last_reading)
 
+    if skipped.has(at) { continue }
     proof combinations.one_makes_itself(set, at)
     var rest = Remainder { left: ReadingSet.of(found.readings()), chosen: proof_only(only(at)) }
     while rest.left.readings.last() is some(last) and by_last_reading.get(last) is some(earlier) {
-      invariant rest.chosen.has(at) and is_remainder_of(set, at + 1, rest)
+      invariant rest.chosen.has(at) and is_remainder_of(set, at + 1, skipped, rest)
 
       proof combinations.toggling_combines(set, rest.chosen, earlier.chosen)
       rest.left.toggle_all(earlier.left)
       rest.chosen = proof_only(toggled(rest.chosen, earlier.chosen))
     }
 
-    pivot = rest.left.readings.last() else return none
+    pivot = rest.left.readings.last() else return false
     prove ends_at(set, rest.chosen, pivot)
     prove every chosen: Choice {
-      if is_some_of(chosen, at + 1) {
+      if is_among(chosen, at + 1, skipped) {
         any last: Size {
           (last == pivot or by_last_reading.has(last)) and ends_at(set, chosen, last)
         }
       }
     } by {
-      one_more_end(set, at, by_last_reading, rest.chosen, pivot, chosen)
+      one_more_end(set, at, skipped, by_last_reading, rest.chosen, pivot, chosen)
     }
 
     by_last_reading[pivot] = rest
   }
 
-  by_last_reading.keys()
+  prove every chosen: Choice {
+    if is_some_of(chosen, set.size) {
+      any reading: Size { combination_has(set, chosen, reading) }
+    }
+  } by {
+    prove every at in skipped {
+      every reading: Size {
+        if combinations.is_only_user(set, at, reading) {
+          combination_has(set, chosen, reading) == chosen.has(at)
+        }
+      }
+    } by {
+      combinations.own_readings_stay(set, chosen, at)
+    }
+  }
+
+  true
+}
+
+type Users = one(Size) | several
+
+// The positions of the loops that use some reading that no other does.
+fn with_own_readings(set: [Loop]) -> Set<Size> {
+  claim every at in result {
+    any reading: Size { combinations.is_only_user(set, at, reading) }
+  }
+
+  var users = Map<Size, Users>()
+  for at, found in set {
+    for i, leg in found.legs {
+      invariant every n: Size {
+        users.has(n)
+          or (not any_has(set[..at], n) and every done in found.legs[..i] { done.reading != n })
+      }
+
+      invariant every n, user in users {
+        if user is :one(first) {
+          first <= at
+            and set[first].has_reading(n)
+            and (every other in 0..at { other == first or not set[other].has_reading(n) })
+            and (first == at or every done in found.legs[..i] { done.reading != n })
+        }
+      }
+
+      users[leg.reading] = if users.has(leg.reading) { :several } else { :one(at) }
+    }
+  }
+
+  prove every reading, user in users {
+    if user is :one(at) { combinations.is_only_user(set, at, reading) }
+  }
+
+  var owners = Set<Size>()
+  for _, user in users {
+    invariant every at in owners {
+      any reading: Size { combinations.is_only_user(set, at, reading) }
+    }
+
+    if user is :one(at) { owners.add(at) }
+  }
+
+  owners
 }
 
 // A choice with the new loop is its remainder combined with earlier loops. Those two end at
@@ -76,14 +146,15 @@ pub fn last_readings(set: [Loop]) -> List<Size>? {
 proof fn one_more_end(
   set: [Loop],
   at: Size,
+  skipped: Set<Size>,
   ends: Map<Size, Remainder>,
   rest: Choice,
   pivot: Size,
   chosen: Choice,
 ) {
-  require are_all_ends(set, at, ends), not ends.has(pivot)
-  require rest.has(at), is_some_of(rest, at + 1), ends_at(set, rest, pivot)
-  require is_some_of(chosen, at + 1)
+  require are_all_ends(set, at, skipped, ends), not ends.has(pivot)
+  require rest.has(at), is_among(rest, at + 1, skipped), ends_at(set, rest, pivot)
+  require is_among(chosen, at + 1, skipped)
   claim any last: Size {
     (last == pivot or ends.has(last)) and ends_at(set, chosen, last)
   }

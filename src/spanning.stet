@@ -1,6 +1,9 @@
 // Counts the independent loops that a survey has, and proves that so many can make every other
 // loop.
-import ./combinations { Choice, combination_has, ends_at, makes_every_loop, some_ends_at, toggled }
+import ./combinations {
+  Choice, are_independent, combination_has, ends_at, is_some_of, makes_every_loop, only,
+  some_ends_at, toggled,
+}
 import ./loops { Leg, Loop, is_loop_of }
 import ./parts { Parts }
 import ./survey { Reading, Survey }
@@ -50,23 +53,48 @@ spec fn marks_labelled(labels: [Size], label: Int) -> Inside {
   if last == label { earlier.with_key(labels.size - 1) } else { earlier.without(labels.size - 1) }
 }
 
-// A combination of loops can only end at a closing reading. So if the set's combinations end at as
-// many readings as there are of those, they end at each one, and can cancel any loop from the last
-// reading down.
-pub proof fn enough_make_every_loop(
-  readings: [Reading],
-  closing: [Size],
-  set: [Loop],
-  ends: [Size],
-) {
+// A combination of loops can only end at a closing reading. So if there are as many independent
+// loops as those, their combinations end at each one, and can cancel any loop from the last reading
+// down.
+pub proof fn enough_make_every_loop(readings: [Reading], closing: [Size], set: [Loop]) {
   require every found in set { is_loop_of(readings, found) }
   require every n in 0..readings.size { closing.has(n) or joins_two_parts(readings, n) }
-  require ends.size == closing.size, ends.all_distinct(last => last)
-  require every last in ends { some_ends_at(set, last) }
+  require set.size == closing.size, are_independent(set)
 
   claim makes_every_loop(readings, set)
 
-  prove every last in ends { closing.has(last) } by {
+  each_adds_an_end(readings, closing, set, set.size)
+  prove every last in closing { some_ends_at(set, last) }
+  prove every other: Loop { can_make_from(readings, set, other, 0) } by {
+    cancels_down_to(readings, set, other, 0)
+  }
+}
+
+// Some combination of the first `count` loops ends at this reading.
+spec fn is_an_end(set: [Loop], count: Int, last: Int) -> Bool {
+  opaque
+  any chosen: Choice { is_some_of(chosen, count) and ends_at(set, chosen, last) }
+}
+
+spec fn is_new_end(set: [Loop], at: Int, last: Int) -> Bool {
+  is_an_end(set, at + 1, last) and not is_an_end(set, at, last)
+}
+
+proof fn each_adds_an_end(readings: [Reading], closing: [Size], set: [Loop], count: Int) {
+  require every found in set { is_loop_of(readings, found) }
+  require every n in 0..readings.size { closing.has(n) or joins_two_parts(readings, n) }
+  require 0 <= count <= set.size, are_independent(set)
+  claim closing.count(last => is_an_end(set, count, last)) >= count
+
+  if count == 0 { return }
+
+  at = count - 1
+  each_adds_an_end(readings, closing, set, at)
+  combinations.one_makes_itself(set, at)
+  reduces_to_a_new_end(set, at, only(at), readings.size)
+  prove every last: Size {
+    if is_an_end(set, count, last) { closing.has(last) }
+  } by {
     prove every chosen: Choice {
       if ends_at(set, chosen, last) { closing.has(last) }
     } by {
@@ -74,10 +102,55 @@ pub proof fn enough_make_every_loop(
     }
   }
 
-  pigeonhole(ends, last => last, closing)
-  prove every other: Loop { can_make_from(readings, set, other, 0) } by {
-    cancels_down_to(readings, set, other, 0)
+  prove every last in closing {
+    if is_an_end(set, at, last) { is_an_end(set, count, last) }
   }
+
+  counts_more(closing, last => is_an_end(set, at, last), last => is_an_end(set, count, last))
+}
+
+// While earlier loops can end where this combination does, adding them makes it end sooner. It can
+// never cancel out, so that has to stop.
+proof fn reduces_to_a_new_end(set: [Loop], at: Int, chosen: Choice, limit: Int) {
+  require 0 <= at < set.size, are_independent(set), chosen.has(at), is_some_of(chosen, at + 1)
+  require limit >= 0,
+    every n: Size {
+      if n >= limit { not combination_has(set, chosen, n) }
+    }
+
+  decreases limit
+  claim any last: Size { is_new_end(set, at, last) }
+
+  prove is_some_of(chosen, set.size)
+
+  last = limit - 1
+  if not combination_has(set, chosen, last) {
+    reduces_to_a_new_end(set, at, chosen, last)
+    return
+  }
+
+  prove is_an_end(set, at + 1, last)
+  prove every earlier: Choice {
+    if is_some_of(earlier, at) and ends_at(set, earlier, last) {
+      any sooner: Size { is_new_end(set, at, sooner) }
+    }
+  } by {
+    if is_some_of(earlier, at) and ends_at(set, earlier, last) {
+      combinations.toggling_combines(set, chosen, earlier)
+      reduces_to_a_new_end(set, at, toggled(chosen, earlier), last)
+    }
+  }
+}
+
+proof fn counts_more(items: [Size], few: fn(Size) -> Bool, more: fn(Size) -> Bool) {
+  require every item in items {
+    if few(item) { more(item) }
+  }
+
+  claim items.count(few) + Int(any item in items { more(item) and not few(item) })
+    <= items.count(more)
+
+  if items.size > 0 { counts_more(items[..items.size - 1], few, more) }
 }
 
 // The set's combinations end at every reading that any could.
