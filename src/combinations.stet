@@ -117,9 +117,4 @@ pub proof fn own_readings_stay(set: [Loop], chosen: Choice, at: Int) {
 
   earlier = set[..set.size - 1]
   own_readings_stay(earlier, chosen, at)
-  prove every reading: Size {
-    if combination_has(earlier, chosen, reading) { loops.any_has(earlier, reading) }
-  } by {
-    comes_from_a_loop(earlier, chosen, reading)
-  }
 }

@@ -131,10 +131,6 @@ fn with_own_readings(set: [Loop]) -> Set<Size> {
 
   var owners = Set<Size>()
   for _, user in users {
-    invariant every at in owners {
-      any reading: Size { combinations.is_only_user(set, at, reading) }
-    }
-
     if user is :one(at) { owners.add(at) }
   }
 

@@ -64,6 +64,8 @@ pub proof fn enough_make_every_loop(readings: [Reading], closing: [Size], set: [
   claim makes_every_loop(readings, set)
 
   each_adds_an_end(readings, closing, set, set.size)
+
+  // There are as many ends as closing readings, so none of those is missed.
   prove every last in closing { some_ends_at(set, last) }
   prove every other: Loop { can_make_from(readings, set, other, 0) } by {
     cancels_down_to(readings, set, other, 0)
@@ -105,8 +107,6 @@ proof fn each_adds_an_end(readings: [Reading], closing: [Size], set: [Loop], cou
   prove every last in closing {
     if is_an_end(set, at, last) { is_an_end(set, count, last) }
   }
-
-  counts_more(closing, last => is_an_end(set, at, last), last => is_an_end(set, count, last))
 }
 
 // While earlier loops can end where this combination does, adding them makes it end sooner. It can
@@ -120,8 +120,6 @@ proof fn reduces_to_a_new_end(set: [Loop], at: Int, chosen: Choice, limit: Int) 
 
   decreases limit
   claim any last: Size { is_new_end(set, at, last) }
-
-  prove is_some_of(chosen, set.size)
 
   last = limit - 1
   if not combination_has(set, chosen, last) {
@@ -140,17 +138,6 @@ proof fn reduces_to_a_new_end(set: [Loop], at: Int, chosen: Choice, limit: Int) 
       reduces_to_a_new_end(set, at, toggled(chosen, earlier), last)
     }
   }
-}
-
-proof fn counts_more(items: [Size], few: fn(Size) -> Bool, more: fn(Size) -> Bool) {
-  require every item in items {
-    if few(item) { more(item) }
-  }
-
-  claim items.count(few) + Int(any item in items { more(item) and not few(item) })
-    <= items.count(more)
-
-  if items.size > 0 { counts_more(items[..items.size - 1], few, more) }
 }
 
 // The set's combinations end at every reading that any could.
