@@ -1,10 +1,7 @@
 # Notes
 
 ## Open questions
-- Should a copy take the place of a row that's set aside? The ticket for `--set-aside` says that the
-  report is as if the row were blank, which would make its copy a reading. That breaks rule 8, and
-  brings the bad reading back under another line. So a copy stays a copy, wherever it is in the
-  file: it's left out, and listed with the line that was set aside.
+None.
 
 ## Rules that must always hold
 1. Every loop closes on its starting mark, and uses no reading twice.
@@ -50,24 +47,25 @@
 - Rows that are set aside are listed after the unchecked readings, in file order, and only if there
   are any. Copied rows come next, in the same way, and then benchmarks that no reading touches,
   which change nothing else.
-- A copy isn't a reading, so its line can't be set aside. A line number has no sign, spaces or
-  leading zeros.
+- Heights come next, whenever `--benchmarks` is given, even if no benchmark is in the survey. Marks
+  are in order of first appearance in the survey.
+- A copy of a row that's set aside stays a listed copy, wherever it is in the file, and its own line
+  can't be set aside. A line number has no sign, spaces or leading zeros.
 - A second `--benchmarks` is refused first. The form of `--set-aside` is checked next, then both
   files, and then that each number is a reading's line. Of several that aren't, the lowest is given.
 - If `--tolerance` is repeated, the last one counts, as the report's first line shows.
 - A row that's set aside, or a copy of one, spells a mark as the rest of the report does.
-- Heights come next, whenever `--benchmarks` is given, even if no benchmark is in the survey. Marks
-  are in order of first appearance in the survey.
 - Two readings between the same marks make a loop, unless one is a copy, and so does one from a mark
   to itself. A survey may be in several unconnected parts.
 - The benchmarks' file is read by the survey's rules, and a height has a rise's limits. A mark
   that's given twice there is refused, even with the same height, or if no reading touches it. The
-  rules on names hold across both files, and the survey's spelling is printed. If both files have faults, the survey's is given.
+  rules on names hold across both files, and the survey's spelling is printed. If both files have
+  faults, the survey's is given.
 - Spaces around a cell are dropped, even no-break and zero-width ones.
 - In a name, a space is any of Unicode's White_Space, so a tab is one. A zero-width space is
   invisible, and isn't. Two spaces aren't the same as one, but none at either end of a name counts,
   even behind an invisible character.
-- A letter or digit is any that Unicode classes as a letter or a number, so `①` and `Ⅳ` are names.
+- A letter or digit is whatever Unicode classes as a letter or a number, so `①` is a name.
 - Capitals are matched by Unicode's full case folding, which takes ß for ss, so `Straße` clashes
   with `STRASSE` and with `Strasse`. Turkish capitals count too, so `KIR` clashes with `kir` and
   with `kır`, though those are two marks. Of several clashes, the first met is given, reading each
@@ -75,6 +73,7 @@
 - Column names may be in any case and order, and only those that are read have to be unique.
   Blank rows are skipped, even above the header, and every other row has as many cells as the
   header. The header alone decides whether commas, semicolons, tabs or bars separate the cells.
+  Decimal commas are read only with semicolons.
 - A line ends with LF or CR LF. A quote opens only at the start of a cell, so a lone one elsewhere,
   as in `5" pipe`, is refused with a message of its own.
 - A rise has at most 5 decimal places and is within 100 km of zero. A length has at most 3, is above

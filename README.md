@@ -132,10 +132,10 @@ what's said here.
 - Both sets have the same number of loops, and the new total length is no greater.
 
 **Proved,** in any run that gets as far as a report
-- No two marks' names are the same once they're put in a standard form, with or without capitals.
-  That this form removes just the differences of stored accents, kinds of space and invisible
-  characters is only tested. So are Turkish capitals, the names in rows that are set aside, and that
-  each name finds the right mark.
+- No two marks' names are the same once they're put in a standard form. That this form removes just
+  the differences of capitals, stored accents, kinds of space and invisible characters is only
+  tested. So are Turkish capitals, the names in rows that are set aside, and that each name finds
+  the right mark.
 - No reading that's used is a copy of another, and there are as many readings, copies and rows set
   aside as rows that were read. That only real copies are taken for copies, each matched with its
   first row, and that they change nothing else in the report, is only tested.
@@ -185,8 +185,8 @@ what's said here.
   point, and compared with exact fractions on drawn networks, with lengths from 1 mm to 1,000 km.
 - The old tree grows from all the benchmarks at once, and a route ends with its step.
 - Both searches finish and pass the checks, so that a valid survey gets a report.
-- A long road takes at most about twice as long in other orders of rows as in a quick one with a
-  report of full size. That's timed for 37 orders, with and without benchmarks.
+- A long road's time depends little on the order of its rows, beyond the size of its report. It's
+  timed in 37 orders, with and without benchmarks.
 - Reading the files, which ones are refused, and the printed routes, numbers and totals. For drawn
   sites of up to 40 marks, 30 with benchmarks or 15 with rows set aside, with blunders and pasted
   rows, the whole report and the exit code are read back and checked against the files. Drawn files

@@ -1,4 +1,7 @@
 # Reviews
+Nothing here is still open. The three bugs are fixed. A second `--benchmarks` and a ditto mark for a
+name are now refused, and names that differ only in kinds of space or invisible characters are one
+mark. The owner settled the other questions as built.
 
 ## 2027-01-08, of 0243e0f
 One bug was found.
