@@ -1,5 +1,6 @@
 import random
 import ./benchmarks
+import ./horton
 import ./samples { Sketch }
 import ./sites
 import ./tree_loops { TreeLoops }
@@ -89,12 +90,12 @@ test "with benchmarks, the short set is as short as by Horton's method" (seed: u
   var survey = sites.survey_of(sites.draw(edit rng, mark_count))
   survey.benchmarks = sites.choose_benchmarks(edit rng, survey.marks.size)
 
-  expect Comparison.of(survey).short.map(found => found.length) == sites.shortest_lengths(survey)
+  expect Comparison.of(survey).short.map(found => found.length) == horton.shortest_lengths(survey)
 }
 
 test "the same holds where loops are small and often tie" (sketch: Sketch, seed: u64) {
   var rng = random.new(seed), survey = samples.survey_of(sketch)
   survey.benchmarks = sites.choose_benchmarks(edit rng, survey.marks.size)
 
-  expect Comparison.of(survey).short.map(found => found.length) == sites.shortest_lengths(survey)
+  expect Comparison.of(survey).short.map(found => found.length) == horton.shortest_lengths(survey)
 }

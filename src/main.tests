@@ -2,6 +2,7 @@
 import random
 import server/scenarios { CommandResult, run_command, write_file }
 import ./read_back
+import ./site_files
 import ./sites
 import ./survey { Height }
 import ./tree_loops { TreeLoops }
@@ -111,7 +112,7 @@ test "a drawn site's report reads back against its file" (seed: u64) with scenar
   var rows = sites.draw(edit rng, mark_count)
   sites.spoil(edit rng, edit rows)
   sites.paste(edit rng, edit rows)
-  file = sites.write(edit rng, rows)
+  file = site_files.write(edit rng, rows)
   tolerances: List<Tolerance> = [0, 4.5, 12, 12, 12, 30]
   tolerance = tolerances[rng.below(tolerances.size)]
 
@@ -393,7 +394,7 @@ test "a drawn site's report reads back against its benchmarks too" (seed: u64) w
   }
 
   // The loosest tolerance lets the blunders through, and so gives large corrections.
-  file = sites.write(edit rng, rows)
+  file = site_files.write(edit rng, rows)
   tolerances: List<Tolerance> = [0, 12, 12, 30, 10_000]
   tolerance = tolerances[rng.below(tolerances.size)]
 
@@ -638,7 +639,7 @@ test "a drawn site's report reads back with rows set aside" (seed: u64) with sce
   known = sites.draw_known(edit rng, rows)
   sites.spoil(edit rng, edit rows)
   sites.paste(edit rng, edit rows)
-  file = sites.write(edit rng, rows)
+  file = site_files.write(edit rng, rows)
   lines = sites.choose_lines(edit rng, file.rows_by_line)
   if lines.is_empty() { return }
   tolerance: Tolerance = if rng.below(2) == 0 { 12 } else { 10_000 }

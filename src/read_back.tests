@@ -2,6 +2,7 @@
 // works from README.md and NOTES.md, and uses none of the program's logic.
 import ./closures { Millimetres }
 import ./exact
+import ./horton
 import ./sites { Known, Row }
 import ./survey { Benchmark, Distance, Height }
 
@@ -60,7 +61,7 @@ pub fn expect_true_report(
   survey.benchmarks = known
     .filter_map(each => survey.marks.find(each.mark))
     .map(mark => Benchmark { line: 0, mark, height: 0 })
-  shortest = sites.shortest_lengths(survey)
+  shortest = horton.shortest_lengths(survey)
   expect short.map(found => found.length) == shortest and tree.size == shortest.size
   expect_set(short, "S", rows)
   expect_set(tree, "T", rows)
@@ -190,7 +191,9 @@ fn expect_set(set: [PrintedLoop], prefix: Str, rows: RowsByLine) {
   lines = rows.keys()
   expect set.map(found => found.name) == List.filled_by(set.size, at => "{prefix}{at + 1}")
   expect set.map(found => found.length).is_sorted()
-  expect sites.are_independent(set.map(found => found.legs.filter_map(leg => lines.find(leg.line))))
+  expect horton.are_independent(
+    set.map(found => found.legs.filter_map(leg => lines.find(leg.line)))
+  )
 }
 
 fn totals_row(title: Str, set: [PrintedLoop]) -> List<Text> {

@@ -1,4 +1,5 @@
 import random
+import ./horton
 import ./samples { Line, Sketch }
 import ./sites
 
@@ -27,7 +28,7 @@ test "the same holds when every mark is joined to several others" {
 }
 
 test "Horton's method agrees with trying every set of readings" (sketch: Sketch) {
-  total = sites.shortest_lengths(samples.survey_of(sketch)).sum()
+  total = horton.shortest_lengths(samples.survey_of(sketch)).sum()
   expect total.units == 1000 * samples.least_total(sketch)
 }
 
@@ -38,9 +39,9 @@ test "on a site of ordinary size, the loops are as short as by Horton's method" 
   survey = sites.survey_of(sites.draw(edit rng, mark_count))
 
   routes = find(survey)
-  expect sites.are_independent(routes.map(route => route.readings))
+  expect horton.are_independent(routes.map(route => route.readings))
   expect samples.walk_all(survey, routes).map(found => found.length).sorted()
-    == sites.shortest_lengths(survey)
+    == horton.shortest_lengths(survey)
 }
 
 test "a grid's short loops are its squares, though every length is tied" {

@@ -1,4 +1,4 @@
-// Drawn sites of ordinary size, and a model that finds their shortest loops by Horton's method.
+// Drawn sites of ordinary size, with their blunders, pasted rows and benchmarks.
 import random
 import ./survey { Benchmark, Distance, Height, Length, Reading, Rise, Survey }
 
@@ -77,8 +77,6 @@ pub fn paste(edit rng: random.Rng, edit rows: List<Row>) {
   }
 }
 
-pub data File { text: Text, rows_by_line: Map<Int, Row> }
-
 // The line of the first row that's just like this line's.
 pub fn first_like(rows: Map<Int, Row>, line: Int) -> Int {
   rows.keys().first_where(other => rows[other] == rows[line]) else panic("a row is like itself")
@@ -100,77 +98,7 @@ pub fn choose_lines(edit rng: random.Rng, rows: Map<Int, Row>) -> List<Int> {
   chosen
 }
 
-const other_headings: List<Text> = ["note", "Note", "", " ", "rise 2"]
-
-const notes: List<Text> = [
-  "",
-  "20",
-  "nail",
-  "\"5\"\" pipe\"",
-  "\"windy, low sun\"",
-  "\"staff 2; windy|cold\twet, dark, late, tired, rushed\"",
-]
-
-// Writes the rows as some spreadsheet or person might, among blank rows and other columns.
-pub fn write(edit rng: random.Rng, rows: [Row]) -> File {
-  (separator, point) = pick(edit rng, [(",", "."), (";", ","), ("\t", "."), ("|", ".")])
-  other_count = rng.below(4)
-  var order = List.filled_by(4 + other_count, at => at)
-  rng.shuffle(edit order)
-
-  var header = padded(edit rng, ["From", "to", "RISE", "length"])
-  for _ in 0..other_count { header.push(pick(edit rng, other_headings)) }
-  var text = blank_rows(edit rng, separator), rows_by_line = Map<Int, Row>()
-  text.add(order.map(at => header[at]).join(separator) + "\n")
-
-  for row in rows {
-    text.add(blank_rows(edit rng, separator))
-    rows_by_line[text.count("\n") + 1] = row
-    numbers = [row.rise.text(), row.length.text()].map(
-      number => pick(edit rng, [number, number.without_trailing_zeros()]).replace(".", point)
-    )
-    var cells = padded(edit rng, [row.from, row.to, numbers[0], numbers[1]])
-    for _ in 0..other_count { cells.push(pick(edit rng, notes)) }
-    text.add(order.map(at => cells[at]).join(separator) + "\n")
-  }
-
-  text.add(blank_rows(edit rng, separator))
-  File { text: text.replace("\n", pick(edit rng, ["\n", "\r\n"])), rows_by_line }
-}
-
-const spaces: List<Text> = [
-  " ",
-  "\u{a0}",
-  "\u{2009}",
-  "\u{202f}",
-  "\u{3000}",
-  "\u{200b}",
-  "\u{feff}",
-]
-
-// Puts spaces of any kind around some of the cells, as typing and pasting do.
-fn padded(edit rng: random.Rng, take cells: List<Text>) -> List<Text> {
-  for edit cell in cells {
-    while rng.below(6) == 0 {
-      space = pick(edit rng, spaces)
-      cell = if rng.below(2) == 0 { space + cell } else { cell + space }
-    }
-  }
-
-  cells
-}
-
-// There are usually none, and each may have any number of cells.
-fn blank_rows(edit rng: random.Rng, separator: Str) -> Text {
-  var text = ""
-  while rng.below(8) == 0 {
-    text.add(separator.repeat(rng.below(9)) + " ".repeat(rng.below(2)) + "\n")
-  }
-
-  text
-}
-
-fn pick<T: Copy>(edit rng: random.Rng, choices: [T]) -> T { choices[rng.below(choices.size)] }
+pub fn pick<T: Copy>(edit rng: random.Rng, choices: [T]) -> T { choices[rng.below(choices.size)] }
 
 // Each row is a reading, even if it's just like another.
 pub fn survey_of(rows: [Row]) -> Survey {
@@ -219,101 +147,4 @@ pub fn draw_known(edit rng: random.Rng, rows: [Row]) -> List<Known> {
   }
 
   known
-}
-
-// The model keeps a set of readings as bits, which is room for a site of 128 marks.
-type Bits = [u64; 8]
-
-const no_readings: Bits = [0; 8]
-
-fn only(reading: Int) -> Bits {
-  var bits = no_readings
-  bits[reading / 64] = u64(1) << (reading % 64)
-  bits
-}
-
-fn combined(take a: Bits, b: Bits) -> Bits {
-  for at, word in b { a[at] ^= word }
-  a
-}
-
-data Way { readings: Bits, length: Distance }
-
-// The lengths of a shortest full set of loops, in order. Every such set has the same ones.
-//
-// Horton showed that it's enough to try the loops that go out from some mark by a shortest way,
-// along one reading, and back by a shortest way. Each is kept if shorter ones can't make it.
-//
-// Stepping between benchmarks costs nothing, so here they're all made one mark.
-pub fn shortest_lengths(take survey: Survey) -> List<Distance> {
-  known = survey.benchmarks.map(benchmark => benchmark.mark)
-  survey.readings = survey.readings.map(reading => Reading {
-    ..reading,
-    from: if known.has(reading.from) { known[0] } else { reading.from },
-    to: if known.has(reading.to) { known[0] } else { reading.to },
-  })
-
-  var candidates = Map<Bits, Distance>()
-  for start in 0..survey.marks.size {
-    ways = shortest_ways(survey, start)
-    for n, reading in survey.readings {
-      (some(out), some(back)) = (ways[reading.from], ways[reading.to]) else continue
-      length = out.length + reading.length + back.length
-      edit least =
-        candidates.get_or_insert(combined(combined(only(n), out.readings), back.readings), length)
-      least = min(least, length)
-    }
-  }
-
-  var kept = List<Bits>(), lengths = List<Distance>()
-  for candidate in candidates.entry_list().sorted_by(entry => entry.value) {
-    if keep_if_new(edit kept, candidate.key) { lengths.push(candidate.value) }
-  }
-
-  lengths
-}
-
-// By Bellman and Ford's method, which shares nothing with the program's search.
-fn shortest_ways(survey: Survey, start: Size) -> List<Way?> {
-  var ways = List<Way?>.filled(survey.marks.size, none), is_settled = false
-  ways[start] = Way { readings: no_readings, length: 0 }
-  while not is_settled {
-    is_settled = true
-    for n, reading in survey.readings {
-      for (from, to) in [(reading.from, reading.to), (reading.to, reading.from)] {
-        way = ways[from] else continue
-        length = way.length + reading.length
-        if ways[to] is some(known) and known.length <= length { continue }
-        ways[to] = Way { readings: combined(only(n), way.readings), length }
-        is_settled = false
-      }
-    }
-  }
-
-  ways
-}
-
-// Returns false if the sets that were kept can make this one. Adding one of those makes a set
-// smaller just when it clears that one's highest bit, which no later one has.
-fn keep_if_new(edit kept: List<Bits>, take set: Bits) -> Bool {
-  for earlier in kept {
-    reduced = combined(set, earlier)
-    if reduced[..] < set[..] { set = reduced }
-  }
-
-  if set == no_readings { return false }
-  kept.push(set)
-  true
-}
-
-// Whether none of these sets of readings can be made from the others.
-pub fn are_independent(sets: [List<Size>]) -> Bool {
-  var kept = List<Bits>()
-  for readings in sets {
-    var bits = no_readings
-    for reading in readings { bits = combined(bits, only(reading)) }
-    if not keep_if_new(edit kept, bits) { return false }
-  }
-
-  true
 }

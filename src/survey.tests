@@ -1,4 +1,5 @@
 import random
+import ./site_files
 import ./sites
 import ./spellings
 
@@ -66,7 +67,7 @@ test "however a site's file is laid out, just its readings are read" (seed: u64)
   mark_count = rng.below(12)
   var rows = sites.draw(edit rng, mark_count)
   sites.paste(edit rng, edit rows)
-  file = sites.write(edit rng, rows)
+  file = site_files.write(edit rng, rows)
 
   survey = Survey.read(file.text)
   used = sites.without_copies(file.rows_by_line)
