@@ -1,5 +1,4 @@
 import random
-import ./benchmarks
 import ./horton
 import ./samples { Sketch }
 import ./sites
@@ -64,7 +63,7 @@ test "a loop that's the sum of two others isn't independent" {
 // A line BM1-A-BM2-B-BM3, with a spur, and a part that's joined to none of it.
 fn tied_line(known: Str) -> Comparison {
   rows = "BM1,A,0,10\nA,BM2,0,10\nB,BM2,0,20\nB,BM3,0,20\nB,TANK,0,5\nBM4,GATE,0,5"
-  Comparison.of(benchmarks.tie(Survey.read("from,to,rise,length\n{rows}"), "mark,height\n{known}"))
+  Comparison.of(samples.tied(known, rows))
 }
 
 test "each benchmark after the first in a part adds a loop, and its readings are checked" {

@@ -1,11 +1,9 @@
 import random
-import ./benchmarks
 import ./samples { Sketch }
 import ./sites
 
 fn levels(known: Str, rows: Str) -> List<(Height?, Basis)> {
-  survey = benchmarks.tie(Survey.read("from,to,rise,length\n{rows}"), "mark,height\n{known}")
-  of(Comparison.of(survey)).map(level => (level.height, level.basis))
+  of(Comparison.of(samples.tied(known, rows))).map(level => (level.height, level.basis))
 }
 
 test "a loop at the end of a spur is shared out, but its heights are unchecked" {

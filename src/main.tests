@@ -376,10 +376,6 @@ test "so does a file of benchmarks that can't be read" with scenarios {
   })
 }
 
-fn known_file(known: [sites.Known]) -> Text {
-  "mark,height\n" + known.map(each => "{each.mark},{each.height}\n").join("")
-}
-
 test "a drawn site's report reads back against its benchmarks too" (seed: u64) with scenarios {
   set_time_limit(120s)
   var rng = random.new(seed)
@@ -399,7 +395,7 @@ test "a drawn site's report reads back against its benchmarks too" (seed: u64) w
   tolerance = tolerances[rng.below(tolerances.size)]
 
   with_tool(() => {
-    write_file("known.csv", known_file(known))
+    write_file("known.csv", site_files.benchmarks(known))
     run = run_command("--benchmarks known.csv --tolerance {tolerance}", input: file.text)
     expect run.stderr == ""
     expect run.exit_code
@@ -645,7 +641,7 @@ test "a drawn site's report reads back with rows set aside" (seed: u64) with sce
   tolerance: Tolerance = if rng.below(2) == 0 { 12 } else { 10_000 }
 
   with_tool(() => {
-    write_file("known.csv", known_file(known))
+    write_file("known.csv", site_files.benchmarks(known))
     options = "--benchmarks known.csv --tolerance {tolerance} {setting_aside(lines)}"
     run = run_command(options, input: file.text)
     expect run.stderr == ""
@@ -673,26 +669,23 @@ test "setting rows aside is just like blanking them, even if they're pasted agai
   var known = sites.draw_known(edit rng, rows)
   for edit each in known { each.mark = accented(edit rng, each.mark) }
   sites.spoil(edit rng, edit rows)
-  by_line = sites.without_copies(Map.of_pairs(List.filled_by(rows.size, at => (at + 2, rows[at]))))
+  by_line = site_files.by_line(rows)
+  copies = sites.copied_lines(by_line)
   lines = sites.choose_lines(edit rng, by_line)
   if lines.is_empty() { return }
 
-  var whole = copy header, blanked = copy header, pasted = ""
-  for line in 2..rows.size + 2 {
-    text = if by_line.get(line) is some(row) {
-      "{accented(edit rng, row.from)},{accented(edit rng, row.to)},{row.rise},{row.length}\n"
-    } else {
-      "\n"
-    }
-
-    whole.add(text)
-    blanked.add(if lines.has(line) { "\n" } else { text })
-    if rng.below(2) == 0 { pasted.add(text) }
+  for edit row in rows {
+    row.from = accented(edit rng, row.from)
+    row.to = accented(edit rng, row.to)
   }
+
+  whole = site_files.plain(rows, blank_lines: copies)
+  blanked = site_files.plain(rows, blank_lines: copies + lines)
+  pasted = whole.lines()[1..].filter(_ => rng.below(2) == 0).join("\n")
 
   options = if rng.below(4) == 0 { "" } else { "--benchmarks known.csv" }
   with_tool(() => {
-    write_file("known.csv", known_file(known))
+    write_file("known.csv", site_files.benchmarks(known))
     run = run_command("{options} {setting_aside(lines)}", input: whole)
     expect run.stderr == ""
     expect without_list(run, "Rows set aside") == run_command(options, input: blanked)
@@ -903,8 +896,7 @@ test "however its names are pasted, a report is the same, and spells each in one
   known = sites.draw_known(edit rng, rows)
   sites.spoil(edit rng, edit rows)
   sites.paste(edit rng, edit rows)
-  by_line = Map.of_pairs(List.filled_by(rows.size, at => (at + 2, rows[at])))
-  lines = sites.choose_lines(edit rng, by_line)
+  lines = sites.choose_lines(edit rng, site_files.by_line(rows))
   options = if lines.is_empty() or rng.below(3) == 0 { "" } else { setting_aside(lines) }
   names = Set.of(rows.flat_map(row => [row.from, row.to]) + known.map(each => each.mark))
 
@@ -912,19 +904,17 @@ test "however its names are pasted, a report is the same, and spells each in one
     // The first run has only the plain form.
     var runs = List<CommandResult>()
     for form_count in [1, 4] {
-      var survey = copy header, heights = "mark,height\n"
-      for row in rows {
-        from = pasted_forms(row.from)[rng.below(form_count)]
-        to = pasted_forms(row.to)[rng.below(form_count)]
-        survey.add("{from},{to},{row.rise},{row.length}\n")
+      var pasted_rows = copy rows, pasted_known = copy known
+      for edit row in pasted_rows {
+        row.from = pasted_forms(row.from)[rng.below(form_count)]
+        row.to = pasted_forms(row.to)[rng.below(form_count)]
       }
 
-      for each in known {
-        heights.add("{pasted_forms(each.mark)[rng.below(form_count)]},{each.height}\n")
-      }
+      for edit each in pasted_known { each.mark = pasted_forms(each.mark)[rng.below(form_count)] }
 
-      write_file("known.csv", heights)
-      runs.push(run_command("--benchmarks known.csv {options}", input: survey))
+      write_file("known.csv", site_files.benchmarks(pasted_known))
+      input = site_files.plain(pasted_rows)
+      runs.push(run_command("--benchmarks known.csv {options}", input))
     }
 
     var tidied = copy runs[1].stdout

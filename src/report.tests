@@ -1,11 +1,16 @@
 import random
-import ./benchmarks
 import ./exact
+import ./samples
+import ./site_files
 import ./sites
 
+fn report_of(survey: Survey) -> Report { Report.of(Comparison.of(survey), 12) }
+
 fn report_on(rows: Str, aside: [Size] = []) -> Report {
-  Report.of(Comparison.of(Survey.read("from,to,rise,length\n{rows}", Set.of(aside))), 12)
+  report_of(samples.read_files("from,to,rise,length\n{rows}", aside: aside))
 }
+
+fn tied_report(known: Str, rows: Str) -> Text { report_of(samples.tied(known, rows)).text }
 
 test "a survey with no loops is wholly unchecked" {
   found = report_on("A,B,1,10\nB,C,1,10")
@@ -40,7 +45,7 @@ test "copies are found by their numbers' values, whatever the other columns say"
     TANK,GATE,-0.4,80,
     BM1,TANK,2.317,55,
     """)
-  found = Report.of(Comparison.of(survey), 12)
+  found = report_of(survey)
   expect not found.has_repeats and found.text.starts_with("2 readings between 3 marks")
   expect found.text.ends_with("""
     Unchecked readings, which lie on no loop: 2
@@ -81,16 +86,10 @@ test "copies anywhere change nothing but their own list, as if they were blank" 
   sites.paste(edit rng, edit rows)
   rows += rows.filter(_ => rng.below(4) == 0)
 
-  var pasted = "", blanked = ""
-  for at, row in rows {
-    line = "{row.from},{row.to},{row.rise},{row.length}\n"
-    pasted.add(line)
-    blanked.add(if rows[..at].has(row) { "\n" } else { line })
-  }
-
-  found = report_on(pasted)
+  blanked = site_files.plain(rows, sites.copied_lines(site_files.by_line(rows)))
+  found = report_of(samples.read_files(site_files.plain(rows)))
   rest = found.text.split_text("\n\n").filter(part => not part.starts_with("Copied rows"))
-  expect Report { ..found, text: rest.join("\n\n") } == report_on(blanked)
+  expect Report { ..found, text: rest.join("\n\n") } == report_of(samples.read_files(blanked))
 }
 
 test "a copy doesn't take the place of a row that's set aside" {
@@ -161,12 +160,7 @@ test "a damaged file is refused or reported on" (position: u16, byte: u8?) {
   at = Int(position) % bytes.size
   if byte is some(damage) { bytes[at] = damage } else { bytes.truncate(at) }
   survey = Survey.read(bytes.utf8() else return) catch _ { return }
-  expect Report.of(Comparison.of(survey), 12).text.contains("Readings to repeat")
-}
-
-fn tied_report(known: Str, rows: Str) -> Text {
-  survey = benchmarks.tie(Survey.read("from,to,rise,length\n{rows}"), "mark,height\n{known}")
-  Report.of(Comparison.of(survey), 12).text
+  expect report_of(survey).text.contains("Readings to repeat")
 }
 
 // A line with several errors, and far from it a loop with one.
@@ -217,10 +211,7 @@ test "one wrong benchmark is always named, unless it's the only one in its part"
   bad = rng.below(known.size)
   known[bad].height += 1
 
-  text = tied_report(
-    known.map(each => "{each.mark},{each.height}").join("\n"),
-    rows.map(row => "{row.from},{row.to},{row.rise},{row.length}").join("\n"),
-  )
+  text = report_of(samples.read_files(site_files.plain(rows), site_files.benchmarks(known))).text
   in_its_part = exact.reached(rows, [known[bad].mark])
   is_named = text.lines().any(line => {
     line.words().list().first_items(3) == ["{bad + 2}", known[bad].mark, "height"]

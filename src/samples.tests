@@ -1,7 +1,19 @@
-// Small generated surveys, and a model that works out their loops by trying every set of readings.
+// Small surveys for tests, and a model that works out their loops by trying every set of readings.
+import ./benchmarks
 import ./loops { Loop, Route }
 import ./sites
 import ./survey { Distance, Height, Survey }
+
+// The survey in these files, with the readings on some lines set aside.
+pub fn read_files(survey: Str, known: Str? = none, aside: [Size] = []) -> Survey {
+  untied = Survey.read(survey, Set.of(aside))
+  benchmarks.tie(untied, known else return untied)
+}
+
+// The survey with these rows of benchmarks and of readings, which come without their headers.
+pub fn tied(known: Str, rows: Str) -> Survey {
+  read_files("from,to,rise,length\n{rows}", "mark,height\n{known}")
+}
 
 // With few marks and few lengths, ties, repeated lines and separate parts are all common.
 pub type MarkNumber = Int where 0 <= it <= 6

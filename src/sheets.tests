@@ -1,6 +1,6 @@
 // Drawn files of both kinds, with quotes and ditto marks in any of their columns.
 import random
-import ./benchmarks
+import ./samples
 import ./spellings
 import ./survey { Survey }
 
@@ -76,7 +76,7 @@ test "so is every line of a file of benchmarks" (seed: u64) {
   var rng = random.new(seed)
   for _ in 0..20 {
     file = draw_file(edit rng, ["mark", "height"], line => ["M{line}", "{line}"])
-    tied = benchmarks.tie(Survey.read("from,to,rise,length\nM2,M4,1,80"), file.text) catch e {
+    tied = samples.read_files("from,to,rise,length\nM2,M4,1,80", file.text) catch e {
       file.expect_refusal("{e}")
       continue
     }
@@ -105,7 +105,7 @@ test "in either file, a name is read just if it has a visible letter or digit" (
     cells = columns.map(other => if other == column { quoted(name) } else { copy other })
     survey = "from,to,rise,length,note\nA,B,1,80,{note}\n{cells[0]},{cells[1]},1,80,"
     known = "mark,height,note\nA,1,{note}\n{cells[2]},1,"
-    tied = benchmarks.tie(Survey.read(survey), known) catch e {
+    tied = samples.read_files(survey, known) catch e {
       expect not is_named and "{e}" == "{column}: must have a visible letter or digit, on line 3"
       continue
     }

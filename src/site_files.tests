@@ -1,6 +1,28 @@
-// Writes a drawn site's rows as CSV.
+// Writes a drawn site's rows and benchmarks as CSV.
 import random
-import ./sites { Row, pick }
+import ./sites { Known, Row, pick }
+
+// A survey with just the four columns, in which the rows on some lines may be rubbed out.
+pub fn plain(rows: [Row], blank_lines: [Int] = []) -> Text {
+  var text = "from,to,rise,length\n"
+  for line, row in by_line(rows) {
+    if not blank_lines.has(line) { text.add(cells(row).join(",")) }
+    text.add("\n")
+  }
+
+  text
+}
+
+pub fn cells(row: Row) -> List<Text> { [row.from, row.to, "{row.rise}", "{row.length}"] }
+
+// The rows by the lines that `plain` puts them on.
+pub fn by_line(rows: [Row]) -> Map<Int, Row> {
+  Map.of_pairs(List.filled_by(rows.size, at => (at + 2, rows[at])))
+}
+
+pub fn benchmarks(known: [Known]) -> Text {
+  "mark,height\n" + known.map(each => "{each.mark},{each.height}\n").join("")
+}
 
 pub data File { text: Text, rows_by_line: Map<Int, Row> }
 
@@ -33,9 +55,9 @@ pub fn write(edit rng: random.Rng, rows: [Row]) -> File {
     numbers = [row.rise.text(), row.length.text()].map(
       number => pick(edit rng, [number, number.without_trailing_zeros()]).replace(".", point)
     )
-    var cells = padded(edit rng, [row.from, row.to, numbers[0], numbers[1]])
-    for _ in 0..other_count { cells.push(pick(edit rng, notes)) }
-    text.add(order.map(at => cells[at]).join(separator) + "\n")
+    var filled = padded(edit rng, [row.from, row.to, numbers[0], numbers[1]])
+    for _ in 0..other_count { filled.push(pick(edit rng, notes)) }
+    text.add(order.map(at => filled[at]).join(separator) + "\n")
   }
 
   text.add(blank_rows(edit rng, separator))

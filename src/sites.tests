@@ -77,6 +77,11 @@ pub fn paste(edit rng: random.Rng, edit rows: List<Row>) {
   }
 }
 
+// The lines of the rows that are just like an earlier one.
+pub fn copied_lines(rows: Map<Int, Row>) -> List<Int> {
+  rows.keys().filter(line => first_like(rows, line) != line)
+}
+
 // The line of the first row that's just like this line's.
 pub fn first_like(rows: Map<Int, Row>, line: Int) -> Int {
   rows.keys().first_where(other => rows[other] == rows[line]) else panic("a row is like itself")

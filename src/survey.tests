@@ -183,9 +183,7 @@ test "the first stray quote gets a file refused, and with none each line is a re
   var rows = sites.draw(edit rng, 6)
   sites.paste(edit rng, edit rows)
   var lines: List<List<Text>> = [["from", "to", "rise", "length", "note"]]
-  for row in rows {
-    lines.push([row.from, row.to, "{row.rise}", "{row.length}", "windy"])
-  }
+  for row in rows { lines.push(site_files.cells(row) + ["windy"]) }
 
   var order = [0, 1, 2, 3, 4]
   rng.shuffle(edit order)

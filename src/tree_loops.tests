@@ -1,5 +1,4 @@
 // These tests call the real C code, in its sandbox.
-import ./benchmarks
 import ./samples { Sketch }
 
 test "each reading outside the tree makes a loop through the tree" {
@@ -20,12 +19,11 @@ test "each reading outside the tree makes a loop through the tree" {
 }
 
 test "the tree grows from all the benchmarks at once, in their file's order" {
-  line = Survey.read("from,to,rise,length\nBM1,A,0,10\nA,B,0,10\nB,C,0,10\nC,BM2,0,10")
+  rows = "BM1,A,0,10\nA,B,0,10\nB,C,0,10\nC,BM2,0,10"
 
   // Whichever is first reaches B, so the reading on B's other side is left to close the loop.
   (known, closing) = each(("BM1,0\nBM2,0", 2), ("BM2,0\nBM1,0", 1))
-  expect find(benchmarks.tie(line, "mark,height\n{known}")).map(route => route.readings[0])
-    == [closing]
+  expect find(samples.tied(known, rows)).map(route => route.readings[0]) == [closing]
 }
 
 test "a survey with no readings has no loops" { expect find(samples.survey_of([])).is_empty() }
