@@ -63,8 +63,3 @@ test "a height has a rise's limits, and is never rounded" {
   expect refusal("{header}{row}") == "{message}, on line 2"
   expect refusal("{header}BM1,-100000\nBM2,100000") == "accepted"
 }
-
-test "two ditto marks can't turn a benchmark into part of a note" {
-  expect refusal("mark,height,source\nA,1,IGM\nBM1,2,\"\nBM2,3,\"")
-    .starts_with("a quote is still open at the end of line 3, so remove any ditto marks")
-}

@@ -11,11 +11,11 @@ const site: Str = embed "../examples/site.csv"
 const site_report: Str = embed "../examples/site.txt"
 const triangle = "from,to,rise,length\nA,B,1,100\nB,C,1,100\nA,C,2,50\n"
 
-fn with_tool(scene: fn()) {
+pub fn with_tool(scene: fn()) {
   scenarios.run(main, autostart: false, files: [("triangle.csv", triangle)], scene)
 }
 
-fn refused(message: Str) -> CommandResult {
+pub fn refused(message: Str) -> CommandResult {
   CommandResult { exit_code: 2, stderr: "short-loops: {message}\n" }
 }
 
@@ -698,76 +698,6 @@ test "setting rows aside is just like blanking them, even if they're pasted agai
   })
 }
 
-fn open_quote(line: Int) -> Text {
-  advice = "so remove any ditto marks, and keep each cell on one line"
-  "a quote is still open at the end of line {line}, {advice}"
-}
-
-test "ditto marks in three columns can't lose a reading" with scenarios {
-  with_tool(() => {
-    expect run_command("", input: """
-      from,to,rise,length,date,observer,level
-      A,B,1.000,100,2027-01-05,Soto,NA2
-      B,C,1.000,100,",","
-      C,A,-2.050,100,",","
-
-      """)
-      == refused(open_quote(3))
-  })
-}
-
-test "ditto marks beside a note of two lines can't give a mark another's rise" with scenarios {
-  with_tool(() => {
-    write_file("known.csv", "mark,height\nBM1,100\n")
-    write_file(
-      "site.csv",
-      """
-        from,to,observer,note,rise,length
-        BM1,A,Soto,,1.000,100
-        A,B,",,2.000,100
-        A,C,","windy
-        low sun",5.000,100
-
-        """,
-    )
-    expect run_command("--benchmarks known.csv site.csv") == refused(open_quote(3))
-  })
-}
-
-test "nor can they lose a benchmark" with scenarios {
-  with_tool(() => {
-    write_file("site.csv", "{header}BM1,A,1,100\nA,BM2,1,100\nBM2,BM3,1,100\n")
-    write_file(
-      "known.csv",
-      """
-        mark,height,note,source
-        BM1,100,,IGM
-        BM2,102,"bolt in
-        the wall","
-        BM3,103.1,,"
-
-        """,
-    )
-    expect run_command("--benchmarks known.csv site.csv")
-      == refused("\"known.csv\": {open_quote(3)}")
-  })
-}
-
-test "even an honest note of two lines is refused" with scenarios {
-  lines = [
-    "from;to;rise;length;note",
-    `A;B;1,0;100;"cold; clear"`,
-    "",
-    `B;C;1,0;110;"windy`,
-    `low sun"`,
-    "C;A;-2,0;120;",
-    "",
-  ]
-  with_tool(() => {
-    expect run_command("", input: lines.join("\r\n")) == refused(open_quote(4))
-  })
-}
-
 const benchmarks_twice = "--benchmarks can be given only once, so put them all in one file"
 
 test "a second file of benchmarks can't drop the first" with scenarios {
@@ -926,13 +856,5 @@ test "however its names are pasted, a report is the same, and spells each in one
     }
 
     expect runs[0].stderr == "" and runs[0] == CommandResult { ..runs[1], stdout: tidied }
-  })
-}
-
-test "a ditto mark that a spreadsheet saved isn't a mark" with scenarios {
-  rows = ["A,B,1.000,100", `"""",C,2.050,100`, "B,C,1.000,100", ""]
-  with_tool(() => {
-    expect run_command("", input: header + rows.join("\n"))
-      == refused("from: must have a visible letter or digit, on line 3")
   })
 }

@@ -15,6 +15,12 @@ pub fn tied(known: Str, rows: Str) -> Survey {
   read_files("from,to,rise,length\n{rows}", "mark,height\n{known}")
 }
 
+// Why those files are refused, or else "accepted".
+pub fn refusal(survey: Str, known: Str? = none, aside: [Size] = []) -> Text {
+  _ = read_files(survey, known, aside) catch e { return "{e}" }
+  "accepted"
+}
+
 // With few marks and few lengths, ties, repeated lines and separate parts are all common.
 pub type MarkNumber = Int where 0 <= it <= 6
 pub type Metres = Int where 1 <= it <= 9

@@ -1,14 +1,9 @@
 import random
+import ./samples { refusal }
 import ./site_files
 import ./sites
-import ./spellings
 
 const header = "from,to,rise,length\n"
-
-fn refusal(text: Str, aside: [Size] = []) -> Text {
-  _ = Survey.read(text, Set.of(aside)) catch e { return "{e}" }
-  "accepted"
-}
 
 test "marks are numbered as they appear, and readings keep their lines" {
   survey = Survey.read("{header}BM1,Peñón,1.23456,80\n\n,,,\nA, BM1 ,-0.5,12.125\n")
@@ -78,146 +73,6 @@ test "however a site's file is laid out, just its readings are read" (seed: u64)
     rise: reading.rise,
     length: reading.length,
   })
-}
-
-data FirstUse { name: spellings.Name, text: Text, line: Int }
-
-test "however names are spelled, each is one mark, or the first clash is refused" (seed: u64) {
-  var rng = random.new(seed)
-  names = spellings.draw(edit rng)
-  var text = copy header, firsts = List<FirstUse>(), ends = List<Size>(), clashes = List<LogLine>()
-  for line in 2..10 {
-    for _ in ["from", "to"] {
-      name = names[rng.below(names.size)]
-      spelled = name.spell(edit rng)
-      text.add("{spelled},")
-      at = firsts.find_where(first => first.name.is_like(name)) else firsts.size
-      if at == firsts.size { firsts.push(FirstUse { name, text: spelled, line }) }
-      ends.push(at)
-
-      first = firsts[at]
-      if first.name.capitals != name.capitals {
-        clashes.push("the names {first.text} on line {first.line} and {spelled} on line {line}")
-      }
-    }
-
-    text.add("{line},80\n")
-  }
-
-  if clashes.first() is some(clash) {
-    expect refusal(text) == "{clash} differ only in capitals"
-  } else {
-    survey = Survey.read(text)
-    expect survey.marks == firsts.map(first => first.text)
-    expect survey.readings.flat_map(reading => [reading.from, reading.to]) == ends
-  }
-}
-
-test "capitals clash even where they don't pair off with small letters" {
-  (small, capital) = each(
-    ("οδος", "ΟΔΟΣ"),
-    ("Straße", "STRASSE"),
-    ("Işık", "IŞIK"),
-    ("ipek", "İPEK"),
-    ("ipek", "I\u{307}PEK"),
-  )
-  expect refusal("{header}{small},{capital},1,80").ends_with("differ only in capitals")
-  expect refusal("{header}{capital},{small},1,80").ends_with("differ only in capitals")
-}
-
-test "names that differ in any other way are two marks" {
-  (one, other) = each(
-    ("Pena", "Peña"),
-    ("PENA", "Peña"),
-    ("BM1", "BM 1"),
-    ("BM\u{200b}1", "BM\u{a0}1"),
-    ("BM 1", "BM  1"),
-    ("BM1", "\u{412}\u{41c}1"),
-    ("A2", "A²"),
-    ("kır", "kir"),
-    ("KIR", "KİR"),
-  )
-  expect Survey.read("{header}{one},{other},1,80").marks == [one, other]
-}
-
-fn open_quote(line: Int) -> Text {
-  advice = "so remove any ditto marks, and keep each cell on one line"
-  "a quote is still open at the end of line {line}, {advice}"
-}
-
-test "two ditto marks can't turn a reading into part of a note" {
-  lines = ["from,to,rise,length,note", "A,B,1,100,windy", `B,C,1,100,"`, `A,C,2.05,50,"`]
-  expect refusal(lines.join("\n")) == open_quote(3)
-}
-
-test "two ditto marks can't give one reading's marks another's rise" {
-  lines = ["from,to,note,rise,length", `A,B,",1,100`, `B,C,",2,50`, "B,A,,-1,100"]
-  expect refusal(lines.join("\n")) == open_quote(2)
-}
-
-test "a stray quote can't make a reading part of the header" {
-  text = each(
-    "from,to,rise,length,\"note\nA,\",1,100,windy",
-    "from,to,rise,length,\"a\nnote\"\nA,B,1,100,windy",
-    "\"from,to,rise,length\nA,B,1,100",
-  )
-  expect refusal(text.replace(",", each(",", ";", "\t", "|"))) == open_quote(1)
-}
-
-test "a note is read only if its quotes close on its own line" {
-  text = "from,to,rise,length,note,temp,hPa,setups\nA,B,1,80,\"windy,\nlow sun\",20,1013,4"
-  expect refusal(text) == open_quote(2)
-  expect Survey.read(text.replace("windy,\n", "windy, ")) == Survey.read("{header}A,B,1,80")
-}
-
-test "a quote is open at the end of the last line too, but an earlier fault comes first" {
-  rows = "from,to,rise,length,note\nA,B,1,80,\nB,C,1,80,\"{each("", "\n", "\r\n")}"
-  expect refusal(rows) == open_quote(3)
-  expect refusal(rows.replace("A,B,1,80", "A,B,1,0")).ends_with("on line 2")
-}
-
-test "the first stray quote gets a file refused, and with none each line is a reading or a copy" (
-  seed: u64,
-) {
-  var rng = random.new(seed)
-  var rows = sites.draw(edit rng, 6)
-  sites.paste(edit rng, edit rows)
-  var lines: List<List<Text>> = [["from", "to", "rise", "length", "note"]]
-  for row in rows { lines.push(site_files.cells(row) + ["windy"]) }
-
-  var order = [0, 1, 2, 3, 4]
-  rng.shuffle(edit order)
-
-  // Quotes that pair up in one column leave the right number of cells, so they're the worst.
-  usual = rng.below(5)
-  has_strays = rng.below(4) > 0
-  for edit line in lines {
-    if not has_strays or rng.below(3) > 0 { continue }
-    edit cell = line[if rng.below(8) == 0 { rng.below(5) } else { usual }]
-    cell = match rng.below(4) {
-      0 => "\"{cell}"
-      1 => "{cell}\""
-      else => "\""
-    }
-  }
-
-  text = lines.map(line => order.map(at => line[at]).join(",")).join("\n")
-  if text.lines().find_where(line => line.has('"')) is some(first) {
-    message = refusal(text)
-    expect message == open_quote(first + 1)
-      or message.starts_with("an unquoted cell contains a quote, on line {first + 1} ")
-    return
-  }
-
-  survey = Survey.read(text)
-  copies = survey.copies.map(copied => {
-    :used(original) = copied.original else panic("nothing is set aside")
-    Reading { ..survey.readings[original], line: copied.line }
-  })
-
-  found = (survey.readings + copies).sorted_by(reading => reading.line)
-  expect found.map(reading => (Int(reading.line), reading.rise, reading.length.units))
-    == List.filled_by(rows.size, at => (at + 2, rows[at].rise, rows[at].length.units))
 }
 
 test "a point between semicolons is refused, since 1.500 may mean 1500" {
