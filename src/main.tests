@@ -1,10 +1,8 @@
 // These tests run the real main on a simulated machine.
 import random
 import server/scenarios { CommandResult, run_command, write_file }
-import ./read_back
 import ./site_files
 import ./sites
-import ./survey { Height }
 import ./tree_loops { TreeLoops }
 
 const site: Str = embed "../examples/site.csv"
@@ -102,24 +100,6 @@ test "a wrong answer from C exits with 4, and prints no report" with scenarios {
       exit_code: 4,
       stderr: "short-loops: the C module's loops are wrong: there are too many or too few\n",
     }
-  })
-}
-
-test "a drawn site's report reads back against its file" (seed: u64) with scenarios {
-  set_time_limit(120s)
-  var rng = random.new(seed)
-  mark_count = rng.below(41)
-  var rows = sites.draw(edit rng, mark_count)
-  sites.spoil(edit rng, edit rows)
-  sites.paste(edit rng, edit rows)
-  file = site_files.write(edit rng, rows)
-  tolerances: List<Tolerance> = [0, 4.5, 12, 12, 12, 30]
-  tolerance = tolerances[rng.below(tolerances.size)]
-
-  with_tool(() => {
-    run = run_command("--tolerance {tolerance}", input: file.text)
-    expect run.stderr == ""
-    expect run.exit_code == read_back.expect_true_report(run.stdout, file.rows_by_line, tolerance)
   })
 }
 
@@ -376,33 +356,6 @@ test "so does a file of benchmarks that can't be read" with scenarios {
   })
 }
 
-test "a drawn site's report reads back against its benchmarks too" (seed: u64) with scenarios {
-  set_time_limit(120s)
-  var rng = random.new(seed)
-  mark_count = rng.below(31)
-  var rows = sites.draw(edit rng, mark_count)
-  var known = sites.draw_known(edit rng, rows)
-  if rng.below(4) > 0 { sites.spoil(edit rng, edit rows) }
-  if rng.below(4) == 0 { sites.paste(edit rng, edit rows) }
-  while not known.is_empty() and rng.below(3) == 0 {
-    at = rng.below(known.size)
-    known[at].height += Height.units(rng.between(-10_000, 10_000))
-  }
-
-  // The loosest tolerance lets the blunders through, and so gives large corrections.
-  file = site_files.write(edit rng, rows)
-  tolerances: List<Tolerance> = [0, 12, 12, 30, 10_000]
-  tolerance = tolerances[rng.below(tolerances.size)]
-
-  with_tool(() => {
-    write_file("known.csv", site_files.benchmarks(known))
-    run = run_command("--benchmarks known.csv --tolerance {tolerance}", input: file.text)
-    expect run.stderr == ""
-    expect run.exit_code
-      == read_back.expect_true_report(run.stdout, file.rows_by_line, tolerance, known)
-  })
-}
-
 test "the site passes once its bad reading is set aside" with scenarios {
   report = """
     12 readings between 10 marks. A loop is allowed 12 mm x sqrt(km).
@@ -625,29 +578,8 @@ test "rows that are set aside spell each mark as the rest of the report does" wi
   })
 }
 
-fn setting_aside(lines: [Int]) -> Text { "--set-aside " + lines.map(line => "{line}").join(",") }
-
-test "a drawn site's report reads back with rows set aside" (seed: u64) with scenarios {
-  set_time_limit(120s)
-  var rng = random.new(seed)
-  mark_count = rng.below(16)
-  var rows = sites.draw(edit rng, mark_count)
-  known = sites.draw_known(edit rng, rows)
-  sites.spoil(edit rng, edit rows)
-  sites.paste(edit rng, edit rows)
-  file = site_files.write(edit rng, rows)
-  lines = sites.choose_lines(edit rng, file.rows_by_line)
-  if lines.is_empty() { return }
-  tolerance: Tolerance = if rng.below(2) == 0 { 12 } else { 10_000 }
-
-  with_tool(() => {
-    write_file("known.csv", site_files.benchmarks(known))
-    options = "--benchmarks known.csv --tolerance {tolerance} {setting_aside(lines)}"
-    run = run_command(options, input: file.text)
-    expect run.stderr == ""
-    expect run.exit_code
-      == read_back.expect_true_report(run.stdout, file.rows_by_line, tolerance, known, lines)
-  })
+pub fn setting_aside(lines: [Int]) -> Text {
+  "--set-aside " + lines.map(line => "{line}").join(",")
 }
 
 fn without_list(run: CommandResult, title: Str) -> CommandResult {
