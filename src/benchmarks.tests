@@ -19,7 +19,7 @@ test "benchmarks keep their file's order and lines, and those with no reading ar
     == [AbsentBenchmark { line: 3, name: "BM 1" }, AbsentBenchmark { line: 6, name: "Pena" }]
 }
 
-test "the file is read by the survey's rules" {
+test "a file of benchmarks is read by the survey's rules" {
   text = each(
     "\u{feff}Height;source;Mark\r\n642,5;IGM, 1998;\u{a0}Pen\u{303}a\r\n;;\r\n",
     "MARK\theight\nPeña\t642.50\n",

@@ -92,7 +92,10 @@ test "with benchmarks, the short set is as short as by Horton's method" (seed: u
   expect Comparison.of(survey).short.map(found => found.length) == horton.shortest_lengths(survey)
 }
 
-test "the same holds where loops are small and often tie" (sketch: Sketch, seed: u64) {
+test "with benchmarks, the short set is as short as Horton's where loops often tie" (
+  sketch: Sketch,
+  seed: u64,
+) {
   var rng = random.new(seed), survey = samples.survey_of(sketch)
   survey.benchmarks = sites.choose_benchmarks(edit rng, survey.marks.size)
 

@@ -68,6 +68,6 @@ pub fn reached(rows: [Row], starts: [Text]) -> Set<Text> {
   marks
 }
 
-// The ticket allows anything under a hundredth of a millimetre. Rounding takes half of that, and
-// the arithmetic should take next to none.
+// README.md promises heights to within a hundredth of a millimetre. Rounding takes half of that,
+// and the arithmetic should take next to none.
 pub fn is_close(height: Height, exact: F64) -> Bool { (F64(height.units) - exact).abs() < 0.501 }

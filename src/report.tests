@@ -137,7 +137,7 @@ test "a range comes with a warning, since two equal blunders can point at a good
     """
 }
 
-test "readings with no range get no such warning" {
+test "readings with no range get no warning about one bad reading" {
   found = report_on("A,B,1.1,100\nB,C,1,100\nC,A,-2,100\nB,D,0.47,100\nD,C,0.5,110")
   expect found.text.contains("Readings to repeat: 5\n")
   expect found.text.contains("6  D     C   unknown, as several may be wrong  S2\n\nUnchecked")

@@ -17,7 +17,7 @@ test "short loops make every other loop, and no such set is shorter" (sketch: Sk
   expect_shortest_full_set(sketch)
 }
 
-test "the same holds when every mark is joined to several others" {
+test "short loops are a shortest full set when every mark is joined to several others" {
   var rng = random.new(each(0..60)), sketch = List<Line>()
   while sketch.size < 14 {
     line = Line { from: rng.below(7), to: rng.below(7), metres: 1 + rng.below(9) }
