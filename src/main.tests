@@ -65,6 +65,40 @@ test "a looser tolerance lets the example's blunder pass" with scenarios {
   })
 }
 
+test "a loop passes at its allowance and fails just over it, by the last --tolerance"
+    with scenarios {
+  input = "\nLength\tTO\tFrom\tRise\n250\tP\tP\t0.003\n250.001\tQ\tQ\t-0.00301\n"
+  report = """
+    2 readings between 2 marks. A loop is allowed 6 mm x sqrt(km).
+
+                       loops  total m  longest m  failed
+    Short loops (new)      2  500.001    250.001       1
+    Tree loops (old)       2  500.001    250.001       1
+
+    Readings to repeat: 1
+    line  from  to  likely error                     failed loops
+       4  Q     Q   rise is 0.01 to 6.01 mm too low  S2
+    A likely error assumes one bad reading. If the repeats agree, level their failed loops again.
+
+    Unchecked readings, which lie on no loop: none
+
+    Short loops (new): 2
+    loop  length m  off mm  allowed mm  result  route
+    S1         250    3.00        3.00  ok      P (3) P
+    S2     250.001   -3.01        3.00  FAIL    Q (4) Q
+
+    Tree loops (old): 2
+    loop  length m  off mm  allowed mm  result  route
+    T1         250    3.00        3.00  ok      P (3) P
+    T2     250.001   -3.01        3.00  FAIL    Q (4) Q
+
+    """
+  with_tool(() => {
+    expect run_command("--tolerance 1 --tolerance 6", input)
+      == CommandResult { exit_code: 1, stdout: report }
+  })
+}
+
 test "a pasted row doesn't vouch for the reading that it copies" with scenarios {
   with_tool(() => {
     (row, listed) = each(

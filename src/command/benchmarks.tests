@@ -217,6 +217,109 @@ test "a lone benchmark gives heights, but is itself unchecked" with scenarios {
     """)
 }
 
+test "heights are given, with a warning, if only a tree loop fails" with scenarios {
+  known = "mark,height\nA,100\n"
+  rows = "A,B,1.002,20\nA,B,1.000,10\nA,B,0.998,21\n"
+  expect_tied(known, rows, exit_code: 0, report: """
+    3 readings between 2 marks. A loop is allowed 12 mm x sqrt(km).
+
+                       loops  total m  longest m  failed
+    Short loops (new)      2       61         31       0
+    Tree loops (old)       2       71         41       1
+
+    Readings to repeat: none
+    No short loop fails, but small errors add up along a tree loop. Check the level.
+
+    Unchecked readings, which lie on no loop: none
+
+    Heights: 2
+    mark   height m  basis
+    A     100.00000  known, unchecked
+    B     101.00002  adjusted
+
+    Short loops (new): 2
+    loop  length m  off mm  allowed mm  result  route
+    S1          30   -2.00        2.07  ok      A (3) B (2) A
+    S2          31    2.00        2.11  ok      A (3) B (4) A
+
+    Tree loops (old): 2
+    loop  length m  off mm  allowed mm  result  route
+    T1          30   -2.00        2.07  ok      A (3) B (2) A
+    T2          41   -4.00        2.42  FAIL    A (4) B (2) A
+
+    """)
+}
+
+test "the warning about one bad reading follows the readings if only they have ranges"
+    with scenarios {
+  known = "mark,height\nP,10\nQ,11\n"
+  rows = "P,Q,1.1,10\nP,Q,1.3,20\nX,Y,0.5,40\nY,X,-0.45,50\n"
+  expect_tied(known, rows, exit_code: 1, report: """
+    4 readings between 4 marks. A loop is allowed 12 mm x sqrt(km).
+
+                       loops  total m  longest m  failed
+    Short loops (new)      3      120         90       3
+    Tree loops (old)       3      120         90       3
+
+    Readings to repeat: 4
+    line  from  to  likely error                        failed loops
+       2  P     Q   unknown, as several may be wrong    S1
+       3  P     Q   unknown, as several may be wrong    S2
+       4  X     Y   rise is 46.40 to 53.60 mm too high  S3
+       5  Y     X   rise is 46.40 to 53.60 mm too high  S3
+    A likely error assumes one bad reading. If the repeats agree, level their failed loops again.
+
+    Benchmarks to check: 2
+    line  mark  likely error                      failed loops
+       2  P     unknown, as several may be wrong  S1 S2
+       3  Q     unknown, as several may be wrong  S1 S2
+
+    Unchecked readings, which lie on no loop: none
+
+    Heights: none, until every short loop passes
+
+    Short loops (new): 3
+    loop  length m  off mm  allowed mm  result  route
+    S1          10  100.00        1.20  FAIL    P (2) Q (known) P
+    S2          20  300.00        1.69  FAIL    P (3) Q (known) P
+    S3          90  -50.00        3.60  FAIL    Y (4) X (5) Y
+
+    Tree loops (old): 3
+    loop  length m  off mm  allowed mm  result  route
+    T1          10  100.00        1.20  FAIL    P (2) Q (known) P
+    T2          20  300.00        1.69  FAIL    P (3) Q (known) P
+    T3          90   50.00        3.60  FAIL    Y (5) X (4) Y
+
+    """)
+}
+
+test "a survey with no readings lists its benchmarks, and no heights" with scenarios {
+  known = "mark|height\nBM1|512\n"
+  rows = ""
+  expect_tied(known, rows, exit_code: 0, report: """
+    0 readings between 0 marks. A loop is allowed 12 mm x sqrt(km).
+
+                       loops  total m  longest m  failed
+    Short loops (new)      0        0          -       0
+    Tree loops (old)       0        0          -       0
+
+    Readings to repeat: none
+
+    Unchecked readings, which lie on no loop: none
+
+    Benchmarks not in the survey: 1
+    line  mark
+       2  BM1
+
+    Heights: none
+
+    Short loops (new): none
+
+    Tree loops (old): none
+
+    """)
+}
+
 test "any fault in the benchmarks' file exits with 2, and names the file" with scenarios {
   (rows, message) = each(
     ("BM1,512.000\nBM2,513.300\nBM1,512.000\n", "the mark BM1 is given twice, on lines 2 and 4"),

@@ -211,6 +211,41 @@ test "setting a row aside doesn't hide a fault in it" with scenarios {
   })
 }
 
+test "a fault in the benchmarks' file may name a mark that's only set aside" with scenarios {
+  (known, message) = each(
+    ("BM1,5", "the names bm1 on line 4 of the survey and BM1 on line 2 differ only in capitals"),
+    ("bm1\u{200e},5\nbm1\u{ad},6", "the mark bm1 is given twice, on lines 2 and 3"),
+  )
+  with_tool(() => {
+    write_file("known.csv", "mark,height\n{known}\n")
+    input = "{header}A,B,1,100\nB,C,1,110\nC,bm1,-2,120\n"
+    expect run_command("--benchmarks known.csv --set-aside 4", input)
+      == refused("\"known.csv\": {message}")
+  })
+}
+
+test "a copy's line can't be set aside, and is given before a higher number" with scenarios {
+  with_tool(() => {
+    expect run_command("--set-aside 9,4,2", input: "{header}A,B,1,100\nB,C,1,110\nA,B,1.0,100\n")
+      == refused("line 4 isn't a reading, so it can't be set aside")
+  })
+}
+
+test "faults in the survey come before the benchmarks', and those before a wrong line"
+    with scenarios {
+  with_tool(() => {
+    write_file("known.csv", "mark,height\n-,5\n")
+    expect run_command(
+      "--benchmarks known.csv --set-aside 9",
+      input: "{header}A,B,1,100\nB,C,1,110\n",
+    ) == refused("\"known.csv\": mark: must have a visible letter or digit, on line 2")
+
+    options = "--benchmarks {each("known.csv", "missing.csv")} --set-aside 9"
+    expect run_command(options, input: "{header}A,a,1,100\nB,C,1,0\n")
+      == refused("the names A on line 2 and a on line 2 differ only in capitals")
+  })
+}
+
 // Peña stays in the survey, Niño is left only as a benchmark, and Año is in neither.
 test "rows that are set aside spell each mark as the rest of the report does" with scenarios {
   rows = "Peña,Niño,1,10\nAño,A,1,10\nA,An\u{303}o,1,10\nPen\u{303}a,A,1,10\nPeña,Niño,1,10\n"
@@ -235,6 +270,49 @@ test "rows that are set aside spell each mark as the rest of the report does" wi
          2  Nin\u{303}o
       """)
   })
+}
+
+test "a row that's set aside decides no spelling, and its copy keeps no benchmark in"
+    with scenarios {
+  known = "mark,height\nBM 2,101\nA,100\n"
+  rows = "Peña,BM\u{a0}2,1,10\nPen\u{303}a,A,0.5,40\nA,Peña,-0.501,60\nPen\u{303}a,BM 2,1.0,10\n"
+  expect_tied(known, rows, options: "--set-aside 2", exit_code: 0, report: """
+    2 readings between 2 marks. A loop is allowed 12 mm x sqrt(km).
+
+                       loops  total m  longest m  failed
+    Short loops (new)      1      100        100       0
+    Tree loops (old)       1      100        100       0
+
+    Readings to repeat: none
+
+    Unchecked readings, which lie on no loop: none
+
+    Rows set aside: 1
+    line  from  to
+       2  Pen\u{303}a  BM 2
+
+    Copied rows, which are left out: 1
+    line  from  to    copy of
+       5  Pen\u{303}a  BM 2  2
+
+    Benchmarks not in the survey: 1
+    line  mark
+       2  BM 2
+
+    Heights: 2
+    mark   height m  basis
+    Pen\u{303}a   99.49960  adjusted
+    A     100.00000  known, unchecked
+
+    Short loops (new): 1
+    loop  length m  off mm  allowed mm  result  route
+    S1         100    1.00        3.79  ok      A (3) Pen\u{303}a (4) A
+
+    Tree loops (old): 1
+    loop  length m  off mm  allowed mm  result  route
+    T1         100   -1.00        3.79  ok      A (4) Pen\u{303}a (3) A
+
+    """)
 }
 
 test "setting rows aside is just like blanking them, even if they're pasted again" (seed: u64)
