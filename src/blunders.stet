@@ -8,7 +8,7 @@ part proofs/blunders
 import ./closures { Closure }
 import ./groups
 import ./loops { Leg }
-import ./survey { Height, Reading }
+import ./survey { Height, Link }
 
 // How much too high a reading's rise may be. It's empty if `low` is above `high`.
 pub data ErrorRange { low: Height, high: Height }
@@ -336,8 +336,8 @@ fn error_ranges(closures: [Closure], reading_count: Size) -> List<ErrorRange> {
 // `closes` takes an error off in the right direction. It agrees with lowering the reading's rise by
 // that much, and adding up the loop again.
 pub proof fn closing_is_lowering_the_rise(
-  readings: [Reading],
-  corrected: [Reading],
+  readings: [Link],
+  corrected: [Link],
   closure: Closure,
   reading: Size,
   error: Height,

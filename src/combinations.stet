@@ -3,7 +3,7 @@
 // Loops are combined by laying them over each other, and dropping each reading that's used an even
 // number of times. Two squares side by side make the loop around both.
 import ./loops { Loop, is_loop_of }
-import ./survey { Reading }
+import ./survey { Link }
 
 // Some of a list of loops, by their positions.
 pub type Choice = SpecSet<Int>
@@ -32,7 +32,7 @@ pub spec fn are_independent(set: [Loop]) -> Bool {
 }
 
 // Any loop that could be walked along these readings is some combination of the set's.
-pub spec fn makes_every_loop(readings: [Reading], set: [Loop]) -> Bool {
+pub spec fn makes_every_loop(readings: [Link], set: [Loop]) -> Bool {
   every other: Loop {
     if is_loop_of(readings, other) {
       any chosen: Choice { makes(set, chosen, other) }

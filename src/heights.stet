@@ -5,7 +5,7 @@
 import ./adjustment { Misfit }
 import ./comparison { Comparison }
 import ./loops { is_perfect }
-import ./survey { Height, Reading, Survey }
+import ./survey { Height, Link, Survey }
 
 pub table Basis  | label: Str {
   only_benchmark | "known, unchecked"
@@ -33,8 +33,8 @@ spec fn is_border(survey: Survey, avoid: [Size], inside: [Bool]) -> Bool {
   }
 }
 
-spec fn is_avoided(survey: Survey, avoid: [Size], link: Int) -> Bool {
-  link < survey.readings.size and avoid.has(link)
+spec fn is_avoided(survey: Survey, avoid: [Size], link: Size) -> Bool {
+  survey.reading_of(link) is not none and avoid.has(link)
 }
 
 // Every reading and benchmark agrees with these heights.
@@ -67,7 +67,7 @@ pub fn of(compared: Comparison) -> List<Level> {
   claim every at, benchmark in compared.survey.benchmarks {
     if compared.survey.benchmarks.all_distinct(other => other.mark) {
       (result[benchmark.mark].basis is :known)
-        == loops.is_on_some_loop(compared.survey.links(), compared.survey.readings.size + at)
+        == loops.is_on_some_loop(compared.survey.links(), compared.survey.link_of_benchmark(at))
     }
   }
 
@@ -110,7 +110,12 @@ pub fn of(compared: Comparison) -> List<Level> {
   // Any second benchmark in its part would put a benchmark's link on a loop.
   on_no_loop = Set.of(unchecked)
   for at, benchmark in survey.benchmarks {
-    basis: Basis = if on_no_loop.has(survey.readings.size + at) { :only_benchmark } else { :known }
+    basis: Basis = if on_no_loop.has(survey.link_of_benchmark(at)) {
+      :only_benchmark
+    } else {
+      :known
+    }
+
     levels[benchmark.mark] = Level { height: benchmark.height, basis }
   }
 
@@ -175,7 +180,7 @@ fn carry(survey: Survey, avoid: [Size]) -> List<Height?> {
 }
 
 // Both marks of each of these links have a height.
-spec fn are_followed(links: [Reading], numbers: [Size], found: [Height?]) -> Bool {
+spec fn are_followed(links: [Link], numbers: [Size], found: [Height?]) -> Bool {
   every number in numbers {
     links.get(number) is some(link) and found[link.from] is not none and found[link.to] is not none
   }

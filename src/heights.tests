@@ -53,7 +53,10 @@ test "a blunder that no loop can see moves no height that's known or adjusted" (
   before = of(compared)
 
   for link in compared.unchecked() {
-    if not survey.is_benchmark_link(link) { survey.readings[link].rise += 1000 }
+    unchecked = survey.reading_of(link) else continue
+    for edit reading in survey.readings {
+      if reading.line == unchecked.line { reading.rise += 1000 }
+    }
   }
 
   for mark, level in of(Comparison.of(survey)) {

@@ -1,6 +1,6 @@
 // A loop of readings. Whatever proposes one, it only becomes a Loop by being walked here.
 // A reading's number is its position in `Survey.links`, so it may stand for a benchmark's height.
-import ./survey { Distance, Height, Reading, Survey }
+import ./survey { Distance, Height, Link, Survey }
 
 // A proposed loop: the mark to start from, and the readings to follow in turn.
 pub data Route { start: Size, readings: List<Size> }
@@ -29,7 +29,7 @@ pub spec fn is_chain(legs: [Leg]) -> Bool {
 }
 
 // The leg joins the same marks as its reading, in the direction that it says.
-pub spec fn is_leg_of(readings: [Reading], leg: Leg) -> Bool {
+pub spec fn is_leg_of(readings: [Link], leg: Leg) -> Bool {
   reading = readings.get(leg.reading) else return false
   if leg.is_forward {
     leg.from == reading.from and leg.to == reading.to
@@ -38,18 +38,18 @@ pub spec fn is_leg_of(readings: [Reading], leg: Leg) -> Bool {
   }
 }
 
-pub spec fn rise_along(readings: [Reading], leg: Leg) -> Int {
+pub spec fn rise_along(readings: [Link], leg: Leg) -> Int {
   reading = readings.get(leg.reading) else return 0
   if leg.is_forward { reading.rise.units } else { -reading.rise.units }
 }
 
-spec fn length_along(readings: [Reading], leg: Leg) -> Int {
+spec fn length_along(readings: [Link], leg: Leg) -> Int {
   reading = readings.get(leg.reading) else return 0
   reading.length.units
 }
 
 // The loop is made of these readings, and its sums are theirs.
-pub spec fn is_loop_of(readings: [Reading], found: Loop) -> Bool {
+pub spec fn is_loop_of(readings: [Link], found: Loop) -> Bool {
   (every leg in found.legs { is_leg_of(readings, leg) })
     and found.length.units == found.legs.sum(leg => length_along(readings, leg))
     and found.misclosure.units == found.legs.sum(leg => rise_along(readings, leg))
@@ -108,7 +108,7 @@ pub spec fn any_has(set: [Loop], reading: Int) -> Bool {
   any found in set { found.has_reading(reading) }
 }
 
-pub spec fn is_on_some_loop(readings: [Reading], reading: Int) -> Bool {
+pub spec fn is_on_some_loop(readings: [Link], reading: Int) -> Bool {
   any found: Loop { is_loop_of(readings, found) and found.has_reading(reading) }
 }
 
@@ -132,7 +132,7 @@ pub fn readings_on(set: [Loop]) -> Set<Size> {
 }
 
 // Each reading is exactly the difference between its marks' heights.
-pub spec fn is_perfect(readings: [Reading], heights: [Int]) -> Bool {
+pub spec fn is_perfect(readings: [Link], heights: [Int]) -> Bool {
   every reading in readings {
     reading.from < heights.size
       and reading.to < heights.size
@@ -141,14 +141,14 @@ pub spec fn is_perfect(readings: [Reading], heights: [Int]) -> Bool {
 }
 
 // Perfect readings add up to zero around every loop, so a slip of sign can't raise a false alarm.
-pub proof fn perfect_readings_add_to_zero(readings: [Reading], heights: [Int], found: Loop) {
+pub proof fn perfect_readings_add_to_zero(readings: [Link], heights: [Int], found: Loop) {
   require is_perfect(readings, heights), is_loop_of(readings, found)
   claim found.misclosure == 0
 
   rises_add_to_the_climb(readings, heights, found.legs)
 }
 
-proof fn rises_add_to_the_climb(readings: [Reading], heights: [Int], legs: [Leg]) {
+proof fn rises_add_to_the_climb(readings: [Link], heights: [Int], legs: [Leg]) {
   require is_perfect(readings, heights), legs.size > 0, is_chain(legs)
   require every leg in legs { is_leg_of(readings, leg) }
   claim legs.sum(leg => rise_along(readings, leg))

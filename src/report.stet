@@ -5,7 +5,7 @@ import ./closures { Closure, Millimetres, Tolerance }
 import ./comparison { Comparison }
 import ./heights { Level }
 import ./loops { Loop }
-import ./survey { AsideRow, Distance, Height, Survey }
+import ./survey { Distance, Height, Survey }
 
 // `has_repeats` is true if there's a reading to repeat or a benchmark to check.
 pub data Report { text: Text, has_repeats: Bool }
@@ -195,7 +195,7 @@ fn checks_section(survey: Survey, suspects: [Suspect]) -> Text {
 
   claim before section(_, rows, _) {
     rows.size == suspects.size + 1 and every at, suspect in suspects {
-      survey.benchmarks.get(suspect.reading - survey.readings.size) is some(benchmark)
+      survey.benchmark_of(suspect.reading) is some(benchmark)
         and rows[at + 1].size == 4
         and rows[at + 1][0].bytes == signed_decimal(benchmark.line)
         and rows[at + 1][1] == survey.marks[benchmark.mark]
@@ -207,7 +207,7 @@ fn checks_section(survey: Survey, suspects: [Suspect]) -> Text {
 
   var rows: List<List<Text>> = [["line", "mark", "likely error", "failed loops"]]
   for suspect in suspects {
-    benchmark = survey.benchmarks[suspect.reading - survey.readings.size]
+    benchmark = survey.benchmark_of(suspect.reading) else panic("only benchmarks are checked")
     error = likely_error("height", suspect)
     rows.push(["{benchmark.line}", survey.marks[benchmark.mark], error, failed_loops(suspect)])
   }
@@ -245,19 +245,19 @@ fn likely_error(quantity: Str, suspect: Suspect) -> Text {
 
 fn unchecked_section(survey: Survey, unchecked_links: [Size]) -> Text {
   // Just the readings on no loop at all are listed.
-  proved require every reading in 0..survey.readings.size {
-    unchecked_links.has(reading) == not loops.is_on_some_loop(survey.links(), reading)
+  proved require every link in 0..survey.links().size {
+    unchecked_links.has(link) == not loops.is_on_some_loop(survey.links(), link)
   }
 
   claim before section(_, rows, _) {
-    unchecked = unchecked_links.filter(link => link < survey.readings.size)
+    unchecked = unchecked_links.filter(link => survey.reading_of(link) is not none)
     rows.size == unchecked.size + 1
-      and every at, reading in unchecked { names(survey, reading, rows[at + 1]) }
+      and every at, link in unchecked { names(survey, link, rows[at + 1]) }
   }
 
   var rows: List<List<Text>> = [["line", "from", "to"]]
-  for reading in unchecked_links.filter(link => not survey.is_benchmark_link(link)) {
-    rows.push(reading_cells(survey, reading))
+  for link in unchecked_links.filter(link => not survey.is_benchmark_link(link)) {
+    rows.push(reading_cells(survey, link))
   }
 
   section("Unchecked readings, which lie on no loop", rows, [:right])
@@ -274,11 +274,9 @@ fn aside_section(survey: Survey) -> Text {
   }
 
   var rows: List<List<Text>> = [["line", "from", "to"]]
-  for row in survey.set_aside { rows.push(aside_cells(row)) }
+  for row in survey.set_aside { rows.push(["{row.line}", row.from, row.to]) }
   section("Rows set aside", rows, [:right])
 }
-
-fn aside_cells(row: AsideRow) -> List<Text> { ["{row.line}", row.from, row.to] }
 
 fn copies_section(survey: Survey) -> Text {
   claim before section(_, rows, _) {
@@ -294,12 +292,18 @@ fn copies_section(survey: Survey) -> Text {
 
   var rows: List<List<Text>> = [["line", "from", "to", "copy of"]]
   for copied in survey.copies {
-    original = match copied.original {
-      :used(number) => reading_cells(survey, number)
-      :aside(number) => aside_cells(survey.set_aside[number])
+    (original_line, from, to) = match copied.original {
+      :used(at) => {
+        reading = survey.readings[at]
+        (reading.line, survey.marks[reading.from], survey.marks[reading.to])
+      }
+      :aside(at) => {
+        row = survey.set_aside[at]
+        (row.line, row.from, row.to)
+      }
     }
 
-    rows.push(["{copied.line}", original[1], original[2], original[0]])
+    rows.push(["{copied.line}", from, to, "{original_line}"])
   }
 
   section("Copied rows, which are left out", rows, [:right])
@@ -320,16 +324,16 @@ fn absent_section(survey: Survey) -> Text {
 }
 
 // The row begins with the reading's line in the file, and its marks.
-spec fn names(survey: Survey, number: Size, row: [Text]) -> Bool {
-  reading = survey.readings.get(number) else return false
+spec fn names(survey: Survey, link: Size, row: [Text]) -> Bool {
+  reading = survey.reading_of(link) else return false
   row.size >= 3
     and row[0].bytes == signed_decimal(reading.line)
     and row[1] == survey.marks[reading.from]
     and row[2] == survey.marks[reading.to]
 }
 
-fn reading_cells(survey: Survey, number: Size) -> List<Text> {
-  reading = survey.readings[number]
+fn reading_cells(survey: Survey, link: Size) -> List<Text> {
+  reading = survey.reading_of(link) else panic("only readings are listed with two marks")
   ["{reading.line}", survey.marks[reading.from], survey.marks[reading.to]]
 }
 
@@ -386,7 +390,7 @@ fn route(survey: Survey, path: Loop) -> Text {
   var text = copy survey.marks[path.legs[0].from]
   for leg in path.legs {
     if leg.to == survey.datum() { continue }
-    way = if leg.from == survey.datum() { "known" } else { "{survey.readings[leg.reading].line}" }
+    way = if survey.reading_of(leg.reading) is some(reading) { "{reading.line}" } else { "known" }
     text.add(" ({way}) {survey.marks[leg.to]}")
   }
 

@@ -6,7 +6,7 @@
 import graph { Network, Search, Step }
 import ./loops { Route }
 import ./reading_sets { ReadingSet }
-import ./survey { Survey }
+import ./survey { Link, Survey }
 
 pub fn find(survey: Survey) -> List<Route> {
   var finder = Finder.new(survey)
@@ -30,7 +30,8 @@ pub fn find(survey: Survey) -> List<Route> {
 }
 
 type Finder {
-  survey: read Survey,
+  links: List<Link>,
+  datum: Size,
   network: Network,
   millimetres: List<u32>,  // each link's length
   search: Search,          // kept between searches, so that each costs only as much as it visits
@@ -41,10 +42,11 @@ fn Finder.new(survey: Survey) -> Finder {
   ends = links.map(link => (Int(link.from), Int(link.to)))
   count = survey.datum() + 1
   Finder {
-    survey,
+    datum: survey.datum(),
     network: Network.undirected(count, ends) else panic("a survey is under 2^30 lines"),
     millimetres: links.map(link => u32(link.length.units)),
     search: Search.new(2 * count),
+    links,
   }
 }
 
@@ -68,7 +70,7 @@ fn Finder.first_witnesses(self) -> List<ReadingSet> {
 fn Finder.shortest_odd_loop(edit self, witness: ReadingSet) -> Route {
   var best: Route? = none, best_length = Int.max_value()
   for reading in witness.readings {
-    start = @survey.readings[reading].from
+    start = @links[reading].from
     (route, length) = @odd_walk_from(start, witness, shorter_than: best_length) else continue
     best = route
     best_length = length
@@ -96,7 +98,7 @@ fn Finder.odd_walk_from(
   while @search.next() is some((at, length)) and length + (to_datum else length) < best_length {
     mark = at / 2
     is_odd = at % 2 == 1
-    if mark == @survey.datum() {
+    if mark == @datum {
       to_datum = to_datum else length
     } else {
       neighbors = @network.successors(mark)

@@ -6,21 +6,21 @@ import ./combinations {
 }
 import ./loops { Leg, Loop, is_loop_of }
 import ./parts { Parts }
-import ./survey { Reading, Survey }
+import ./survey { Link, Survey }
 
 // A border around some of the marks.
 type Inside = SpecSet<Int>
 
-spec fn crosses(readings: [Reading], n: Int, inside: Inside) -> Bool {
+spec fn crosses(readings: [Link], n: Int, inside: Inside) -> Bool {
   readings.get(n) is some(reading) and inside.has(reading.from) != inside.has(reading.to)
 }
 
-spec fn is_first_across(readings: [Reading], n: Int, inside: Inside) -> Bool {
+spec fn is_first_across(readings: [Link], n: Int, inside: Inside) -> Bool {
   crosses(readings, n, inside) and every earlier in 0..n { not crosses(readings, earlier, inside) }
 }
 
 // The earlier readings give no way from one of this reading's marks to the other.
-pub spec fn joins_two_parts(readings: [Reading], n: Int) -> Bool {
+pub spec fn joins_two_parts(readings: [Link], n: Int) -> Bool {
   opaque
   any inside: Inside { is_first_across(readings, n, inside) }
 }
@@ -56,7 +56,7 @@ spec fn marks_labelled(labels: [Size], label: Int) -> Inside {
 // A combination of loops can only end at a closing reading. So if there are as many independent
 // loops as those, their combinations end at each one, and can cancel any loop from the last reading
 // down.
-pub proof fn enough_make_every_loop(readings: [Reading], closing: [Size], set: [Loop]) {
+pub proof fn enough_make_every_loop(readings: [Link], closing: [Size], set: [Loop]) {
   require every found in set { is_loop_of(readings, found) }
   require every n in 0..readings.size { closing.has(n) or joins_two_parts(readings, n) }
   require set.size == closing.size, are_independent(set)
@@ -82,7 +82,7 @@ spec fn is_new_end(set: [Loop], at: Int, last: Int) -> Bool {
   is_an_end(set, at + 1, last) and not is_an_end(set, at, last)
 }
 
-proof fn each_adds_an_end(readings: [Reading], closing: [Size], set: [Loop], count: Int) {
+proof fn each_adds_an_end(readings: [Link], closing: [Size], set: [Loop], count: Int) {
   require every found in set { is_loop_of(readings, found) }
   require every n in 0..readings.size { closing.has(n) or joins_two_parts(readings, n) }
   require 0 <= count <= set.size, are_independent(set)
@@ -141,7 +141,7 @@ proof fn reduces_to_a_new_end(set: [Loop], at: Int, chosen: Choice, limit: Int) 
 }
 
 // The set's combinations end at every reading that any could.
-spec fn ends_everywhere(readings: [Reading], set: [Loop]) -> Bool {
+spec fn ends_everywhere(readings: [Link], set: [Loop]) -> Bool {
   opaque
   (every found in set { is_loop_of(readings, found) })
     and every n in 0..readings.size { joins_two_parts(readings, n) or some_ends_at(set, n) }
@@ -154,11 +154,11 @@ spec fn makes_from(set: [Loop], chosen: Choice, other: Loop, first: Int) -> Bool
   }
 }
 
-spec fn can_make_from(readings: [Reading], set: [Loop], other: Loop, first: Int) -> Bool {
+spec fn can_make_from(readings: [Link], set: [Loop], other: Loop, first: Int) -> Bool {
   not is_loop_of(readings, other) or any chosen: Choice { makes_from(set, chosen, other, first) }
 }
 
-proof fn cancels_down_to(readings: [Reading], set: [Loop], other: Loop, first: Int) {
+proof fn cancels_down_to(readings: [Link], set: [Loop], other: Loop, first: Int) {
   require 0 <= first <= readings.size, ends_everywhere(readings, set)
   decreases readings.size - first
   claim can_make_from(readings, set, other, first)
@@ -179,13 +179,7 @@ proof fn cancels_down_to(readings: [Reading], set: [Loop], other: Loop, first: I
 
 // If the two differ at this reading, then together they end there. So does some combination of the
 // set's, and adding that mends the difference.
-proof fn cancels_one_more(
-  readings: [Reading],
-  set: [Loop],
-  other: Loop,
-  first: Int,
-  so_far: Choice,
-) {
+proof fn cancels_one_more(readings: [Link], set: [Loop], other: Loop, first: Int, so_far: Choice) {
   require 0 <= first < readings.size, ends_everywhere(readings, set), is_loop_of(readings, other)
   require makes_from(set, so_far, other, first + 1)
   claim any chosen: Choice { makes_from(set, chosen, other, first) }
@@ -205,7 +199,7 @@ proof fn cancels_one_more(
 }
 
 // Loops cross any border an even number of times, so their last reading isn't the first across one.
-proof fn ends_at_a_closing_reading(readings: [Reading], set: [Loop], chosen: Choice, last: Int) {
+proof fn ends_at_a_closing_reading(readings: [Link], set: [Loop], chosen: Choice, last: Int) {
   require every found in set { is_loop_of(readings, found) }
   require ends_at(set, chosen, last)
   claim 0 <= last < readings.size and not joins_two_parts(readings, last)
@@ -241,12 +235,7 @@ proof fn odd_counts_add(count: Int, both: fn(Int) -> Bool, a: fn(Int) -> Bool, b
   if count > 0 { odd_counts_add(count - 1, both, a, b) }
 }
 
-proof fn combination_crosses_evenly(
-  readings: [Reading],
-  set: [Loop],
-  chosen: Choice,
-  inside: Inside,
-) {
+proof fn combination_crosses_evenly(readings: [Link], set: [Loop], chosen: Choice, inside: Inside) {
   require every found in set { is_loop_of(readings, found) }
   claim not is_odd(
     readings.size,
@@ -272,7 +261,7 @@ spec fn uses_reading(legs: [Leg], n: Int) -> Bool {
 }
 
 // A walk crosses a border an odd number of times just when it ends on the other side.
-proof fn walk_crosses(readings: [Reading], legs: [Leg], inside: Inside) {
+proof fn walk_crosses(readings: [Link], legs: [Leg], inside: Inside) {
   require loops.is_chain(legs), loops.has_no_repeats(legs)
   require every leg in legs { loops.is_leg_of(readings, leg) }
   claim is_odd(readings.size, n => uses_reading(legs, n) and crosses(readings, n, inside))

@@ -12,10 +12,7 @@ pub type Rise = Height where -100_000 <= it <= 100_000, "must be from -100000 to
 pub type Length = Distance where 0 < it <= 1_000_000, "must be above 0 and at most 1000000 m"
 
 // Mark `to` was found to be `rise` above mark `from`. Its line in the file is a reading's name.
-pub data Reading { line: Size, from: Size, to: Size, rise: Rise, length: LinkLength }
-
-// Only the link to a benchmark has no length.
-type LinkLength = Distance where 0 <= it <= 1_000_000
+pub data Reading { line: Size, from: Size, to: Size, rise: Rise, length: Length }
 
 // A reading that the surveyor asked to leave out. Its marks may not be among the survey's.
 pub data AsideRow { line: Size, from: Text, to: Text, rise: Rise, length: Length }
@@ -43,7 +40,6 @@ pub data Survey {
   absent: List<AbsentBenchmark> = [],
 }
   where readings.all(reading => reading.from < marks.size and reading.to < marks.size)
-    and readings.all(reading => reading.length > 0)
     and copies.all(copied => match copied.original {
       :used(at) => at < readings.size
       :aside(at) => at < set_aside.size
@@ -54,25 +50,52 @@ pub data Survey {
 // The level that heights are measured from. It's numbered as one more mark, and is never printed.
 pub fn Survey.datum(self) -> Size { @marks.size }
 
-// All that a loop may follow: the readings, and then each benchmark's height as a reading up from
-// the datum, with no length. A loop steps between two benchmarks by going down one such link and up
-// the other. So the modules that walk and judge loops take every link for a reading.
-pub fn Survey.links(self) -> List<Reading> {
-  @readings + @benchmarks.map(benchmark => benchmark.link_from(@datum()))
+// What a loop may follow. It's a reading, or else a benchmark's height, which leads up from the
+// datum and has no length. A loop steps between two benchmarks by going down one's link and up the
+// other's.
+pub data Link { from: Size, to: Size, rise: Rise, length: Distance } where 0 <= length <= 1_000_000
+
+fn Reading.link(self) -> Link { Link { from: @from, to: @to, rise: @rise, length: @length } }
+
+fn Benchmark.link(self, datum: Size) -> Link {
+  Link { from: datum, to: @mark, rise: @height, length: 0 }
 }
 
-pub fn Survey.link(self, number: Size) -> Reading? {
+// A link's number is its position here. The methods below tell what a number stands for.
+pub fn Survey.links(self) -> List<Link> {
+  @readings.map(reading => reading.link()) + @benchmarks.map(benchmark => benchmark.link(@datum()))
+}
+
+pub fn Survey.link(self, number: Size) -> Link? {
   claim result == @links().get(number)
 
-  if number < @readings.size { return @readings[number] }
-  benchmark = try @benchmarks.get(number - @readings.size)
-  benchmark.link_from(@datum())
+  if @reading_of(number) is some(reading) { return reading.link() }
+  benchmark = try @benchmark_of(number)
+  benchmark.link(@datum())
 }
 
-pub fn Survey.is_benchmark_link(self, number: Size) -> Bool { number >= @readings.size }
+pub fn Survey.is_benchmark_link(self, link: Size) -> Bool { link >= @readings.size }
 
-fn Benchmark.link_from(self, datum: Size) -> Reading {
-  Reading { line: @line, from: datum, to: @mark, rise: @height, length: 0 }
+pub fn Survey.reading_of(self, link: Size) -> Reading? {
+  claim (result is none) == @is_benchmark_link(link)
+  claim if result is some(reading) { @links().get(link) == reading.link() }
+
+  @readings.get(link)
+}
+
+pub fn Survey.benchmark_of(self, link: Size) -> Benchmark? {
+  claim (result is not none) == (@is_benchmark_link(link) and link < @links().size)
+  claim if result is some(benchmark) { @links().get(link) == benchmark.link(@datum()) }
+
+  @benchmarks.get(link - @readings.size)
+}
+
+// The link of the benchmark at this position in `benchmarks`.
+pub fn Survey.link_of_benchmark(self, at: Size) -> Size {
+  require at < @benchmarks.size
+  claim @benchmark_of(result) == @benchmarks[at]
+
+  @readings.size + at
 }
 
 data Row { from: MarkName, to: MarkName, rise: Rise, length: Length }
@@ -153,7 +176,7 @@ type SortedRows {
   readings: List<Reading> = [],
   copies: List<CopiedRow> = [],
   set_aside: List<AsideRow> = [],
-  originals: Map<(Text, Text, Rise, LinkLength), Original> = Map(),  // by the names' keys
+  originals: Map<(Text, Text, Rise, Length), Original> = Map(),  // by the names' keys
 }
   claim every at, reading in @readings {
     reading.from < @marks.names.size
@@ -178,8 +201,7 @@ fn SortedRows.add(edit self, row: Row, line: Size, aside: Set<Size>) {
   claim every reading in @readings { (old @readings).has(reading) or not aside.has(reading.line) }
   claim every left in @set_aside { (old @set_aside).has(left) or aside.has(left.line) }
 
-  key: (Text, Text, Rise, LinkLength) =
-    (marks.key(row.from), marks.key(row.to), row.rise, row.length)
+  key: (Text, Text, Rise, Length) = (marks.key(row.from), marks.key(row.to), row.rise, row.length)
   if @originals.get(key) is some(original) {
     @copies.push(CopiedRow { line, original })
   } else if aside.has(line) {
