@@ -28,7 +28,7 @@ spec fn would_close(closures: [Closure], reading: Int, error: Height) -> Bool {
 
 spec fn closes(closure: Closure, legs: [Leg], reading: Int, error: Height) -> Bool {
   every leg in legs {
-    if leg.reading == reading {
+    if leg.link == reading {
       left =
         closure.path.misclosure.units - (if leg.is_forward { error.units } else { -error.units })
       -closure.allowance.units <= left <= closure.allowance.units
@@ -40,7 +40,7 @@ spec fn closes(closure: Closure, legs: [Leg], reading: Int, error: Height) -> Bo
 spec fn is_only_blunder(closures: [Closure], reading: Int, error: Height) -> Bool {
   (any closure in closures { closure.is_failed() })
     and (every closure in closures {
-      if closure.is_failed() { closure.path.has_reading(reading) }
+      if closure.is_failed() { closure.path.has_link(reading) }
     })
     and would_close(closures, reading, error)
 }
@@ -52,7 +52,7 @@ spec fn is_named(found: [Suspect], reading: Int, error: Height) -> Bool {
 }
 
 spec fn fails_on(closure: Closure, reading: Int) -> Bool {
-  closure.is_failed() and closure.path.has_reading(reading)
+  closure.is_failed() and closure.path.has_link(reading)
 }
 
 spec fn is_on_failed_loop(closures: [Closure], reading: Int) -> Bool {
@@ -166,7 +166,7 @@ pub fn suspects(closures: [Closure], reading_count: Size) -> List<Suspect> {
   // Nobody is sent to repeat a reading whose loops all close.
   claim every suspect in result {
     any closure in closures {
-      closure.is_failed() and closure.path.has_reading(suspect.reading)
+      closure.is_failed() and closure.path.has_link(suspect.reading)
     }
   }
 
@@ -177,7 +177,7 @@ pub fn suspects(closures: [Closure], reading_count: Size) -> List<Suspect> {
 
   // No failed loop is passed over, however many readings are bad.
   claim every closure in closures {
-    not closure.is_failed() or any suspect in result { closure.path.has_reading(suspect.reading) }
+    not closure.is_failed() or any suspect in result { closure.path.has_link(suspect.reading) }
   }
 
   // A range says which way the reading is out.
@@ -224,7 +224,7 @@ fn suspects_in_order(closures: [Closure], reading_count: Size) -> List<Suspect> 
   crossings = loops_through(failed, reading_count)
   errors = explaining_errors(closures, failed, crossings)
   has_explanation =
-    failed.map(closure => closure.path.legs.any(leg => errors[leg.reading] is not none))
+    failed.map(closure => closure.path.legs.any(leg => errors[leg.link] is not none))
 
   var found = List<Suspect>()
   for reading, through in crossings {
@@ -275,12 +275,12 @@ fn explaining_errors(
 fn loops_through(closures: [Closure], reading_count: Size) -> List<List<Size>> {
   claim result.size == reading_count
   claim every closure in closures {
-    every leg in closure.path.legs { leg.reading < reading_count }
+    every leg in closure.path.legs { leg.link < reading_count }
   }
 
   claim every reading in 0..reading_count {
     every n: Size {
-      result[reading].has(n) == (n < closures.size and closures[n].path.has_reading(reading))
+      result[reading].has(n) == (n < closures.size and closures[n].path.has_link(reading))
     }
   }
 
@@ -290,12 +290,12 @@ fn loops_through(closures: [Closure], reading_count: Size) -> List<List<Size>> {
       invariant every reading in 0..reading_count {
         every n: Size {
           crossings[reading].has(n)
-            == ((n < at and closures[n].path.has_reading(reading))
-              or (n == at and any done in closure.path.legs[..i] { done.reading == reading }))
+            == ((n < at and closures[n].path.has_link(reading))
+              or (n == at and any done in closure.path.legs[..i] { done.link == reading }))
         }
       }
 
-      crossings[leg.reading].push(at)
+      crossings[leg.link].push(at)
     }
   }
 
@@ -324,7 +324,7 @@ fn error_ranges(closures: [Closure], reading_count: Size) -> List<ErrorRange> {
       }
 
       whole = if leg.is_forward { closure.path.misclosure } else { -closure.path.misclosure }
-      edit range = ranges[leg.reading]
+      edit range = ranges[leg.link]
       range.low = max(range.low, whole - closure.allowance)
       range.high = min(range.high, whole + closure.allowance)
     }
@@ -342,7 +342,7 @@ pub proof fn closing_is_lowering_the_rise(
   reading: Size,
   error: Height,
 ) {
-  require loops.is_loop_of(readings, closure.path), closure.path.has_reading(reading)
+  require loops.is_loop_of(readings, closure.path), closure.path.has_link(reading)
   require corrected.size == readings.size
   require every n, was in readings {
     corrected[n].rise.units == was.rise.units - (if n == reading { error.units } else { 0 })
@@ -353,7 +353,7 @@ pub proof fn closing_is_lowering_the_rise(
       <= closure.allowance.units)
 
   legs = closure.path.legs
-  if legs.find_where(leg => leg.reading == reading) is some(at) {
+  if legs.find_where(leg => leg.link == reading) is some(at) {
     sum_differs_at(
       legs,
       at,

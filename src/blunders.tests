@@ -86,7 +86,7 @@ test "however many readings are bad, each failed loop has one to repeat" (
   found = readings(suspects(judged, sketch.size))
   for closure in judged {
     if closure.is_failed() {
-      expect closure.path.readings().any(reading => found.has(reading))
+      expect closure.path.links().any(reading => found.has(reading))
     }
   }
 }

@@ -10,7 +10,7 @@ expect allowance_for(1_000_000_000, 10_000) == 10_000
 
 fn fails_with(misclosure: Height, tolerance: Tolerance) -> Bool {
   survey = Survey.read("from,to,rise,length\nA,A,{misclosure},250")
-  path = Loop.walk(survey, Route { start: 0, readings: [0] }) else panic("that's a loop")
+  path = Loop.walk(survey, Route { start: 0, links: [0] }) else panic("that's a loop")
   Closure(1, path, tolerance).is_failed()
 }
 

@@ -1,6 +1,6 @@
 // What it means to make one loop from others. Only claims use this module.
 //
-// Loops are combined by laying them over each other, and dropping each reading that's used an even
+// Loops are combined by laying them over each other, and dropping each link that's used an even
 // number of times. Two squares side by side make the loop around both.
 import ./loops { Loop, is_loop_of }
 import ./survey { Link }
@@ -8,11 +8,11 @@ import ./survey { Link }
 // Some of a list of loops, by their positions.
 pub type Choice = SpecSet<Int>
 
-// Whether the reading is left when the chosen loops are combined.
-pub spec fn combination_has(set: [Loop], chosen: Choice, reading: Int) -> Bool {
+// Whether the link is left when the chosen loops are combined.
+pub spec fn combination_has(set: [Loop], chosen: Choice, link: Int) -> Bool {
   last = set.last() else return false
-  combination_has(set[..set.size - 1], chosen, reading)
-    != (chosen.has(set.size - 1) and last.has_reading(reading))
+  combination_has(set[..set.size - 1], chosen, link)
+    != (chosen.has(set.size - 1) and last.has_link(link))
 }
 
 // It chooses at least one of the first `count` loops, and no others.
@@ -26,30 +26,28 @@ pub spec fn is_some_of(chosen: Choice, count: Int) -> Bool {
 pub spec fn are_independent(set: [Loop]) -> Bool {
   every chosen: Choice {
     if is_some_of(chosen, set.size) {
-      any reading: Size { combination_has(set, chosen, reading) }
+      any link: Size { combination_has(set, chosen, link) }
     }
   }
 }
 
-// Any loop that could be walked along these readings is some combination of the set's.
-pub spec fn makes_every_loop(readings: [Link], set: [Loop]) -> Bool {
+// Any loop that could be walked along these links is some combination of the set's.
+pub spec fn makes_every_loop(links: [Link], set: [Loop]) -> Bool {
   every other: Loop {
-    if is_loop_of(readings, other) {
+    if is_loop_of(links, other) {
       any chosen: Choice { makes(set, chosen, other) }
     }
   }
 }
 
 pub spec fn makes(set: [Loop], chosen: Choice, other: Loop) -> Bool {
-  every reading: Size {
-    combination_has(set, chosen, reading) == other.has_reading(reading)
-  }
+  every link: Size { combination_has(set, chosen, link) == other.has_link(link) }
 }
 
-// This is the last reading in the file that's left when the chosen loops are combined.
+// This is the highest numbered link that's left when the chosen loops are combined.
 pub spec fn ends_at(set: [Loop], chosen: Choice, last: Int) -> Bool {
-  combination_has(set, chosen, last) and every reading: Size {
-    if reading > last { not combination_has(set, chosen, reading) }
+  combination_has(set, chosen, last) and every link: Size {
+    if link > last { not combination_has(set, chosen, link) }
   }
 }
 
@@ -68,9 +66,9 @@ pub spec fn toggled(a: Choice, b: Choice) -> Choice {
 }
 
 pub proof fn toggling_combines(set: [Loop], a: Choice, b: Choice) {
-  claim every reading: Size {
-    combination_has(set, toggled(a, b), reading)
-      == (combination_has(set, a, reading) != combination_has(set, b, reading))
+  claim every link: Size {
+    combination_has(set, toggled(a, b), link)
+      == (combination_has(set, a, link) != combination_has(set, b, link))
   }
 
   if set.size > 0 { toggling_combines(set[..set.size - 1], a, b) }
@@ -78,15 +76,15 @@ pub proof fn toggling_combines(set: [Loop], a: Choice, b: Choice) {
 
 pub proof fn none_make_nothing(set: [Loop], chosen: Choice) {
   require every at in 0..set.size { not chosen.has(at) }
-  claim every reading: Size { not combination_has(set, chosen, reading) }
+  claim every link: Size { not combination_has(set, chosen, link) }
 
   if set.size > 0 { none_make_nothing(set[..set.size - 1], chosen) }
 }
 
 pub proof fn one_makes_itself(set: [Loop], at: Int) {
   require 0 <= at < set.size
-  claim every reading: Size {
-    combination_has(set, only(at), reading) == set[at].has_reading(reading)
+  claim every link: Size {
+    combination_has(set, only(at), link) == set[at].has_link(link)
   }
 
   earlier = set[..set.size - 1]
@@ -97,24 +95,24 @@ pub proof fn one_makes_itself(set: [Loop], at: Int) {
   }
 }
 
-pub proof fn comes_from_a_loop(set: [Loop], chosen: Choice, reading: Int) {
-  claim if combination_has(set, chosen, reading) { loops.any_has(set, reading) }
+pub proof fn comes_from_a_loop(set: [Loop], chosen: Choice, link: Int) {
+  claim if combination_has(set, chosen, link) { loops.any_has(set, link) }
 
-  if set.size > 0 { comes_from_a_loop(set[..set.size - 1], chosen, reading) }
+  if set.size > 0 { comes_from_a_loop(set[..set.size - 1], chosen, link) }
 }
 
-// This loop uses the reading, and no other does.
-pub spec fn is_only_user(set: [Loop], at: Int, reading: Int) -> Bool {
-  0 <= at < set.size and every other, found in set { found.has_reading(reading) == (other == at) }
+// This loop uses the link, and no other does.
+pub spec fn is_only_user(set: [Loop], at: Int, link: Int) -> Bool {
+  0 <= at < set.size and every other, found in set { found.has_link(link) == (other == at) }
 }
 
-pub proof fn own_readings_stay(set: [Loop], chosen: Choice, at: Int) {
-  claim every reading: Size {
-    if is_only_user(set, at, reading) { combination_has(set, chosen, reading) == chosen.has(at) }
+pub proof fn own_links_stay(set: [Loop], chosen: Choice, at: Int) {
+  claim every link: Size {
+    if is_only_user(set, at, link) { combination_has(set, chosen, link) == chosen.has(at) }
   }
 
   if set.size == 0 { return }
 
   earlier = set[..set.size - 1]
-  own_readings_stay(earlier, chosen, at)
+  own_links_stay(earlier, chosen, at)
 }

@@ -12,7 +12,7 @@ pub type Comparison {
   pub readonly tree: List<Loop>,
   pub readonly short: List<Loop>,
 }
-  // Both sets are made of this survey's readings and benchmarks.
+  // Both sets are made of this survey's links.
   claim every found in @tree { is_loop_of(@survey.links(), found) }
   claim every found in @short { is_loop_of(@survey.links(), found) }
   // No loop can be made from the others in its set.
@@ -44,7 +44,7 @@ pub fn Comparison.of(take survey: Survey) -> Comparison {
 
 // The routes as loops, shortest first, if every other loop can be made from them in just one way.
 fn full_set(survey: Survey, routes: [Route]) -> List<Loop> {
-  claim if succeeds { result.size == spanning.closing_readings(survey).size }
+  claim if succeeds { result.size == spanning.closing_links(survey).size }
   claim if succeeds {
     are_independent(result) and makes_every_loop(survey.links(), result)
   }
@@ -63,9 +63,9 @@ fn full_set(survey: Survey, routes: [Route]) -> List<Loop> {
     walked.push(found)
   }
 
-  walked.sort_by(found => (found.length, found.readings().min() else 0))
+  walked.sort_by(found => (found.length, found.links().min() else 0))
 
-  closing = spanning.closing_readings(survey)
+  closing = spanning.closing_links(survey)
   if walked.size != closing.size { fail Fault.wrong_count }
   if not elimination.is_independent(walked) { fail Fault.not_independent }
   proof spanning.enough_make_every_loop(survey.links(), closing, walked)
@@ -80,35 +80,35 @@ pub fn total_length(set: [Loop]) -> Distance {
 
 // The links that no loop checks, in order.
 pub fn Comparison.unchecked(self) -> List<Size> {
-  claim every reading in 0..@survey.links().size {
-    result.has(reading) == not loops.any_has(@short, reading)
+  claim every link in 0..@survey.links().size {
+    result.has(link) == not loops.any_has(@short, link)
   }
 
   // That's on no loop that could be walked at all, and not just on none that was chosen.
-  claim every reading in 0..@survey.links().size {
-    result.has(reading) == not loops.is_on_some_loop(@survey.links(), reading)
+  claim every link in 0..@survey.links().size {
+    result.has(link) == not loops.is_on_some_loop(@survey.links(), link)
   }
 
-  claim every at, reading in result {
-    reading < @survey.links().size and (at == 0 or result[at - 1] < reading)
+  claim every at, link in result {
+    link < @survey.links().size and (at == 0 or result[at - 1] < link)
   }
 
-  prove every reading in 0..@survey.links().size {
-    loops.any_has(@short, reading) == loops.is_on_some_loop(@survey.links(), reading)
+  prove every link in 0..@survey.links().size {
+    loops.any_has(@short, link) == loops.is_on_some_loop(@survey.links(), link)
   } by {
     prove every chosen: Choice {
-      if combinations.combination_has(@short, chosen, reading) { loops.any_has(@short, reading) }
+      if combinations.combination_has(@short, chosen, link) { loops.any_has(@short, link) }
     } by {
-      combinations.comes_from_a_loop(@short, chosen, reading)
+      combinations.comes_from_a_loop(@short, chosen, link)
     }
   }
 
-  checked = loops.readings_on(@short)
+  checked = loops.links_on(@short)
   var unchecked = List<Size>()
-  for reading in 0..@survey.links().size {
-    invariant every n: Size { unchecked.has(n) == (n < reading and not checked.has(n)) }
+  for link in 0..@survey.links().size {
+    invariant every n: Size { unchecked.has(n) == (n < link and not checked.has(n)) }
 
-    if not checked.has(reading) { unchecked.push(reading) }
+    if not checked.has(link) { unchecked.push(link) }
   }
 
   unchecked

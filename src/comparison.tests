@@ -37,27 +37,23 @@ test "just the readings on no loop at all are unchecked" (sketch: Sketch) {
 }
 
 test "a wrong answer from C is refused" {
-  triangle = Route { start: 0, readings: [0, 1, 2] }
-  TreeLoops.from_tree.answer_next([triangle, Route { start: 3, readings: [4, 5] }])
+  triangle = Route { start: 0, links: [0, 1, 2] }
+  TreeLoops.from_tree.answer_next([triangle, Route { start: 3, links: [4, 5] }])
   expect Comparison.of(dumbbell()) fails :not_a_loop
 
   TreeLoops.from_tree.answer_next([triangle])
   expect Comparison.of(dumbbell()) fails :wrong_count
 
-  TreeLoops.from_tree.answer_next([triangle, Route { start: 1, readings: [0, 2, 1] }])
+  TreeLoops.from_tree.answer_next([triangle, Route { start: 1, links: [0, 2, 1] }])
   expect Comparison.of(dumbbell()) fails :not_independent
 }
 
 test "a loop that's the sum of two others isn't independent" {
   survey = Survey.read("from,to,rise,length\nA,B,0,10\nA,B,0,11\nA,B,0,12\nA,B,0,13")
-  first = Route { start: 0, readings: [0, 1] }
-  second = Route { start: 0, readings: [1, 2] }
-  expect full_set(survey, [
-    first,
-    second,
-    Route { start: 0, readings: [0, 2] },
-  ]) fails :not_independent
-  expect full_set(survey, [first, second, Route { start: 0, readings: [0, 3] }]).size == 3
+  first = Route { start: 0, links: [0, 1] }
+  second = Route { start: 0, links: [1, 2] }
+  expect full_set(survey, [first, second, Route { start: 0, links: [0, 2] }]) fails :not_independent
+  expect full_set(survey, [first, second, Route { start: 0, links: [0, 3] }]).size == 3
 }
 
 // A line BM1-A-BM2-B-BM3, with a spur, and a part that's joined to none of it.
@@ -77,7 +73,7 @@ test "each benchmark after the first in a part adds a loop, and its readings are
 test "a route starts at the benchmark that's first in their file, and ends with the step" {
   compared = tied_line("BM3,7\nBM1,1\nBM2,3")
   for set in [compared.short, compared.tree] {
-    expect set.map(found => (found.readings(), found.misclosure))
+    expect set.map(found => (found.links(), found.misclosure))
       == [([0, 1, 8, 7], -2), ([3, 2, 8, 6], 4)]
   }
 }

@@ -2,11 +2,11 @@
 import ./combinations {
   Choice, are_independent, combination_has, ends_at, is_some_of, only, toggled,
 }
+import ./link_sets { LinkSet }
 import ./loops { Loop, any_has }
-import ./reading_sets { ReadingSet }
 
 // What's left of a loop once some earlier ones have been combined with it.
-type Remainder { left: ReadingSet, chosen: ProofOnly<Choice> }
+type Remainder { left: LinkSet, chosen: ProofOnly<Choice> }
 
 // It chooses some of the first `count` loops, but none that's skipped.
 spec fn is_among(chosen: Choice, count: Int, skipped: Set<Size>) -> Bool {
@@ -15,11 +15,11 @@ spec fn is_among(chosen: Choice, count: Int, skipped: Set<Size>) -> Bool {
 
 spec fn is_remainder_of(set: [Loop], count: Int, skipped: Set<Size>, rest: Remainder) -> Bool {
   is_among(rest.chosen, count, skipped) and every n: Size {
-    rest.left.readings.has(n) == combination_has(set, rest.chosen, n)
+    rest.left.links.has(n) == combination_has(set, rest.chosen, n)
   }
 }
 
-// Every combination of those loops ends at one of these readings.
+// Every combination of those loops ends at one of these links.
 spec fn are_all_ends(
   set: [Loop],
   count: Int,
@@ -35,26 +35,26 @@ spec fn are_all_ends(
 
 // A loop can be made from the earlier ones if they reduce it to nothing.
 //
-// One with a reading of its own can't cancel out, so it's skipped. That's every loop from a tree.
+// One with a link of its own can't cancel out, so it's skipped. That's every loop from a tree.
 // Those are long and overlap, so reducing them could take time that grows as the cube of their
-// number, depending on the order of the readings.
+// number, depending on the order of the rows.
 pub fn is_independent(set: [Loop]) -> Bool {
   claim result == are_independent(set)
 
-  skipped = with_own_readings(set)
-  var by_last_reading = Map<Size, Remainder>()
+  skipped = with_own_links(set)
+  var by_last_link = Map<Size, Remainder>()
   for at, found in set {
-    invariant every last, kept in by_last_reading {
+    invariant every last, kept in by_last_link {
       is_remainder_of(set, at, skipped, kept) and ends_at(set, kept.chosen, last)
     }
 
     // A combination that ends somewhere hasn't cancelled out, so the loops so far are independent.
-    invariant are_all_ends(set, at, skipped, by_last_reading)
+    invariant are_all_ends(set, at, skipped, by_last_link)
 
     if skipped.has(at) { continue }
     proof combinations.one_makes_itself(set, at)
-    var rest = Remainder { left: ReadingSet.of(found.readings()), chosen: proof_only(only(at)) }
-    while rest.left.readings.last() is some(last) and by_last_reading.get(last) is some(earlier) {
+    var rest = Remainder { left: LinkSet.of(found.links()), chosen: proof_only(only(at)) }
+    while rest.left.links.last() is some(last) and by_last_link.get(last) is some(earlier) {
       invariant rest.chosen.has(at) and is_remainder_of(set, at + 1, skipped, rest)
 
       proof combinations.toggling_combines(set, rest.chosen, earlier.chosen)
@@ -62,34 +62,34 @@ pub fn is_independent(set: [Loop]) -> Bool {
       rest.chosen = proof_only(toggled(rest.chosen, earlier.chosen))
     }
 
-    pivot = rest.left.readings.last() else return false
+    pivot = rest.left.links.last() else return false
     prove ends_at(set, rest.chosen, pivot)
     prove every chosen: Choice {
       if is_among(chosen, at + 1, skipped) {
         any last: Size {
-          (last == pivot or by_last_reading.has(last)) and ends_at(set, chosen, last)
+          (last == pivot or by_last_link.has(last)) and ends_at(set, chosen, last)
         }
       }
     } by {
-      one_more_end(set, at, skipped, by_last_reading, rest.chosen, pivot, chosen)
+      one_more_end(set, at, skipped, by_last_link, rest.chosen, pivot, chosen)
     }
 
-    by_last_reading[pivot] = rest
+    by_last_link[pivot] = rest
   }
 
   prove every chosen: Choice {
     if is_some_of(chosen, set.size) {
-      any reading: Size { combination_has(set, chosen, reading) }
+      any link: Size { combination_has(set, chosen, link) }
     }
   } by {
     prove every at in skipped {
-      every reading: Size {
-        if combinations.is_only_user(set, at, reading) {
-          combination_has(set, chosen, reading) == chosen.has(at)
+      every link: Size {
+        if combinations.is_only_user(set, at, link) {
+          combination_has(set, chosen, link) == chosen.has(at)
         }
       }
     } by {
-      combinations.own_readings_stay(set, chosen, at)
+      combinations.own_links_stay(set, chosen, at)
     }
   }
 
@@ -98,10 +98,10 @@ pub fn is_independent(set: [Loop]) -> Bool {
 
 type Users = one(Size) | several
 
-// The positions of the loops that use some reading that no other does.
-fn with_own_readings(set: [Loop]) -> Set<Size> {
+// The positions of the loops that use some link that no other does.
+fn with_own_links(set: [Loop]) -> Set<Size> {
   claim every at in result {
-    any reading: Size { combinations.is_only_user(set, at, reading) }
+    any link: Size { combinations.is_only_user(set, at, link) }
   }
 
   var users = Map<Size, Users>()
@@ -109,24 +109,24 @@ fn with_own_readings(set: [Loop]) -> Set<Size> {
     for i, leg in found.legs {
       invariant every n: Size {
         users.has(n)
-          or (not any_has(set[..at], n) and every done in found.legs[..i] { done.reading != n })
+          or (not any_has(set[..at], n) and every done in found.legs[..i] { done.link != n })
       }
 
       invariant every n, user in users {
         if user is :one(first) {
           first <= at
-            and set[first].has_reading(n)
-            and (every other in 0..at { other == first or not set[other].has_reading(n) })
-            and (first == at or every done in found.legs[..i] { done.reading != n })
+            and set[first].has_link(n)
+            and (every other in 0..at { other == first or not set[other].has_link(n) })
+            and (first == at or every done in found.legs[..i] { done.link != n })
         }
       }
 
-      users[leg.reading] = if users.has(leg.reading) { :several } else { :one(at) }
+      users[leg.link] = if users.has(leg.link) { :several } else { :one(at) }
     }
   }
 
-  prove every reading, user in users {
-    if user is :one(at) { combinations.is_only_user(set, at, reading) }
+  prove every link, user in users {
+    if user is :one(at) { combinations.is_only_user(set, at, link) }
   }
 
   var owners = Set<Size>()
@@ -138,7 +138,7 @@ fn with_own_readings(set: [Loop]) -> Set<Size> {
 }
 
 // A choice with the new loop is its remainder combined with earlier loops. Those two end at
-// different readings, so the later of them is left.
+// different links, so the later of them is left.
 proof fn one_more_end(
   set: [Loop],
   at: Size,

@@ -11,10 +11,10 @@ fn site() -> Survey {
     """)
 }
 
-fn walk(start: Size, readings: [Size]) -> Loop? { Loop.walk(site(), Route { start, readings }) }
+fn walk(start: Size, links: [Size]) -> Loop? { Loop.walk(site(), Route { start, links }) }
 
-fn sums(start: Size, readings: [Size]) -> (Distance, Height)? {
-  found = try walk(start, readings)
+fn sums(start: Size, links: [Size]) -> (Distance, Height)? {
+  found = try walk(start, links)
   (found.length, found.misclosure)
 }
 

@@ -18,7 +18,7 @@ pub fn Report.of(compared: Comparison, tolerance: Tolerance) -> Report {
     if loops.is_perfect(compared.survey.links(), truth) { not result.has_repeats }
   } by {
     prove every found in compared.short { found.misclosure == 0 } by {
-      loops.perfect_readings_add_to_zero(compared.survey.links(), truth, found)
+      loops.perfect_links_add_to_zero(compared.survey.links(), truth, found)
     }
   }
 
@@ -390,7 +390,7 @@ fn route(survey: Survey, path: Loop) -> Text {
   var text = copy survey.marks[path.legs[0].from]
   for leg in path.legs {
     if leg.to == survey.datum() { continue }
-    way = if survey.reading_of(leg.reading) is some(reading) { "{reading.line}" } else { "known" }
+    way = if survey.reading_of(leg.link) is some(reading) { "{reading.line}" } else { "known" }
     text.add(" ({way}) {survey.marks[leg.to]}")
   }
 

@@ -42,7 +42,7 @@ pub fn walk_all(survey: Survey, routes: [Route]) -> List<Loop> {
 }
 
 // The model keeps a set of readings as the bits of a number.
-pub fn bits_of(route: Route) -> Int { route.readings.sum(reading => 1 << reading) }
+pub fn bits_of(route: Route) -> Int { route.links.sum(link => 1 << link) }
 
 pub fn has_bit(bits: Int, reading: Int) -> Bool { ((bits >> reading) & 1) == 1 }
 

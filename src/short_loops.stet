@@ -1,11 +1,11 @@
 // Chooses a minimum cycle basis, by de Pina's method.
 //
-// Each loop that's still to be found has a *witness*: a set of readings that every loop so far uses
+// Each loop that's still to be found has a *witness*: a set of links that every loop so far uses
 // an even number of. So does any combination of those loops, which makes a loop that uses an odd
 // number independent of them. Taking the shortest such loop each time gives the shortest full set.
 import graph { Network, Search, Step }
+import ./link_sets { LinkSet }
 import ./loops { Route }
-import ./reading_sets { ReadingSet }
 import ./survey { Link, Survey }
 
 pub fn find(survey: Survey) -> List<Route> {
@@ -13,12 +13,12 @@ pub fn find(survey: Survey) -> List<Route> {
   var witnesses = finder.first_witnesses(), routes = List<Route>()
 
   // Any order gives a shortest set, but a small witness needs the fewest searches.
-  while witnesses.find_min_by(witness => witness.readings.size) is some(smallest) {
+  while witnesses.find_min_by(witness => witness.links.size) is some(smallest) {
     witness = witnesses.swap_remove(smallest)
     route = finder.shortest_odd_loop(witness)
 
     // The new loop is odd for its own witness, so adding that to another odd one makes it even.
-    on_route = ReadingSet.of(route.readings)
+    on_route = LinkSet.of(route.links)
     for edit later in witnesses {
       if later.shares_odd_count(on_route) { later.toggle_all(witness) }
     }
@@ -50,36 +50,36 @@ fn Finder.new(survey: Survey) -> Finder {
   }
 }
 
-// Every loop uses some reading outside a spanning tree, so each of those starts a witness. The
+// Every loop uses some link outside a spanning tree, so each of those starts a witness. The
 // benchmarks' links have no length, so they're all in this tree, and never in a witness.
-fn Finder.first_witnesses(self) -> List<ReadingSet> {
+fn Finder.first_witnesses(self) -> List<LinkSet> {
   var is_in_tree = List.filled(@millimetres.size, false)
-  for reading in @network.minimum_spanning_tree(@millimetres) { is_in_tree[reading] = true }
+  for link in @network.minimum_spanning_tree(@millimetres) { is_in_tree[link] = true }
 
-  var witnesses = List<ReadingSet>()
-  for reading, in_tree in is_in_tree {
-    if not in_tree { witnesses.push(ReadingSet.of([reading])) }
+  var witnesses = List<LinkSet>()
+  for link, in_tree in is_in_tree {
+    if not in_tree { witnesses.push(LinkSet.of([link])) }
   }
 
   witnesses
 }
 
-// The shortest loop that uses an odd number of the witness's readings. It has to use one of them,
+// The shortest loop that uses an odd number of the witness's links. It has to use one of them,
 // so only their marks are tried as starts. A walk from one start may double back on itself, but the
 // shortest from any start can't, or cutting that part out would leave a shorter one.
-fn Finder.shortest_odd_loop(edit self, witness: ReadingSet) -> Route {
+fn Finder.shortest_odd_loop(edit self, witness: LinkSet) -> Route {
   var best: Route? = none, best_length = Int.max_value()
-  for reading in witness.readings {
-    start = @links[reading].from
+  for link in witness.links {
+    start = @links[link].from
     (route, length) = @odd_walk_from(start, witness, shorter_than: best_length) else continue
     best = route
     best_length = length
   }
 
-  best else panic("a reading outside the tree makes an odd loop with the tree")
+  best else panic("a link outside the tree makes an odd loop with the tree")
 }
 
-// Searches two copies of the survey, in which the witness's readings cross from one copy to the
+// Searches two copies of the survey, in which the witness's links cross from one copy to the
 // other. Paths to both copies of a mark then join into a closed walk that's odd. The search only
 // has to go half the walk's length, since the two paths leave the start in opposite directions.
 //
@@ -88,7 +88,7 @@ fn Finder.shortest_odd_loop(edit self, witness: ReadingSet) -> Route {
 fn Finder.odd_walk_from(
   edit self,
   start: Size,
-  witness: ReadingSet,
+  witness: LinkSet,
   shorter_than: Int,
 ) -> (Route, Int)? {
   var meeting: Size? = none, best_length = shorter_than, to_datum: Int? = none
@@ -102,9 +102,9 @@ fn Finder.odd_walk_from(
       to_datum = to_datum else length
     } else {
       neighbors = @network.successors(mark)
-      for i, reading in @network.out_edges(mark) {
-        to = node(neighbors[i], is_odd: is_odd != witness.has(reading))
-        _ = @search.relax(Step { to, cost: @millimetres[reading], edge: reading })
+      for i, link in @network.out_edges(mark) {
+        to = node(neighbors[i], is_odd: is_odd != witness.has(link))
+        _ = @search.relax(Step { to, cost: @millimetres[link], edge: link })
       }
     }
 
@@ -117,8 +117,8 @@ fn Finder.odd_walk_from(
   }
 
   far = try meeting
-  readings = @path_to(node(far, is_odd: false)) + @path_to(node(far, is_odd: true)).reversed()
-  (Route { start, readings }, best_length)
+  links = @path_to(node(far, is_odd: false)) + @path_to(node(far, is_odd: true)).reversed()
+  (Route { start, links }, best_length)
 }
 
 fn Finder.path_to(self, reached: Size) -> List<Size> {

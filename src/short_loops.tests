@@ -39,7 +39,7 @@ test "on a site of ordinary size, the loops are as short as by Horton's method" 
   survey = sites.survey_of(sites.draw(edit rng, mark_count))
 
   routes = find(survey)
-  expect horton.are_independent(routes.map(route => route.readings))
+  expect horton.are_independent(routes.map(route => route.links))
   expect samples.walk_all(survey, routes).map(found => found.length).sorted()
     == horton.shortest_lengths(survey)
 }

@@ -11,31 +11,31 @@ import ./survey { Link, Survey }
 // A border around some of the marks.
 type Inside = SpecSet<Int>
 
-spec fn crosses(readings: [Link], n: Int, inside: Inside) -> Bool {
-  readings.get(n) is some(reading) and inside.has(reading.from) != inside.has(reading.to)
+spec fn crosses(links: [Link], n: Int, inside: Inside) -> Bool {
+  links.get(n) is some(link) and inside.has(link.from) != inside.has(link.to)
 }
 
-spec fn is_first_across(readings: [Link], n: Int, inside: Inside) -> Bool {
-  crosses(readings, n, inside) and every earlier in 0..n { not crosses(readings, earlier, inside) }
+spec fn is_first_across(links: [Link], n: Int, inside: Inside) -> Bool {
+  crosses(links, n, inside) and every earlier in 0..n { not crosses(links, earlier, inside) }
 }
 
-// The earlier readings give no way from one of this reading's marks to the other.
-pub spec fn joins_two_parts(readings: [Link], n: Int) -> Bool {
+// The earlier links give no way from one of this link's marks to the other.
+pub spec fn joins_two_parts(links: [Link], n: Int) -> Bool {
   opaque
-  any inside: Inside { is_first_across(readings, n, inside) }
+  any inside: Inside { is_first_across(links, n, inside) }
 }
 
-// Each reading in turn either joins two parts of the survey, or closes one more independent loop.
-pub fn closing_readings(survey: Survey) -> List<Size> {
+// Each link in turn either joins two parts of the survey, or closes one more independent loop.
+pub fn closing_links(survey: Survey) -> List<Size> {
   claim every n in 0..survey.links().size { result.has(n) or joins_two_parts(survey.links(), n) }
 
   links = survey.links()
   var joined = Parts(survey.datum() + 1), closing = List<Size>()
-  for at, reading in links {
+  for at, link in links {
     invariant every done in links[..at] { joined.labels[done.from] == joined.labels[done.to] }
 
-    spec inside = marks_labelled(joined.labels, joined.labels[reading.from])
-    if joined.join(reading.from, reading.to) {
+    spec inside = marks_labelled(joined.labels, joined.labels[link.from])
+    if joined.join(link.from, link.to) {
       prove is_first_across(links, at, inside)
     } else {
       closing.push(at)
@@ -53,26 +53,26 @@ spec fn marks_labelled(labels: [Size], label: Int) -> Inside {
   if last == label { earlier.with_key(labels.size - 1) } else { earlier.without(labels.size - 1) }
 }
 
-// A combination of loops can only end at a closing reading. So if there are as many independent
-// loops as those, their combinations end at each one, and can cancel any loop from the last reading
+// A combination of loops can only end at a closing link. So if there are as many independent
+// loops as those, their combinations end at each one, and can cancel any loop from the last link
 // down.
-pub proof fn enough_make_every_loop(readings: [Link], closing: [Size], set: [Loop]) {
-  require every found in set { is_loop_of(readings, found) }
-  require every n in 0..readings.size { closing.has(n) or joins_two_parts(readings, n) }
+pub proof fn enough_make_every_loop(links: [Link], closing: [Size], set: [Loop]) {
+  require every found in set { is_loop_of(links, found) }
+  require every n in 0..links.size { closing.has(n) or joins_two_parts(links, n) }
   require set.size == closing.size, are_independent(set)
 
-  claim makes_every_loop(readings, set)
+  claim makes_every_loop(links, set)
 
-  each_adds_an_end(readings, closing, set, set.size)
+  each_adds_an_end(links, closing, set, set.size)
 
-  // There are as many ends as closing readings, so none of those is missed.
+  // There are as many ends as closing links, so none of those is missed.
   prove every last in closing { some_ends_at(set, last) }
-  prove every other: Loop { can_make_from(readings, set, other, 0) } by {
-    cancels_down_to(readings, set, other, 0)
+  prove every other: Loop { can_make_from(links, set, other, 0) } by {
+    cancels_down_to(links, set, other, 0)
   }
 }
 
-// Some combination of the first `count` loops ends at this reading.
+// Some combination of the first `count` loops ends at this link.
 spec fn is_an_end(set: [Loop], count: Int, last: Int) -> Bool {
   opaque
   any chosen: Choice { is_some_of(chosen, count) and ends_at(set, chosen, last) }
@@ -82,25 +82,25 @@ spec fn is_new_end(set: [Loop], at: Int, last: Int) -> Bool {
   is_an_end(set, at + 1, last) and not is_an_end(set, at, last)
 }
 
-proof fn each_adds_an_end(readings: [Link], closing: [Size], set: [Loop], count: Int) {
-  require every found in set { is_loop_of(readings, found) }
-  require every n in 0..readings.size { closing.has(n) or joins_two_parts(readings, n) }
+proof fn each_adds_an_end(links: [Link], closing: [Size], set: [Loop], count: Int) {
+  require every found in set { is_loop_of(links, found) }
+  require every n in 0..links.size { closing.has(n) or joins_two_parts(links, n) }
   require 0 <= count <= set.size, are_independent(set)
   claim closing.count(last => is_an_end(set, count, last)) >= count
 
   if count == 0 { return }
 
   at = count - 1
-  each_adds_an_end(readings, closing, set, at)
+  each_adds_an_end(links, closing, set, at)
   combinations.one_makes_itself(set, at)
-  reduces_to_a_new_end(set, at, only(at), readings.size)
+  reduces_to_a_new_end(set, at, only(at), links.size)
   prove every last: Size {
     if is_an_end(set, count, last) { closing.has(last) }
   } by {
     prove every chosen: Choice {
       if ends_at(set, chosen, last) { closing.has(last) }
     } by {
-      ends_at_a_closing_reading(readings, set, chosen, last)
+      ends_at_a_closing_link(links, set, chosen, last)
     }
   }
 
@@ -140,57 +140,57 @@ proof fn reduces_to_a_new_end(set: [Loop], at: Int, chosen: Choice, limit: Int) 
   }
 }
 
-// The set's combinations end at every reading that any could.
-spec fn ends_everywhere(readings: [Link], set: [Loop]) -> Bool {
+// The set's combinations end at every link that any could.
+spec fn ends_everywhere(links: [Link], set: [Loop]) -> Bool {
   opaque
-  (every found in set { is_loop_of(readings, found) })
-    and every n in 0..readings.size { joins_two_parts(readings, n) or some_ends_at(set, n) }
+  (every found in set { is_loop_of(links, found) })
+    and every n in 0..links.size { joins_two_parts(links, n) or some_ends_at(set, n) }
 }
 
-// The combination agrees with the other loop, from this reading on.
+// The combination agrees with the other loop, from this link on.
 spec fn makes_from(set: [Loop], chosen: Choice, other: Loop, first: Int) -> Bool {
   every n: Size {
-    if n >= first { combination_has(set, chosen, n) == other.has_reading(n) }
+    if n >= first { combination_has(set, chosen, n) == other.has_link(n) }
   }
 }
 
-spec fn can_make_from(readings: [Link], set: [Loop], other: Loop, first: Int) -> Bool {
-  not is_loop_of(readings, other) or any chosen: Choice { makes_from(set, chosen, other, first) }
+spec fn can_make_from(links: [Link], set: [Loop], other: Loop, first: Int) -> Bool {
+  not is_loop_of(links, other) or any chosen: Choice { makes_from(set, chosen, other, first) }
 }
 
-proof fn cancels_down_to(readings: [Link], set: [Loop], other: Loop, first: Int) {
-  require 0 <= first <= readings.size, ends_everywhere(readings, set)
-  decreases readings.size - first
-  claim can_make_from(readings, set, other, first)
+proof fn cancels_down_to(links: [Link], set: [Loop], other: Loop, first: Int) {
+  require 0 <= first <= links.size, ends_everywhere(links, set)
+  decreases links.size - first
+  claim can_make_from(links, set, other, first)
 
-  if not is_loop_of(readings, other) { return }
-  if first == readings.size {
+  if not is_loop_of(links, other) { return }
+  if first == links.size {
     combinations.none_make_nothing(set, SpecSet<Int>())
     return
   }
 
-  cancels_down_to(readings, set, other, first + 1)
+  cancels_down_to(links, set, other, first + 1)
   prove every so_far: Choice {
-    if makes_from(set, so_far, other, first + 1) { can_make_from(readings, set, other, first) }
+    if makes_from(set, so_far, other, first + 1) { can_make_from(links, set, other, first) }
   } by {
-    cancels_one_more(readings, set, other, first, so_far)
+    cancels_one_more(links, set, other, first, so_far)
   }
 }
 
-// If the two differ at this reading, then together they end there. So does some combination of the
+// If the two differ at this link, then together they end there. So does some combination of the
 // set's, and adding that mends the difference.
-proof fn cancels_one_more(readings: [Link], set: [Loop], other: Loop, first: Int, so_far: Choice) {
-  require 0 <= first < readings.size, ends_everywhere(readings, set), is_loop_of(readings, other)
+proof fn cancels_one_more(links: [Link], set: [Loop], other: Loop, first: Int, so_far: Choice) {
+  require 0 <= first < links.size, ends_everywhere(links, set), is_loop_of(links, other)
   require makes_from(set, so_far, other, first + 1)
   claim any chosen: Choice { makes_from(set, chosen, other, first) }
 
-  if combination_has(set, so_far, first) == other.has_reading(first) { return }
+  if combination_has(set, so_far, first) == other.has_link(first) { return }
 
   with_other = so_far.with_key(set.size)
 
   // Combining the other loop with what's been made so far leaves just their differences.
   prove ends_at(set + [other], with_other, first)
-  ends_at_a_closing_reading(readings, set + [other], with_other, first)
+  ends_at_a_closing_link(links, set + [other], with_other, first)
   prove every mend: Choice {
     if ends_at(set, mend, first) { makes_from(set, toggled(so_far, mend), other, first) }
   } by {
@@ -198,25 +198,21 @@ proof fn cancels_one_more(readings: [Link], set: [Loop], other: Loop, first: Int
   }
 }
 
-// Loops cross any border an even number of times, so their last reading isn't the first across one.
-proof fn ends_at_a_closing_reading(readings: [Link], set: [Loop], chosen: Choice, last: Int) {
-  require every found in set { is_loop_of(readings, found) }
+// Loops cross any border an even number of times, so their last link isn't the first across one.
+proof fn ends_at_a_closing_link(links: [Link], set: [Loop], chosen: Choice, last: Int) {
+  require every found in set { is_loop_of(links, found) }
   require ends_at(set, chosen, last)
-  claim 0 <= last < readings.size and not joins_two_parts(readings, last)
+  claim 0 <= last < links.size and not joins_two_parts(links, last)
 
-  prove every inside: Inside { not is_first_across(readings, last, inside) } by {
-    combination_crosses_evenly(readings, set, chosen, inside)
-    if is_first_across(readings, last, inside) {
-      only_one(
-        readings.size,
-        n => combination_has(set, chosen, n) and crosses(readings, n, inside),
-        last,
-      )
+  prove every inside: Inside { not is_first_across(links, last, inside) } by {
+    combination_crosses_evenly(links, set, chosen, inside)
+    if is_first_across(links, last, inside) {
+      only_one(links.size, n => combination_has(set, chosen, n) and crosses(links, n, inside), last)
     }
   }
 }
 
-// Whether the test passes for an odd number of the readings below `count`.
+// Whether the test passes for an odd number of the links below `count`.
 spec fn is_odd(count: Int, test: fn(Int) -> Bool) -> Bool {
   count > 0 and is_odd(count - 1, test) != test(count - 1)
 }
@@ -235,49 +231,46 @@ proof fn odd_counts_add(count: Int, both: fn(Int) -> Bool, a: fn(Int) -> Bool, b
   if count > 0 { odd_counts_add(count - 1, both, a, b) }
 }
 
-proof fn combination_crosses_evenly(readings: [Link], set: [Loop], chosen: Choice, inside: Inside) {
-  require every found in set { is_loop_of(readings, found) }
-  claim not is_odd(
-    readings.size,
-    n => combination_has(set, chosen, n) and crosses(readings, n, inside),
-  )
+proof fn combination_crosses_evenly(links: [Link], set: [Loop], chosen: Choice, inside: Inside) {
+  require every found in set { is_loop_of(links, found) }
+  claim not is_odd(links.size, n => combination_has(set, chosen, n) and crosses(links, n, inside))
 
   if set.size == 0 { return }
 
   earlier = set[..set.size - 1]
   legs = if chosen.has(earlier.size) { set[earlier.size].legs } else { [] }
-  combination_crosses_evenly(readings, earlier, chosen, inside)
-  walk_crosses(readings, legs, inside)
+  combination_crosses_evenly(links, earlier, chosen, inside)
+  walk_crosses(links, legs, inside)
   odd_counts_add(
-    readings.size,
-    n => combination_has(set, chosen, n) and crosses(readings, n, inside),
-    n => combination_has(earlier, chosen, n) and crosses(readings, n, inside),
-    n => uses_reading(legs, n) and crosses(readings, n, inside),
+    links.size,
+    n => combination_has(set, chosen, n) and crosses(links, n, inside),
+    n => combination_has(earlier, chosen, n) and crosses(links, n, inside),
+    n => uses_link(legs, n) and crosses(links, n, inside),
   )
 }
 
-spec fn uses_reading(legs: [Leg], n: Int) -> Bool {
-  any leg in legs { leg.reading == n }
+spec fn uses_link(legs: [Leg], n: Int) -> Bool {
+  any leg in legs { leg.link == n }
 }
 
 // A walk crosses a border an odd number of times just when it ends on the other side.
-proof fn walk_crosses(readings: [Link], legs: [Leg], inside: Inside) {
-  require loops.is_chain(legs), loops.has_no_repeats(legs)
-  require every leg in legs { loops.is_leg_of(readings, leg) }
-  claim is_odd(readings.size, n => uses_reading(legs, n) and crosses(readings, n, inside))
+proof fn walk_crosses(links: [Link], legs: [Leg], inside: Inside) {
+  require loops.is_chain(legs), loops.uses_no_link_twice(legs)
+  require every leg in legs { loops.is_leg_of(links, leg) }
+  claim is_odd(links.size, n => uses_link(legs, n) and crosses(links, n, inside))
     == (legs.size > 0 and inside.has(legs[0].from) != inside.has(legs[legs.size - 1].to))
 
   if legs.size == 0 { return }
 
   earlier = legs[..legs.size - 1]
-  last = legs[earlier.size].reading
-  crossed = if crosses(readings, last, inside) { Int(last) } else { -1 }
-  walk_crosses(readings, earlier, inside)
-  only_one(readings.size, n => n == crossed, crossed)
+  last = legs[earlier.size].link
+  crossed = if crosses(links, last, inside) { Int(last) } else { -1 }
+  walk_crosses(links, earlier, inside)
+  only_one(links.size, n => n == crossed, crossed)
   odd_counts_add(
-    readings.size,
-    n => uses_reading(legs, n) and crosses(readings, n, inside),
-    n => uses_reading(earlier, n) and crosses(readings, n, inside),
+    links.size,
+    n => uses_link(legs, n) and crosses(links, n, inside),
+    n => uses_link(earlier, n) and crosses(links, n, inside),
     n => n == crossed,
   )
 }

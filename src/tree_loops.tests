@@ -12,10 +12,8 @@ test "each reading outside the tree makes a loop through the tree" {
     E,F,0,10
     C,F,0,10
     """)
-  expect find(ladder) == [
-    Route { start: 2, readings: [3, 2, 0, 1] },
-    Route { start: 4, readings: [6, 5, 2, 0, 1, 4] },
-  ]
+  expect find(ladder)
+    == [Route { start: 2, links: [3, 2, 0, 1] }, Route { start: 4, links: [6, 5, 2, 0, 1, 4] }]
 }
 
 test "the tree grows from all the benchmarks at once, in their file's order" {
@@ -23,7 +21,7 @@ test "the tree grows from all the benchmarks at once, in their file's order" {
 
   // Whichever is first reaches B, so the reading on B's other side is left to close the loop.
   (known, closing) = each(("BM1,0\nBM2,0", 2), ("BM2,0\nBM1,0", 1))
-  expect find(samples.tied(known, rows)).map(route => route.readings[0]) == [closing]
+  expect find(samples.tied(known, rows)).map(route => route.links[0]) == [closing]
 }
 
 test "a survey with no readings has no loops" { expect find(samples.survey_of([])).is_empty() }

@@ -8,17 +8,17 @@ spec fn are_the_failed(closures: [Closure], failed: [Closure]) -> Bool {
 
 spec fn are_crossings(failed: [Closure], crossings: [List<Size>]) -> Bool {
   (every closure in failed {
-    every leg in closure.path.legs { leg.reading < crossings.size }
+    every leg in closure.path.legs { leg.link < crossings.size }
   })
     and every reading, through in crossings {
       every n: Size {
-        through.has(n) == (n < failed.size and failed[n].path.has_reading(reading))
+        through.has(n) == (n < failed.size and failed[n].path.has_link(reading))
       }
     }
 }
 
 spec fn has_explaining_leg(closures: [Closure], closure: Closure) -> Bool {
-  any leg in closure.path.legs { explains(closures, leg.reading) }
+  any leg in closure.path.legs { explains(closures, leg.link) }
 }
 
 proof fn crossings_show_failures(
@@ -32,7 +32,7 @@ proof fn crossings_show_failures(
     == (reading < crossings.size and not crossings[reading].is_empty())
 
   if reading >= crossings.size or crossings[reading].first() is none {
-    prove every at, closure in failed { not closure.path.has_reading(reading) }
+    prove every at, closure in failed { not closure.path.has_link(reading) }
   }
 }
 
@@ -172,10 +172,10 @@ proof fn only_its_twins_are_named(closures: [Closure], blunders: [(Size, Height)
 proof fn no_failed_loop_is_passed_over(closures: [Closure], found: [Suspect]) {
   require are_the_suspects(closures, found)
   claim every closure in closures {
-    not closure.is_failed() or any suspect in found { closure.path.has_reading(suspect.reading) }
+    not closure.is_failed() or any suspect in found { closure.path.has_link(suspect.reading) }
   } by {
     if closure.is_failed() {
-      first = closure.path.legs[0].reading
+      first = closure.path.legs[0].link
       any_failed_loop_tells(closures, closure, first)
     }
   }
