@@ -1,8 +1,9 @@
-// Works out from the failed loops which readings are worth repeating.
+// Works out from the failed loops which links to suspect: the readings that are worth repeating,
+// and the benchmarks that are worth checking.
 //
-// Failed loops that share readings form a group. A reading *explains* its group if it lies on every
+// Failed loops that share links form a group. A link *explains* its group if it lies on every
 // loop there, and some correction to it alone would close all of its loops, passed ones included.
-// If any readings explain a group, just those are repeated. Otherwise all the group's readings are.
+// If any links explain a group, just those are suspects. Otherwise all the group's links are.
 part proofs/blunders
 
 import ./closures { Closure }
@@ -10,25 +11,25 @@ import ./groups
 import ./loops { Leg }
 import ./survey { Height, Link }
 
-// How much too high a reading's rise may be. It's empty if `low` is above `high`.
+// How much too high a link's rise may be. It's empty if `low` is above `high`.
 pub data ErrorRange { low: Height, high: Height }
 
 spec fn ErrorRange.holds(self, error: Height) -> Bool { @low <= error <= @high }
 
 pub data Suspect {
-  reading: Size,
+  link: Size,
   failed_loops: List<Size>,  // the numbers of the failed loops that it lies on
-  error: ErrorRange?,        // none if no one reading explains its group
+  error: ErrorRange?,        // none if no one link explains its group
 }
 
-// Every loop that uses the reading would close if `error` were taken off its rise.
-spec fn would_close(closures: [Closure], reading: Int, error: Height) -> Bool {
-  every closure in closures { closes(closure, closure.path.legs, reading, error) }
+// Every loop that uses the link would close if `error` were taken off its rise.
+spec fn would_close(closures: [Closure], link: Int, error: Height) -> Bool {
+  every closure in closures { closes(closure, closure.path.legs, link, error) }
 }
 
-spec fn closes(closure: Closure, legs: [Leg], reading: Int, error: Height) -> Bool {
+spec fn closes(closure: Closure, legs: [Leg], link: Int, error: Height) -> Bool {
   every leg in legs {
-    if leg.link == reading {
+    if leg.link == link {
       left =
         closure.path.misclosure.units - (if leg.is_forward { error.units } else { -error.units })
       -closure.allowance.units <= left <= closure.allowance.units
@@ -36,98 +37,96 @@ spec fn closes(closure: Closure, legs: [Leg], reading: Int, error: Height) -> Bo
   }
 }
 
-// Some loop fails, and none would if `error` were taken off this one reading.
-spec fn is_only_blunder(closures: [Closure], reading: Int, error: Height) -> Bool {
+// Some loop fails, and none would if `error` were taken off this one link.
+spec fn is_only_blunder(closures: [Closure], link: Int, error: Height) -> Bool {
   (any closure in closures { closure.is_failed() })
     and (every closure in closures {
-      if closure.is_failed() { closure.path.has_link(reading) }
+      if closure.is_failed() { closure.path.has_link(link) }
     })
-    and would_close(closures, reading, error)
+    and would_close(closures, link, error)
 }
 
-spec fn is_named(found: [Suspect], reading: Int, error: Height) -> Bool {
+spec fn is_named(found: [Suspect], link: Int, error: Height) -> Bool {
   any suspect in found {
-    suspect.reading == reading and suspect.error is some(range) and range.holds(error)
+    suspect.link == link and suspect.error is some(range) and range.holds(error)
   }
 }
 
-spec fn fails_on(closure: Closure, reading: Int) -> Bool {
-  closure.is_failed() and closure.path.has_link(reading)
+spec fn fails_on(closure: Closure, link: Int) -> Bool {
+  closure.is_failed() and closure.path.has_link(link)
 }
 
-spec fn is_on_failed_loop(closures: [Closure], reading: Int) -> Bool {
+spec fn is_on_failed_loop(closures: [Closure], link: Int) -> Bool {
   opaque
-  any closure in closures { fails_on(closure, reading) }
+  any closure in closures { fails_on(closure, link) }
 }
 
 spec fn share_failed_loop(closures: [Closure], a: Int, b: Int) -> Bool {
   any closure in closures { fails_on(closure, a) and fails_on(closure, b) }
 }
 
-// Whichever failed loop shares a reading with one of this reading's is one of them too.
-spec fn covers_its_group(closures: [Closure], reading: Int) -> Bool {
+// Whichever failed loop shares a link with one of this link's is one of them too.
+spec fn covers_its_group(closures: [Closure], link: Int) -> Bool {
   opaque
   every other: Size {
-    if share_failed_loop(closures, reading, other) {
+    if share_failed_loop(closures, link, other) {
       every closure in closures {
-        if fails_on(closure, other) { fails_on(closure, reading) }
+        if fails_on(closure, other) { fails_on(closure, link) }
       }
     }
   }
 }
 
-spec fn explains(closures: [Closure], reading: Int) -> Bool {
+spec fn explains(closures: [Closure], link: Int) -> Bool {
   opaque
-  is_on_failed_loop(closures, reading)
-    and covers_its_group(closures, reading)
-    and any error: Height { would_close(closures, reading, error) }
+  is_on_failed_loop(closures, link)
+    and covers_its_group(closures, link)
+    and any error: Height { would_close(closures, link, error) }
 }
 
-spec fn is_explained(closures: [Closure], reading: Int) -> Bool {
+spec fn is_explained(closures: [Closure], link: Int) -> Bool {
   opaque
   any other: Size {
-    explains(closures, other) and share_failed_loop(closures, reading, other)
+    explains(closures, other) and share_failed_loop(closures, link, other)
   }
 }
 
-spec fn is_worth_repeating(closures: [Closure], reading: Int) -> Bool {
-  explains(closures, reading)
-    or (is_on_failed_loop(closures, reading) and not is_explained(closures, reading))
+spec fn is_suspect(closures: [Closure], link: Int) -> Bool {
+  explains(closures, link)
+    or (is_on_failed_loop(closures, link) and not is_explained(closures, link))
 }
 
-// There's a range just if the reading explains its group, and it holds just the errors that do so.
-spec fn is_exact_range(closures: [Closure], reading: Int, errors: ErrorRange?) -> Bool {
-  range = errors else return not explains(closures, reading)
-  explains(closures, reading)
-    and every error: Height { range.holds(error) == would_close(closures, reading, error) }
+// There's a range just if the link explains its group, and it holds just the errors that do so.
+spec fn is_exact_range(closures: [Closure], link: Int, errors: ErrorRange?) -> Bool {
+  range = errors else return not explains(closures, link)
+  explains(closures, link)
+    and every error: Height { range.holds(error) == would_close(closures, link, error) }
 }
 
 spec fn has_its_failed_loops(closures: [Closure], suspect: Suspect) -> Bool {
   opaque
   every number: Size {
-    suspect.failed_loops.has(number) == any closure in closures {
-      closure.number == number and fails_on(closure, suspect.reading)
-    }
+    suspect.failed_loops.has(number)
+      == any closure in closures { closure.number == number and fails_on(closure, suspect.link) }
   }
 }
 
 spec fn is_described(closures: [Closure], suspect: Suspect) -> Bool {
-  is_exact_range(closures, suspect.reading, suspect.error)
-    and has_its_failed_loops(closures, suspect)
+  is_exact_range(closures, suspect.link, suspect.error) and has_its_failed_loops(closures, suspect)
 }
 
-spec fn is_listed(found: [Suspect], reading: Int) -> Bool {
-  any suspect in found { suspect.reading == reading }
+spec fn is_listed(found: [Suspect], link: Int) -> Bool {
+  any suspect in found { suspect.link == link }
 }
 
-// No failed loop through one of the readings shares a reading with a failed loop through the other.
+// No failed loop through one of the links shares a link with a failed loop through the other.
 spec fn are_far_apart(closures: [Closure], a: Int, b: Int) -> Bool {
   every between: Size {
     not (share_failed_loop(closures, a, between) and share_failed_loop(closures, b, between))
   }
 }
 
-// Each failed loop has one of these readings. They're all far apart, and correcting any one would
+// Each failed loop has one of these links. They're all far apart, and correcting any one would
 // close its own loops.
 spec fn are_scattered_blunders(closures: [Closure], blunders: [(Size, Height)]) -> Bool {
   (every closure in closures {
@@ -145,29 +144,27 @@ spec fn have_same_failed_loops(closures: [Closure], a: Int, b: Int) -> Bool {
   every closure in closures { fails_on(closure, a) == fails_on(closure, b) }
 }
 
-// Each blunder is named, with a range that holds its error. So is no other reading, unless it's on
+// Each blunder is named, with a range that holds its error. So is no other link, unless it's on
 // just the same failed loops as one of them.
 spec fn are_cornered(closures: [Closure], blunders: [(Size, Height)], found: [Suspect]) -> Bool {
   (every blunder in blunders { is_named(found, blunder.0, blunder.1) }) and every suspect in found {
     suspect.error is not none
-      and any blunder in blunders { have_same_failed_loops(closures, suspect.reading, blunder.0) }
+      and any blunder in blunders { have_same_failed_loops(closures, suspect.link, blunder.0) }
   }
 }
 
 // Those on the most failed loops come first.
-pub fn suspects(closures: [Closure], reading_count: Size) -> List<Suspect> {
+pub fn suspects(closures: [Closure], link_count: Size) -> List<Suspect> {
   // A lone blunder is always named, with a range that holds its error.
-  claim every reading in 0..reading_count {
+  claim every link in 0..link_count {
     every error: Height {
-      if is_only_blunder(closures, reading, error) { is_named(result, reading, error) }
+      if is_only_blunder(closures, link, error) { is_named(result, link, error) }
     }
   }
 
-  // Nobody is sent to repeat a reading whose loops all close.
+  // No link is a suspect if all its loops close.
   claim every suspect in result {
-    any closure in closures {
-      closure.is_failed() and closure.path.has_link(suspect.reading)
-    }
+    any closure in closures { closure.is_failed() and closure.path.has_link(suspect.link) }
   }
 
   // Blunders that lie far apart are each cornered, however many there are.
@@ -175,22 +172,20 @@ pub fn suspects(closures: [Closure], reading_count: Size) -> List<Suspect> {
     if are_scattered_blunders(closures, blunders) { are_cornered(closures, blunders, result) }
   }
 
-  // No failed loop is passed over, however many readings are bad.
+  // No failed loop is passed over, however many links are bad.
   claim every closure in closures {
-    not closure.is_failed() or any suspect in result { closure.path.has_link(suspect.reading) }
+    not closure.is_failed() or any suspect in result { closure.path.has_link(suspect.link) }
   }
 
-  // A range says which way the reading is out.
+  // A range says which way the link is out.
   claim every suspect in result {
     if suspect.error is some(range) { 0 < range.low <= range.high or range.low <= range.high < 0 }
   }
 
-  // Just the readings that are worth repeating are named, once each.
-  claim every reading: Size {
-    is_listed(result, reading) == is_worth_repeating(closures, reading)
-  }
+  // Just the suspects are named, once each.
+  claim every link: Size { is_listed(result, link) == is_suspect(closures, link) }
 
-  claim result.all_distinct(suspect => suspect.reading)
+  claim result.all_distinct(suspect => suspect.link)
   claim every suspect in result { is_described(closures, suspect) }
 
   claim every at in 1..result.size {
@@ -198,47 +193,44 @@ pub fn suspects(closures: [Closure], reading_count: Size) -> List<Suspect> {
   }
 
   // A lone blunder is on every failed loop, so it explains the only group.
-  prove every reading in 0..reading_count {
+  prove every link in 0..link_count {
     every error: Height {
-      not is_only_blunder(closures, reading, error) or explains(closures, reading)
+      not is_only_blunder(closures, link, error) or explains(closures, link)
     }
   }
 
-  found =
-    suspects_in_order(closures, reading_count).sorted_by(suspect => -suspect.failed_loops.size)
+  found = suspects_in_order(closures, link_count).sorted_by(suspect => -suspect.failed_loops.size)
   proof scattered_blunders_are_cornered(closures, found)
   proof no_failed_loop_is_passed_over(closures, found)
   proof ranges_leave_out_zero(closures, found)
   found
 }
 
-fn suspects_in_order(closures: [Closure], reading_count: Size) -> List<Suspect> {
-  claim every reading: Size {
-    is_listed(result, reading) == is_worth_repeating(closures, reading)
-  }
+fn suspects_in_order(closures: [Closure], link_count: Size) -> List<Suspect> {
+  claim every link: Size { is_listed(result, link) == is_suspect(closures, link) }
 
-  claim result.all_distinct(suspect => suspect.reading)
+  claim result.all_distinct(suspect => suspect.link)
   claim every suspect in result { is_described(closures, suspect) }
 
   failed = closures.filter(closure => closure.is_failed())
-  crossings = loops_through(failed, reading_count)
+  crossings = loops_through(failed, link_count)
   errors = explaining_errors(closures, failed, crossings)
   has_explanation =
     failed.map(closure => closure.path.legs.any(leg => errors[leg.link] is not none))
 
   var found = List<Suspect>()
-  for reading, through in crossings {
+  for link, through in crossings {
     invariant every n: Size {
-      is_listed(found, n) == (n < reading and is_worth_repeating(closures, n))
+      is_listed(found, n) == (n < link and is_suspect(closures, n))
     }
 
-    proof crossings_show_failures(closures, failed, crossings, reading)
+    proof crossings_show_failures(closures, failed, crossings, link)
     first = through.first() else continue
-    proof any_failed_loop_tells(closures, failed[first], reading)
-    if errors[reading] is none and has_explanation[first] { continue }
+    proof any_failed_loop_tells(closures, failed[first], link)
+    if errors[link] is none and has_explanation[first] { continue }
 
     failed_loops = through.map(at => failed[at].number)
-    suspect = Suspect { reading, failed_loops, error: errors[reading] }
+    suspect = Suspect { link, failed_loops, error: errors[link] }
     proof numbers_are_its_failed_loops(closures, failed, crossings, suspect)
     found.push(suspect)
   }
@@ -246,7 +238,7 @@ fn suspects_in_order(closures: [Closure], reading_count: Size) -> List<Suspect> 
   found
 }
 
-// For each reading, the errors by which it explains its group, if it does.
+// For each link, the errors by which it explains its group, if it does.
 fn explaining_errors(
   closures: [Closure],
   failed: [Closure],
@@ -254,44 +246,44 @@ fn explaining_errors(
 ) -> List<ErrorRange?> {
   proved require are_the_failed(closures, failed), are_crossings(failed, crossings)
   claim result.size == crossings.size
-  claim every reading, error in result { is_exact_range(closures, reading, error) }
+  claim every link, error in result { is_exact_range(closures, link, error) }
 
   ranges = error_ranges(closures, crossings.size)
-  is_covering = groups.covering_readings(failed.size, crossings)
+  is_covering = groups.covering_links(failed.size, crossings)
   var errors = List<ErrorRange?>()
-  for reading, range in ranges {
-    invariant errors.size == reading
+  for link, range in ranges {
+    invariant errors.size == link
 
-    proof crossings_show_failures(closures, failed, crossings, reading)
-    proof standing_apart_is_covering(closures, failed, crossings, reading)
+    proof crossings_show_failures(closures, failed, crossings, link)
+    proof standing_apart_is_covering(closures, failed, crossings, link)
     prove range.holds(range.low) == (range.low <= range.high)
-    errors.push(if is_covering[reading] and range.low <= range.high { range } else { none })
+    errors.push(if is_covering[link] and range.low <= range.high { range } else { none })
   }
 
   errors
 }
 
-// For each reading, the positions of the loops that it lies on.
-fn loops_through(closures: [Closure], reading_count: Size) -> List<List<Size>> {
-  claim result.size == reading_count
+// For each link, the positions of the loops that it lies on.
+fn loops_through(closures: [Closure], link_count: Size) -> List<List<Size>> {
+  claim result.size == link_count
   claim every closure in closures {
-    every leg in closure.path.legs { leg.link < reading_count }
+    every leg in closure.path.legs { leg.link < link_count }
   }
 
-  claim every reading in 0..reading_count {
+  claim every link in 0..link_count {
     every n: Size {
-      result[reading].has(n) == (n < closures.size and closures[n].path.has_link(reading))
+      result[link].has(n) == (n < closures.size and closures[n].path.has_link(link))
     }
   }
 
-  var crossings = List.filled(reading_count, List<Size>())
+  var crossings = List.filled(link_count, List<Size>())
   for at, closure in closures {
     for i, leg in closure.path.legs {
-      invariant every reading in 0..reading_count {
+      invariant every link in 0..link_count {
         every n: Size {
-          crossings[reading].has(n)
-            == ((n < at and closures[n].path.has_link(reading))
-              or (n == at and any done in closure.path.legs[..i] { done.link == reading }))
+          crossings[link].has(n)
+            == ((n < at and closures[n].path.has_link(link))
+              or (n == at and any done in closure.path.legs[..i] { done.link == link }))
         }
       }
 
@@ -302,24 +294,24 @@ fn loops_through(closures: [Closure], reading_count: Size) -> List<List<Size>> {
   crossings
 }
 
-// For each reading, the errors whose removal would close all of its loops.
-fn error_ranges(closures: [Closure], reading_count: Size) -> List<ErrorRange> {
-  claim result.size == reading_count
-  claim every reading in 0..reading_count {
+// For each link, the errors whose removal would close all of its loops.
+fn error_ranges(closures: [Closure], link_count: Size) -> List<ErrorRange> {
+  claim result.size == link_count
+  claim every link in 0..link_count {
     every error: Height {
-      result[reading].holds(error) == would_close(closures, reading, error)
+      result[link].holds(error) == would_close(closures, link, error)
     }
   }
 
   any_error = ErrorRange { low: Height.units(Int.min_value()), high: Height.units(Int.max_value()) }
-  var ranges = List.filled(reading_count, any_error)
+  var ranges = List.filled(link_count, any_error)
   for at, closure in closures {
     for i, leg in closure.path.legs {
-      invariant every reading in 0..reading_count {
+      invariant every link in 0..link_count {
         every error: Height {
-          ranges[reading].holds(error)
-            == (would_close(closures[..at], reading, error)
-              and closes(closure, closure.path.legs[..i], reading, error))
+          ranges[link].holds(error)
+            == (would_close(closures[..at], link, error)
+              and closes(closure, closure.path.legs[..i], link, error))
         }
       }
 
@@ -333,31 +325,31 @@ fn error_ranges(closures: [Closure], reading_count: Size) -> List<ErrorRange> {
   ranges
 }
 
-// `closes` takes an error off in the right direction. It agrees with lowering the reading's rise by
+// `closes` takes an error off in the right direction. It agrees with lowering the link's rise by
 // that much, and adding up the loop again.
 pub proof fn closing_is_lowering_the_rise(
-  readings: [Link],
+  links: [Link],
   corrected: [Link],
   closure: Closure,
-  reading: Size,
+  link: Size,
   error: Height,
 ) {
-  require loops.is_loop_of(readings, closure.path), closure.path.has_link(reading)
-  require corrected.size == readings.size
-  require every n, was in readings {
-    corrected[n].rise.units == was.rise.units - (if n == reading { error.units } else { 0 })
+  require loops.is_loop_of(links, closure.path), closure.path.has_link(link)
+  require corrected.size == links.size
+  require every n, was in links {
+    corrected[n].rise.units == was.rise.units - (if n == link { error.units } else { 0 })
   }
 
-  claim closes(closure, closure.path.legs, reading, error)
+  claim closes(closure, closure.path.legs, link, error)
     == (closure.path.legs.sum(leg => loops.rise_along(corrected, leg)).abs()
       <= closure.allowance.units)
 
   legs = closure.path.legs
-  if legs.find_where(leg => leg.link == reading) is some(at) {
+  if legs.find_where(leg => leg.link == link) is some(at) {
     sum_differs_at(
       legs,
       at,
-      leg => loops.rise_along(readings, leg),
+      leg => loops.rise_along(links, leg),
       leg => loops.rise_along(corrected, leg),
     )
   }

@@ -2,14 +2,16 @@ import ./comparison { Comparison }
 import ./samples { Sketch }
 import ./survey { Rise, Survey }
 
+// These surveys have no benchmarks, so a reading's position is its link's number.
+
 // Adds each error to its reading's rise, and judges the short loops at 12 mm.
 fn suspects_after(take survey: Survey, errors: [(Int, Height)]) -> List<Suspect> {
   for (reading, error) in errors { survey.readings[reading].rise += error }
   compared = Comparison.of(survey)
-  suspects(closures.judge(compared.short, 12), compared.survey.readings.size)
+  suspects(closures.judge(compared.short, 12), compared.survey.links().size)
 }
 
-fn readings(found: [Suspect]) -> List<Size> { found.map(suspect => suspect.reading) }
+fn links(found: [Suspect]) -> List<Size> { found.map(suspect => suspect.link) }
 
 // The reading from mark `from` to mark `to` in `grid()`, where a square is allowed 2.4 mm.
 fn between(from: Str, to: Str) -> Size {
@@ -27,30 +29,30 @@ test "nothing is repeated if every loop closes" {
 test "two failed squares corner the reading between them, and tell its error" {
   bad = between("2/2", "3/2")
   [suspect] = suspects_after(grid(), [(bad, -0.01)]) else panic("expected one suspect")
-  expect suspect.reading == bad and suspect.failed_loops.size == 2
+  expect suspect.link == bad and suspect.failed_loops.size == 2
   expect suspect.error == ErrorRange { low: -0.0124, high: -0.0076 }
 }
 
 test "a corner's two readings can't be told apart" {
   corner = [between("0/0", "1/0"), between("0/0", "0/1")]
-  expect readings(suspects_after(grid(), [(corner[0], 0.01)])) == corner
+  expect links(suspects_after(grid(), [(corner[0], 0.01)])) == corner
 }
 
 test "blunders that are far apart are each cornered" {
   bad = [between("1/1", "2/1"), between("4/4", "4/5")]
-  expect readings(suspects_after(grid(), [(bad[0], 0.01), (bad[1], 0.3)])) == bad
+  expect links(suspects_after(grid(), [(bad[0], 0.01), (bad[1], 0.3)])) == bad
 }
 
 test "two blunders on one square have all three failed squares repeated, themselves first" {
   bad = [between("2/2", "3/2"), between("2/3", "3/3")]
   found = suspects_after(grid(), [(bad[0], 0.01), (bad[1], 0.05)])
   expect found.size == 10 and found.all(suspect => suspect.error is none)
-  expect readings(found[..2]) == bad
+  expect links(found[..2]) == bad
 }
 
 test "a longer loop that passes doesn't clear a reading whose error it's too long to see" {
   survey = Survey.read("from,to,rise,length\nA,B,0,10\nA,B,0,30\nA,B,0,4000")
-  expect readings(suspects_after(survey, [(0, 0.01)])) == [0, 1]
+  expect links(suspects_after(survey, [(0, 0.01)])) == [0, 1]
 }
 
 test "one blunder of a metre is always found, unless it's unchecked" (sketch: Sketch, pick: u8) {
@@ -65,10 +67,9 @@ test "one blunder of a metre is always found, unless it's unchecked" (sketch: Sk
     .filter(
       reading => not on_a_loop.is_empty() and on_a_loop.all(bits => samples.has_bit(bits, reading))
     )
-  expect readings(found) == twins
+  expect links(found) == twins
   expect found.all(
-    suspect => suspect.reading != bad
-      or (suspect.error is some(range) and range.low < 1 < range.high)
+    suspect => suspect.link != bad or (suspect.error is some(range) and range.low < 1 < range.high)
   )
 }
 
@@ -83,10 +84,8 @@ test "however many readings are bad, each failed loop has one to repeat" (
 
   compared = Comparison.of(survey)
   judged = closures.judge(compared.short, 12)
-  found = readings(suspects(judged, sketch.size))
+  found = links(suspects(judged, sketch.size))
   for closure in judged {
-    if closure.is_failed() {
-      expect closure.path.links().any(reading => found.has(reading))
-    }
+    if closure.is_failed() { expect closure.path.links().any(link => found.has(link)) }
   }
 }

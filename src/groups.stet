@@ -1,8 +1,8 @@
-// Loops that share readings form a group. Here a loop is just its position in a list, and
-// `crossings` has the loops through each reading.
+// Loops that share links form a group. Here a loop is just its position in a list, and
+// `crossings` has the loops through each link.
 import ./parts { Parts }
 
-// No loop among these shares a reading with one that isn't.
+// No loop among these shares a link with one that isn't.
 pub spec fn stands_apart(crossings: [List<Size>], some_loops: [Size]) -> Bool {
   every through in crossings {
     every a in through {
@@ -17,23 +17,23 @@ spec fn are_below(crossings: [List<Size>], loop_count: Int) -> Bool {
   }
 }
 
-// For each reading, whether it lies on every loop of some group.
-pub fn covering_readings(loop_count: Size, crossings: [List<Size>]) -> List<Bool> {
+// For each link, whether it lies on every loop of some group.
+pub fn covering_links(loop_count: Size, crossings: [List<Size>]) -> List<Bool> {
   proved require every through in crossings {
     every at in through { at < loop_count }
   }
 
   claim result.size == crossings.size
-  claim every reading, through in crossings {
-    result[reading] == (not through.is_empty() and stands_apart(crossings, through))
+  claim every link, through in crossings {
+    result[link] == (not through.is_empty() and stands_apart(crossings, through))
   }
 
   labels = label_groups(loop_count, crossings)
   members = members_by_label(labels)
   var is_covering = List<Bool>()
-  for reading, through in crossings {
-    invariant is_covering.size == reading
-    invariant every done in 0..reading {
+  for link, through in crossings {
+    invariant is_covering.size == link
+    invariant every done in 0..link {
       is_covering[done]
         == (not crossings[done].is_empty() and stands_apart(crossings, crossings[done]))
     }
@@ -52,7 +52,7 @@ spec fn is_in_one_group(labels: [Size], through: [Size]) -> Bool {
   }
 }
 
-// No group reaches outside a reading's loops, if those stand apart.
+// No group reaches outside a link's loops, if those stand apart.
 spec fn keeps_apart(crossings: [List<Size>], labels: [Size]) -> Bool {
   every through in crossings {
     if stands_apart(crossings, through) {
@@ -67,13 +67,13 @@ fn label_groups(loop_count: Size, crossings: [List<Size>]) -> List<Size> {
   claim every through in crossings { is_in_one_group(result, through) }
 
   var groups = Parts(loop_count)
-  for reading, through in crossings {
+  for link, through in crossings {
     invariant groups.labels.size == loop_count, keeps_apart(crossings, groups.labels)
-    invariant every done in crossings[..reading] { is_in_one_group(groups.labels, done) }
+    invariant every done in crossings[..link] { is_in_one_group(groups.labels, done) }
 
     for i, at in through {
       invariant groups.labels.size == loop_count, keeps_apart(crossings, groups.labels)
-      invariant every done in crossings[..reading] { is_in_one_group(groups.labels, done) }
+      invariant every done in crossings[..link] { is_in_one_group(groups.labels, done) }
       invariant is_in_one_group(groups.labels, through[..i])
 
       _ = groups.join(through[0], at)

@@ -17,8 +17,8 @@ pub table Basis  | label: Str {
 
 pub data Level { height: Height?, basis: Basis }
 
-// Whether readings lead from the mark to a benchmark, without using any of those to avoid. They do
-// just if no border could be drawn between the mark and the datum without crossing one.
+// Whether readings lead from the mark to a benchmark, without using any whose link is in `avoid`.
+// They do just if no border could be drawn between the mark and the datum without crossing one.
 pub spec fn leads_to_benchmark(survey: Survey, avoid: [Size], mark: Size) -> Bool {
   opaque
   every inside: List<Bool> {

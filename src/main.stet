@@ -39,8 +39,8 @@ fn is_repeated(option: Str) -> Bool {
 }
 
 table Outcome     | exit_code: u8 {
-  no_repeats      | 0
-  repeats         | 1
+  no_suspects     | 0
+  suspects        | 1
   bad_input       | 2
   output_lost     | 3
   old_loops_wrong | 4
@@ -146,6 +146,6 @@ fn main() -> u8 {
     return stop(:output_lost, "the report is incomplete: {e}")
   }
 
-  outcome: Outcome = if findings.has_repeats { :repeats } else { :no_repeats }
+  outcome: Outcome = if findings.has_suspects { :suspects } else { :no_suspects }
   outcome.exit_code
 }

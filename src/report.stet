@@ -7,15 +7,15 @@ import ./heights { Level }
 import ./loops { Loop }
 import ./survey { Distance, Height, Survey }
 
-// `has_repeats` is true if there's a reading to repeat or a benchmark to check.
-pub data Report { text: Text, has_repeats: Bool }
+// A suspect is a reading to repeat or a benchmark to check.
+pub data Report { text: Text, has_suspects: Bool }
 
 pub fn Report.of(compared: Comparison, tolerance: Tolerance) -> Report {
-  // There's something to repeat just when a short loop fails, and never if the readings and
+  // There's a suspect just when a short loop fails, and never if the readings and
   // benchmarks are perfect.
-  claim result.has_repeats == closures.any_misses(compared.short, tolerance)
+  claim result.has_suspects == closures.any_misses(compared.short, tolerance)
   claim every truth: List<Int> {
-    if loops.is_perfect(compared.survey.links(), truth) { not result.has_repeats }
+    if loops.is_perfect(compared.survey.links(), truth) { not result.has_suspects }
   } by {
     prove every found in compared.short { found.misclosure == 0 } by {
       loops.perfect_links_add_to_zero(compared.survey.links(), truth, found)
@@ -101,7 +101,7 @@ pub fn Report.of(compared: Comparison, tolerance: Tolerance) -> Report {
 
   sections.push(loops_section(survey, :short, short))
   sections.push(loops_section(survey, :tree, tree))
-  Report { text: with_gaps(sections), has_repeats: not suspects.is_empty() }
+  Report { text: with_gaps(sections), has_suspects: not suspects.is_empty() }
 }
 
 fn with_gaps(sections: [Text]) -> Text {
@@ -141,11 +141,11 @@ const one_bad_reading =
   "A likely error assumes one bad reading. If the repeats agree, level their failed loops again.\n"
 
 fn readings_among(survey: Survey, suspects: [Suspect]) -> List<Suspect> {
-  suspects.filter(suspect => not survey.is_benchmark_link(suspect.reading))
+  suspects.filter(suspect => not survey.is_benchmark_link(suspect.link))
 }
 
 fn benchmarks_among(survey: Survey, suspects: [Suspect]) -> List<Suspect> {
-  suspects.filter(suspect => survey.is_benchmark_link(suspect.reading))
+  suspects.filter(suspect => survey.is_benchmark_link(suspect.link))
 }
 
 fn has_range(suspects: [Suspect]) -> Bool { suspects.any(suspect => suspect.error is not none) }
@@ -158,7 +158,7 @@ fn repeats_section(survey: Survey, suspects: [Suspect], tree: [Closure]) -> Text
   claim before section(_, rows, _) {
     listed = readings_among(survey, suspects)
     rows.size == listed.size + 1 and every at, suspect in listed {
-      names(survey, suspect.reading, rows[at + 1])
+      names(survey, suspect.link, rows[at + 1])
         and rows[at + 1].size == 5
         and says_which_way(suspect, rows[at + 1][3])
     }
@@ -173,7 +173,7 @@ fn repeats_section(survey: Survey, suspects: [Suspect], tree: [Closure]) -> Text
   var rows: List<List<Text>> = [["line", "from", "to", "likely error", "failed loops"]]
   for suspect in readings_among(survey, suspects) {
     error = likely_error("rise", suspect)
-    rows.push(reading_cells(survey, suspect.reading) + [error, failed_loops(suspect)])
+    rows.push(reading_cells(survey, suspect.link) + [error, failed_loops(suspect)])
   }
 
   var text = section("Readings to repeat", rows, [:right])
@@ -195,7 +195,7 @@ fn checks_section(survey: Survey, suspects: [Suspect]) -> Text {
 
   claim before section(_, rows, _) {
     rows.size == suspects.size + 1 and every at, suspect in suspects {
-      survey.benchmark_of(suspect.reading) is some(benchmark)
+      survey.benchmark_of(suspect.link) is some(benchmark)
         and rows[at + 1].size == 4
         and rows[at + 1][0].bytes == signed_decimal(benchmark.line)
         and rows[at + 1][1] == survey.marks[benchmark.mark]
@@ -207,7 +207,7 @@ fn checks_section(survey: Survey, suspects: [Suspect]) -> Text {
 
   var rows: List<List<Text>> = [["line", "mark", "likely error", "failed loops"]]
   for suspect in suspects {
-    benchmark = survey.benchmark_of(suspect.reading) else panic("only benchmarks are checked")
+    benchmark = survey.benchmark_of(suspect.link) else panic("only benchmarks are checked")
     error = likely_error("height", suspect)
     rows.push(["{benchmark.line}", survey.marks[benchmark.mark], error, failed_loops(suspect)])
   }

@@ -14,7 +14,7 @@ fn tied_report(known: Str, rows: Str) -> Text { report_of(samples.tied(known, ro
 
 test "a survey with no loops is wholly unchecked" {
   found = report_on("A,B,1,10\nB,C,1,10")
-  expect not found.has_repeats
+  expect not found.has_suspects
   expect found.text == """
     2 readings between 3 marks. A loop is allowed 12 mm x sqrt(km).
 
@@ -46,7 +46,7 @@ test "copies are found by their numbers' values, whatever the other columns say"
     BM1,TANK,2.317,55,
     """)
   found = report_of(survey)
-  expect not found.has_repeats and found.text.starts_with("2 readings between 3 marks")
+  expect not found.has_suspects and found.text.starts_with("2 readings between 3 marks")
   expect found.text.ends_with("""
     Unchecked readings, which lie on no loop: 2
     line  from  to
@@ -95,7 +95,7 @@ test "copies anywhere change nothing but their own list, as if they were blank" 
 test "a copy doesn't take the place of a row that's set aside" {
   found =
     report_on("A,PEG,5,10\nA,B,1,10\nA,B,1.1,20\nA,PEG,5,10\nA,B,1,10\nA,B,1.1,20", aside: [4, 2])
-  expect not found.has_repeats and found.text.starts_with("1 reading between 2 marks")
+  expect not found.has_suspects and found.text.starts_with("1 reading between 2 marks")
   expect found.text.contains("""
     Unchecked readings, which lie on no loop: 1
     line  from  to
@@ -118,7 +118,7 @@ test "a copy doesn't take the place of a row that's set aside" {
 
 test "every reading may be set aside" {
   found = report_on("A,A,1,10", aside: [2])
-  expect not found.has_repeats and found.text.starts_with("0 readings between 0 marks")
+  expect not found.has_suspects and found.text.starts_with("0 readings between 0 marks")
 }
 
 test "two bad readings side by side get no estimate" {
@@ -146,7 +146,7 @@ test "readings with no range get no warning about one bad reading" {
 // The two short loops miss by 2 mm of 2.07 each, and the tree's loop around both by 4 mm of 2.4.
 test "a tree loop that fails alone isn't passed over in silence" {
   found = report_on("A,B,0.002,20\nA,B,0,10\nA,B,-0.002,20")
-  expect not found.has_repeats
+  expect not found.has_suspects
   expect found.text.contains("Readings to repeat: none\nNo short loop fails, but")
 }
 

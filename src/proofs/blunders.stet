@@ -10,9 +10,9 @@ spec fn are_crossings(failed: [Closure], crossings: [List<Size>]) -> Bool {
   (every closure in failed {
     every leg in closure.path.legs { leg.link < crossings.size }
   })
-    and every reading, through in crossings {
+    and every link, through in crossings {
       every n: Size {
-        through.has(n) == (n < failed.size and failed[n].path.has_link(reading))
+        through.has(n) == (n < failed.size and failed[n].path.has_link(link))
       }
     }
 }
@@ -25,14 +25,14 @@ proof fn crossings_show_failures(
   closures: [Closure],
   failed: [Closure],
   crossings: [List<Size>],
-  reading: Size,
+  link: Size,
 ) {
   require are_the_failed(closures, failed), are_crossings(failed, crossings)
-  claim is_on_failed_loop(closures, reading)
-    == (reading < crossings.size and not crossings[reading].is_empty())
+  claim is_on_failed_loop(closures, link)
+    == (link < crossings.size and not crossings[link].is_empty())
 
-  if reading >= crossings.size or crossings[reading].first() is none {
-    prove every at, closure in failed { not closure.path.has_link(reading) }
+  if link >= crossings.size or crossings[link].first() is none {
+    prove every at, closure in failed { not closure.path.has_link(link) }
   }
 }
 
@@ -40,28 +40,26 @@ proof fn standing_apart_is_covering(
   closures: [Closure],
   failed: [Closure],
   crossings: [List<Size>],
-  reading: Size,
+  link: Size,
 ) {
-  require are_the_failed(closures, failed),
-    are_crossings(failed, crossings),
-    reading < crossings.size
-  claim groups.stands_apart(crossings, crossings[reading]) == covers_its_group(closures, reading)
+  require are_the_failed(closures, failed), are_crossings(failed, crossings), link < crossings.size
+  claim groups.stands_apart(crossings, crossings[link]) == covers_its_group(closures, link)
 
-  if covers_its_group(closures, reading) {
+  if covers_its_group(closures, link) {
     prove every other, through in crossings {
       every a in through {
-        every b in through { not crossings[reading].has(a) or crossings[reading].has(b) }
+        every b in through { not crossings[link].has(a) or crossings[link].has(b) }
       }
     } by {
       prove fails_on(failed[a], other) and fails_on(failed[b], other)
-      prove fails_on(failed[b], reading)
+      prove fails_on(failed[b], link)
     }
-  } else if groups.stands_apart(crossings, crossings[reading]) {
+  } else if groups.stands_apart(crossings, crossings[link]) {
     prove every other: Size {
       every a, first in failed {
         every b, second in failed {
-          if fails_on(first, reading) and fails_on(first, other) and fails_on(second, other) {
-            fails_on(second, reading)
+          if fails_on(first, link) and fails_on(first, other) and fails_on(second, other) {
+            fails_on(second, link)
           }
         }
       }
@@ -69,13 +67,13 @@ proof fn standing_apart_is_covering(
   }
 }
 
-// A reading that explains a group is on all of its loops, so it's enough to look at one.
-proof fn any_failed_loop_tells(closures: [Closure], closure: Closure, reading: Size) {
-  require closures.has(closure), fails_on(closure, reading)
-  claim is_explained(closures, reading) == has_explaining_leg(closures, closure)
+// A link that explains a group is on all of its loops, so it's enough to look at one.
+proof fn any_failed_loop_tells(closures: [Closure], closure: Closure, link: Size) {
+  require closures.has(closure), fails_on(closure, link)
+  claim is_explained(closures, link) == has_explaining_leg(closures, closure)
 
   prove every other: Size {
-    if explains(closures, other) and share_failed_loop(closures, reading, other) {
+    if explains(closures, other) and share_failed_loop(closures, link, other) {
       fails_on(closure, other)
     }
   }
@@ -89,27 +87,26 @@ proof fn numbers_are_its_failed_loops(
 ) {
   require are_the_failed(closures, failed),
     are_crossings(failed, crossings),
-    suspect.reading < crossings.size
-  require suspect.failed_loops.size == crossings[suspect.reading].size
-  require every i, at in crossings[suspect.reading] {
+    suspect.link < crossings.size
+  require suspect.failed_loops.size == crossings[suspect.link].size
+  require every i, at in crossings[suspect.link] {
     at < failed.size and suspect.failed_loops[i] == failed[at].number
   }
 
   claim has_its_failed_loops(closures, suspect)
 
-  through = crossings[suspect.reading]
+  through = crossings[suspect.link]
 
   prove every at, closure in failed {
-    if fails_on(closure, suspect.reading) { suspect.failed_loops.has(closure.number) }
+    if fails_on(closure, suspect.link) { suspect.failed_loops.has(closure.number) }
   } by {
     prove through.has(at)
   }
 }
 
 spec fn are_the_suspects(closures: [Closure], found: [Suspect]) -> Bool {
-  (every reading: Size {
-    is_listed(found, reading) == is_worth_repeating(closures, reading)
-  }) and every suspect in found { is_exact_range(closures, suspect.reading, suspect.error) }
+  (every link: Size { is_listed(found, link) == is_suspect(closures, link) })
+    and every suspect in found { is_exact_range(closures, suspect.link, suspect.error) }
 }
 
 proof fn scattered_blunders_are_cornered(closures: [Closure], found: [Suspect]) {
@@ -123,11 +120,10 @@ proof fn scattered_blunders_are_cornered(closures: [Closure], found: [Suspect]) 
       }
 
       prove every suspect in found {
-        explains(closures, suspect.reading) and any blunder in blunders {
-          have_same_failed_loops(closures, suspect.reading, blunder.0)
-        }
+        explains(closures, suspect.link)
+          and any blunder in blunders { have_same_failed_loops(closures, suspect.link, blunder.0) }
       } by {
-        only_its_twins_are_named(closures, blunders, suspect.reading)
+        only_its_twins_are_named(closures, blunders, suspect.link)
       }
     }
   }
@@ -150,29 +146,28 @@ proof fn scattered_blunder_explains(
   }
 }
 
-proof fn only_its_twins_are_named(closures: [Closure], blunders: [(Size, Height)], reading: Size) {
+proof fn only_its_twins_are_named(closures: [Closure], blunders: [(Size, Height)], link: Size) {
   require every closure in closures {
     not closure.is_failed() or any blunder in blunders { fails_on(closure, blunder.0) }
   }
 
   require every blunder in blunders { explains(closures, blunder.0) }
-  require is_worth_repeating(closures, reading)
-  claim explains(closures, reading)
-  claim any blunder in blunders { have_same_failed_loops(closures, reading, blunder.0) }
+  require is_suspect(closures, link)
+  claim explains(closures, link)
+  claim any blunder in blunders { have_same_failed_loops(closures, link, blunder.0) }
 
-  if closures.first_where(each => fails_on(each, reading)) is some(closure)
+  if closures.first_where(each => fails_on(each, link)) is some(closure)
       and blunders.first_where(each => fails_on(closure, each.0)) is some(cause) {
-    prove share_failed_loop(closures, reading, cause.0)
-      and share_failed_loop(closures, cause.0, reading)
+    prove share_failed_loop(closures, link, cause.0) and share_failed_loop(closures, cause.0, link)
     unfold explains(closures, cause.0)
-    unfold covers_its_group(closures, reading)
+    unfold covers_its_group(closures, link)
   }
 }
 
 proof fn no_failed_loop_is_passed_over(closures: [Closure], found: [Suspect]) {
   require are_the_suspects(closures, found)
   claim every closure in closures {
-    not closure.is_failed() or any suspect in found { closure.path.has_link(suspect.reading) }
+    not closure.is_failed() or any suspect in found { closure.path.has_link(suspect.link) }
   } by {
     if closure.is_failed() {
       first = closure.path.legs[0].link
