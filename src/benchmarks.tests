@@ -1,16 +1,16 @@
+// Reading a file of benchmarks, and finding its marks in the survey.
+import ./samples
+import ./survey { AbsentBenchmark, Benchmark, Survey }
+
 const header = "mark,height\n"
+const site = "from,to,rise,length\nBM1,A,1,100\n\nA,Peña,1,100\nA,BM2,1,100"
 
-fn site() -> Survey {
-  Survey.read("from,to,rise,length\nBM1,A,1,100\n\nA,Peña,1,100\nA,BM2,1,100")
-}
+fn tie(known: Str) -> Survey { samples.read_files(site, known) }
 
-fn refusal(text: Str) -> Text {
-  _ = tie(site(), text) catch e { return "{e}" }
-  "accepted"
-}
+fn refusal(known: Str) -> Text { samples.refusal(site, known) }
 
 test "benchmarks keep their file's order and lines, and those with no reading are set apart" {
-  tied = tie(site(), "{header}BM2,513.3\nBM 1,7\n\nBM1,-0.00001\nPena,8\n")
+  tied = tie("{header}BM2,513.3\nBM 1,7\n\nBM1,-0.00001\nPena,8\n")
   expect tied.benchmarks == [
     Benchmark { line: 2, mark: 3, height: 513.3 },
     Benchmark { line: 5, mark: 0, height: -0.00001 },
@@ -25,13 +25,13 @@ test "a file of benchmarks is read by the survey's rules" {
     "MARK\theight\nPeña\t642.50\n",
     "note|mark|note|height\n\"in the wall|low down\"|Peña||642.5",
   )
-  expect tie(site(), text) == tie(site(), "{header}Peña,642.5")
+  expect tie(text) == tie("{header}Peña,642.5")
 }
 
 test "a file needs both columns, but may have no benchmarks" {
   expect refusal("") == "the header has no column named mark"
   expect refusal("mark,rise\nBM1,1") == "the header has no column named height"
-  expect tie(site(), header) == Survey { ..site(), is_tied: true }
+  expect tie(header) == Survey { ..samples.read_files(site), is_tied: true }
 }
 
 test "a mark given twice is refused, even with one height, or with no reading" {

@@ -51,7 +51,7 @@ test "two blunders on one square have all three failed squares repeated, themsel
 }
 
 test "a longer loop that passes doesn't clear a reading whose error it's too long to see" {
-  survey = Survey.read("from,to,rise,length\nA,B,0,10\nA,B,0,30\nA,B,0,4000")
+  survey = samples.read_files("from,to,rise,length\nA,B,0,10\nA,B,0,30\nA,B,0,4000")
   expect links(suspects_after(survey, [(0, 0.01)])) == [0, 1]
 }
 

@@ -1,5 +1,5 @@
 import ./loops { Route }
-import ./survey { Survey }
+import ./samples
 
 expect allowance_for(1000, 12) == 0.012
 expect allowance_for(250, 12) == 0.006
@@ -9,7 +9,7 @@ expect allowance_for(1000, 0) == 0
 expect allowance_for(1_000_000_000, 10_000) == 10_000
 
 fn fails_with(misclosure: Height, tolerance: Tolerance) -> Bool {
-  survey = Survey.read("from,to,rise,length\nA,A,{misclosure},250")
+  survey = samples.read_files("from,to,rise,length\nA,A,{misclosure},250")
   path = Loop.walk(survey, Route { start: 0, links: [0] }) else panic("that's a loop")
   Closure(1, path, tolerance).is_failed()
 }

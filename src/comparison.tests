@@ -6,7 +6,7 @@ import ./tree_loops { TreeLoops }
 
 // Two triangles, and the bridge C-D between them.
 fn dumbbell() -> Survey {
-  Survey.read("""
+  samples.read_files("""
     from,to,rise,length
     A,B,0,10
     B,C,0,10
@@ -49,7 +49,7 @@ test "a wrong answer from C is refused" {
 }
 
 test "a loop that's the sum of two others isn't independent" {
-  survey = Survey.read("from,to,rise,length\nA,B,0,10\nA,B,0,11\nA,B,0,12\nA,B,0,13")
+  survey = samples.read_files("from,to,rise,length\nA,B,0,10\nA,B,0,11\nA,B,0,12\nA,B,0,13")
   first = Route { start: 0, links: [0, 1] }
   second = Route { start: 0, links: [1, 2] }
   expect full_set(survey, [first, second, Route { start: 0, links: [0, 2] }]) fails :not_independent

@@ -1,6 +1,8 @@
+import ./samples
+
 // A triangle A-B-C with a spur to D, a second reading of A-B, and a run from D back to D.
 fn site() -> Survey {
-  Survey.read("""
+  samples.read_files("""
     from,to,rise,length
     A,B,1.000,100
     B,C,0.500,60

@@ -2,12 +2,14 @@
 //
 // Reads a height survey, and prints a report on its loops.
 import cli
+import error
 import io
 import system
 import ./aside
-import ./benchmarks
+import ./assembly
 import ./closures { Tolerance }
 import ./comparison { Comparison }
+import ./field_book { FieldBook }
 import ./report { Report }
 import ./survey { Survey }
 
@@ -46,18 +48,6 @@ table Outcome     | exit_code: u8 {
   old_loops_wrong | 4
 }
 
-type NotUtf8 {}
-
-NotUtf8 is Shown {
-  fn text(self) -> LogLine { "the survey isn't UTF-8 text, so save it as CSV UTF-8" }
-}
-
-data BadBenchmarks { path: Text, fault: Text }
-
-BadBenchmarks is Shown {
-  fn text(self) -> LogLine { "{@path}: {system.unquoted_line(@fault)}" }
-}
-
 fn read_survey(file: cli.File?, benchmarks_file: cli.File?, aside_lists: [Text]) -> Survey {
   claim if succeeds { result.is_tied == (benchmarks_file is not none) }
 
@@ -74,27 +64,17 @@ fn read_survey(file: cli.File?, benchmarks_file: cli.File?, aside_lists: [Text])
 
   lines = aside.parse_lines(aside_lists)
   bytes = io.reader_or_stdin(file?.path()).read_all()
-  text = bytes.utf8() else fail NotUtf8 {}
+  text = bytes.utf8() else fail error.other("the survey isn't UTF-8 text, so save it as CSV UTF-8")
+  var book = FieldBook.read(text)
+  if benchmarks_file is some(known) {
+    known_text = io.read_text(known.path())  // If this fails, its own message names the file.
+    book.read_benchmarks(known_text) catch e {
+      path: Text = known.text()
+      fail error.other("{path}: {system.unquoted_line("{e}")}")
+    }
+  }
 
-  // Both files are first read in full, so that setting a row aside hides no fault.
-  var whole = Survey.read(text)
-  known = read_known(benchmarks_file)
-  whole = tie(whole, known)
-  if lines.is_empty() { return whole }
-  aside.respell(tie(Survey.read(text, aside: lines), known))
-}
-
-data KnownFile { path: Text, text: Text }
-
-// If this fails, its own message names the file.
-fn read_known(benchmarks_file: cli.File?) -> KnownFile? {
-  file = try benchmarks_file
-  KnownFile { path: file.text(), text: io.read_text(file.path()) }
-}
-
-fn tie(take survey: Survey, known: KnownFile?) -> Survey {
-  file = known else return survey
-  benchmarks.tie(survey, file.text) catch e { fail BadBenchmarks { path: file.path, fault: "{e}" } }
+  assembly.survey_of(book, lines)
 }
 
 fn stop(outcome: Outcome, message: Str) -> u8 {

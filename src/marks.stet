@@ -28,56 +28,87 @@ pub fn key(name: Str) -> Text {
 }
 
 // Names that have this in common, but not their keys, differ only in capitals.
-pub fn caseless_key(name: Str) -> Text { unicode.name_key(key(name)) }
+pub spec fn caseless_key(name: Str) -> Text { unicode.name_key(key(name)) }
 
-// Marks are numbered in the order that they first appear, and keep that spelling.
-pub type Marks {
-  pub readonly names: List<Text> = [],
-  first_lines: List<Size> = [],
-  by_key: Map<Text, Size> = Map(),
-  by_letters: Map<(Casing, Text), Size> = Map(),
-}
-  claim every at, name in @names { @by_key.get(key(name)) == at }
-  claim every plain, at in @by_key { at < @names.size and key(@names[at]) == plain }
-  claim every at, name in @names { @by_letters.get((:usual, caseless_key(name))) == at }
+// A name as one row spells it. All the names of one mark have the same id.
+pub data Name { id: Size, spelling: Text }
 
-pub data CapitalsClash { first: Text, first_line: Size, second: Text, second_line: Size }
+pub type File = survey | benchmarks
+
+// A name, and where it's written.
+pub data Mention { name: Text, file: File, line: Size }
+
+pub data CapitalsClash { first: Mention, second: Mention }
 
 CapitalsClash is Shown {
   fn text(self) -> LogLine {
-    first: LogLine = "the names {@first} on line {@first_line}"
-    "{first} and {@second} on line {@second_line} differ only in capitals"
+    var first: LogLine = "the names {@first.name} on line {@first.line}"
+    if @first.file != @second.file { first = "{first} of the survey" }
+    "{first} and {@second.name} on line {@second.line} differ only in capitals"
   }
 }
 
-pub fn Marks.new() -> Marks { Marks {} }
+// Where each mark is first mentioned, by its id. No two of them differ only in capitals.
+pub type Mentions {
+  pub readonly firsts: List<Mention> = [],
+  by_key: Map<Text, Size> = Map(),
+  by_letters: Map<(Casing, Text), Size> = Map(),
+}
+  claim every id, first in @firsts { @by_key.get(key(first.name)) == id }
+  claim every plain, id in @by_key { id < @firsts.size and key(@firsts[id].name) == plain }
+  claim every id, first in @firsts { @by_letters.get((:usual, caseless_key(first.name))) == id }
 
-// Adds the mark if it's new. A name in other capitals may be a slip or another mark, so it fails.
-pub fn Marks.number(edit self, name: Str, line: Size) -> Size {
-  claim if succeeds { result < @names.size and key(@names[result]) == key(name) }
+pub fn Mentions.new() -> Mentions { Mentions {} }
 
-  plain = key(name)
-  if @by_key.get(plain) is some(known) { return known }
+pub spec fn Mentions.has(self, name: Name) -> Bool {
+  name.id < @firsts.size and key(@firsts[name.id].name) == key(name.spelling)
+}
 
-  usual = (Casing.usual, caseless_key(name))
+// A name in other capitals may be a slip or another mark, so it fails.
+pub fn Mentions.add(edit self, take spelling: Text, file: File, line: Size) -> Name {
+  claim if succeeds { result.spelling == old spelling and @has(result) }
+  claim @firsts.size >= old @firsts.size and every id, first in old @firsts { @firsts[id] == first }
+
+  plain = key(spelling)
+  if @by_key.get(plain) is some(id) { return Name { id, spelling } }
+
+  mention = Mention { name: spelling, file, line }
+  usual = (Casing.usual, unicode.name_key(plain))
   turkish = (Casing.turkish, unicode.name_key(plain.replace("I", "ı").replace("İ", "i")))
   if (@by_letters.get(usual) else @by_letters.get(turkish)) is some(other) {
-    fail CapitalsClash {
-      first: @names[other],
-      first_line: @first_lines[other],
-      second: name,
-      second_line: line,
-    }
+    fail CapitalsClash { first: @firsts[other], second: mention }
   }
 
-  number = @names.size
-  @names.push(name)
-  @first_lines.push(line)
-  @by_key[plain] = number
-  @by_letters[usual] = number
-  @by_letters[turkish] = number
-  number
+  id = @firsts.size
+  @firsts.push(mention)
+  @by_key[plain] = id
+  @by_letters[usual] = id
+  @by_letters[turkish] = id
+  Name { id, spelling }
 }
 
 // Most alphabets pair I with i. Turkish pairs it with ı, and İ with i.
 type Casing = usual | turkish
+
+// Marks are numbered in the order that they're first added, and keep that spelling.
+pub type Marks { pub readonly names: List<Name> = [], by_id: Map<Size, Size> = Map() }
+  claim every number, name in @names { @by_id.get(name.id) == number }
+  claim every id, number in @by_id { number < @names.size and @names[number].id == id }
+
+pub fn Marks.new() -> Marks { Marks {} }
+
+pub fn Marks.add(edit self, name: Name) {
+  claim @names == old @names or @names == old @names + [name]
+
+  if @by_id.has(name.id) { return }
+  @by_id[name.id] = @names.size
+  @names.push(name)
+}
+
+pub fn Marks.number(self, name: Name) -> Size {
+  claim result < @names.size and @names[result].id == name.id
+
+  @by_id.get(name.id) else panic("a name is added before it's looked up")
+}
+
+pub fn Marks.spelling(self, name: Name) -> Text { @names[@number(name)].spelling }

@@ -37,7 +37,7 @@ test "a survey with no loops is wholly unchecked" {
 }
 
 test "copies are found by their numbers' values, whatever the other columns say" {
-  survey = Survey.read("""
+  survey = samples.read_files("""
     from,to,rise,length,note
     BM1,TANK,2.317,55,Monday
     TANK,GATE,-0.4,80,
@@ -159,7 +159,7 @@ test "a damaged file is refused or reported on" (position: u16, byte: u8?) {
   var bytes = copy "from,to,rise,length\nA,B,1.5,10\n\"B\",C,-2,1e1\nC,A,0.5,10.5\nC,D,1,1\n".bytes
   at = Int(position) % bytes.size
   if byte is some(damage) { bytes[at] = damage } else { bytes.truncate(at) }
-  survey = Survey.read(bytes.utf8() else return) catch _ { return }
+  survey = samples.read_files(bytes.utf8() else return) catch _ { return }
   expect report_of(survey).text.contains("Readings to repeat")
 }
 

@@ -1,13 +1,15 @@
 // Small surveys for tests, and a model that works out their loops by trying every set of readings.
-import ./benchmarks
+import ./assembly
+import ./field_book { FieldBook }
 import ./loops { Loop, Route }
 import ./sites
 import ./survey { Distance, Height, Survey }
 
 // The survey in these files, with the readings on some lines set aside.
 pub fn read_files(survey: Str, known: Str? = none, aside: [Size] = []) -> Survey {
-  untied = Survey.read(survey, Set.of(aside))
-  benchmarks.tie(untied, known else return untied)
+  var book = FieldBook.read(survey)
+  if known is some(text) { book.read_benchmarks(text) }
+  assembly.survey_of(book, Set.of(aside))
 }
 
 // The survey with these rows of benchmarks and of readings, which come without their headers.
@@ -102,5 +104,5 @@ pub fn grid(side: Size) -> Survey {
     }
   }
 
-  Survey.read(text) catch e { panic("a grid is a valid survey: {e}") }
+  read_files(text) catch e { panic("a grid is a valid survey: {e}") }
 }

@@ -101,5 +101,6 @@ fn Rows.next_filled(edit self) -> List<Text>? {
   none
 }
 
-// Pasted text brings no-break and zero-width spaces, which would make two marks out of one.
+// Pasted text brings no-break and zero-width spaces. They would spoil a heading or a number, and be
+// printed with a name.
 fn trim(cell: Str) -> Str { unicode.trim_where(cell, char => "{char}".is_blank()) }

@@ -49,7 +49,7 @@ test "a grid's short loops are its squares, though every length is tied" {
 }
 
 test "distance decides, and not the number of readings" {
-  survey = Survey.read("""
+  survey = samples.read_files("""
     from,to,rise,length
     A,B,0,500
     A,B,0,400
@@ -61,7 +61,7 @@ test "distance decides, and not the number of readings" {
 }
 
 test "the longest readings allowed don't overflow" {
-  survey = Survey.read("""
+  survey = samples.read_files("""
     from,to,rise,length
     A,B,100000,1000000
     A,B,-100000,1000000

@@ -2,7 +2,7 @@
 import ./samples { Sketch }
 
 test "each reading outside the tree makes a loop through the tree" {
-  ladder = Survey.read("""
+  ladder = samples.read_files("""
     from,to,rise,length
     A,D,0,10
     A,B,0,10

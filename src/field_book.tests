@@ -1,22 +1,14 @@
 import random
-import ./samples { refusal }
+import ./samples { read_files, refusal }
 import ./site_files
 import ./sites
+import ./survey { Reading }
 
 const header = "from,to,rise,length\n"
 
-test "marks are numbered as they appear, and readings keep their lines" {
-  survey = Survey.read("{header}BM1,Peñón,1.23456,80\n\n,,,\nA, BM1 ,-0.5,12.125\n")
-  expect survey.marks == ["BM1", "Peñón", "A"]
-  expect survey.readings == [
-    Reading { line: 2, from: 0, to: 1, rise: 1.23456, length: 80 },
-    Reading { line: 5, from: 2, to: 0, rise: -0.5, length: 12.125 },
-  ]
-}
-
 test "a Chilean spreadsheet's file reads the same" {
-  chilean = Survey.read("\u{feff}Length;From;To;Rise;Nota\r\n80,5;A;B;-1,250;con viento, sol\r\n")
-  expect chilean == Survey.read("{header}A,B,-1.25,80.5")
+  chilean = read_files("\u{feff}Length;From;To;Rise;Nota\r\n80,5;A;B;-1,250;con viento, sol\r\n")
+  expect chilean == read_files("{header}A,B,-1.25,80.5")
 }
 
 test "decimal commas and notes don't hide the semicolons" {
@@ -35,24 +27,24 @@ test "decimal commas and notes don't hide the semicolons" {
   ]
   text = lines.join("\r\n")
   expect csv.guess_separator(text) != ';'
-  survey = Survey.read(text)
+  survey = read_files(text)
   expect survey.readings.map(reading => reading.line) == [2, 4, 5, 6, 7, 8, 9, 10, 11]
 }
 
 test "tabs and bars separate cells too" {
   plain = "{header}A,B,-1.25,80.5"
-  expect Survey.read(plain.replace(",", each("\t", "|"))) == Survey.read(plain)
+  expect read_files(plain.replace(",", each("\t", "|"))) == read_files(plain)
 }
 
 test "a blank row is skipped, however many cells it has and wherever it is" {
   blank = each(" ", "\t", ",", ",,,", ",,,,,")
-  survey = Survey.read("{blank}\n{header}{blank}\nA,B,1,80\n{blank}")
+  survey = read_files("{blank}\n{header}{blank}\nA,B,1,80\n{blank}")
   expect survey.readings == [Reading { line: 4, from: 0, to: 1, rise: 1, length: 80 }]
 }
 
 test "other columns may share a name, but a column that's read may not" {
-  expect Survey.read("from;nota;to;{each("nota", "Nota")};rise;length\nA;clavo;B;;1;80")
-    == Survey.read("{header}A,B,1,80")
+  expect read_files("from;nota;to;{each("nota", "Nota")};rise;length\nA;clavo;B;;1;80")
+    == read_files("{header}A,B,1,80")
   expect refusal("from,to,rise,length,{each("rise", "Rise ")}\nA,B,1,80,2")
     == "two columns have the same name, on line 1"
 }
@@ -64,7 +56,7 @@ test "however a site's file is laid out, just its readings are read" (seed: u64)
   sites.paste(edit rng, edit rows)
   file = site_files.write(edit rng, rows)
 
-  survey = Survey.read(file.text)
+  survey = read_files(file.text)
   used = sites.without_copies(file.rows_by_line)
   expect survey.readings.map(reading => Int(reading.line)) == used.keys()
   expect used.values() == survey.readings.map(reading => sites.Row {
@@ -88,7 +80,7 @@ test "a decimal comma between commas is refused" {
 test "a file needs every column, but may have no readings" {
   expect refusal("") == "the header has no column named from"
   expect refusal("from,to,rise\n") == "the header has no column named length"
-  expect Survey.read(header).readings.is_empty()
+  expect read_files(header).readings.is_empty()
 }
 
 test "a bad cell is refused with its line, and never rounded" {
@@ -103,20 +95,4 @@ test "a bad cell is refused with its line, and never rounded" {
     ("A,B,1,1000000.001", not_a_length),
   )
   expect refusal("{header}{row}") == "{message}, on line 2"
-}
-
-test "a row that's set aside isn't a reading, and brings no marks" {
-  survey = Survey.read("{header}GATE,B,1,80\nA,B,2,90", aside: Set.of([2]))
-  expect survey.marks == ["A", "B"]
-  expect survey.readings == [Reading { line: 3, from: 0, to: 1, rise: 2, length: 90 }]
-  expect survey.set_aside == [AsideRow { line: 2, from: "GATE", to: "B", rise: 1, length: 80 }]
-}
-
-test "only a reading's line can be set aside, and the lowest that isn't one is given" {
-  // Lines 3 and 5 are blank, and line 6 is a copy.
-  text = "from,to,rise,length,note\nA,B,1,80,\n\nB,C,1,80,\"windy, low sun\"\n,,\nA,B,1,80,\n"
-  line: Size = each(0, 1, 3, 5, 6, 7)
-  expect refusal(text, aside: [99, 2, line])
-    == "line {line} isn't a reading, so it can't be set aside"
-  expect refusal(text, aside: [4, 2]) == "accepted"
 }
