@@ -16,11 +16,15 @@ pub data ErrorRange { low: Height, high: Height }
 
 spec fn ErrorRange.holds(self, error: Height) -> Bool { @low <= error <= @high }
 
-pub data Suspect {
-  link: Size,
-  failed_loops: List<Size>,  // the numbers of the failed loops that it lies on
-  error: ErrorRange?,        // none if no one link explains its group
+pub spec fn ErrorRange.leaves_out_zero(self) -> Bool { 0 < @low <= @high or @low <= @high < 0 }
+
+pub type Suspect {
+  pub readonly link: Size,
+  pub readonly failed_loops: List<Size>,  // the numbers of the failed loops that it lies on
+  pub readonly error: ErrorRange?,        // none if no one link explains its group
 }
+  // A range says which way the link is out.
+  claim if @error is some(range) { range.leaves_out_zero() }
 
 // Every loop that uses the link would close if `error` were taken off its rise.
 spec fn would_close(closures: [Closure], link: Int, error: Height) -> Bool {
@@ -177,11 +181,6 @@ pub fn suspects(closures: [Closure], link_count: Size) -> List<Suspect> {
     not closure.is_failed() or any suspect in result { closure.path.has_link(suspect.link) }
   }
 
-  // A range says which way the link is out.
-  claim every suspect in result {
-    if suspect.error is some(range) { 0 < range.low <= range.high or range.low <= range.high < 0 }
-  }
-
   // Just the suspects are named, once each.
   claim every link: Size { is_listed(result, link) == is_suspect(closures, link) }
 
@@ -202,7 +201,6 @@ pub fn suspects(closures: [Closure], link_count: Size) -> List<Suspect> {
   found = suspects_in_order(closures, link_count).sorted_by(suspect => -suspect.failed_loops.size)
   proof scattered_blunders_are_cornered(closures, found)
   proof no_failed_loop_is_passed_over(closures, found)
-  proof ranges_leave_out_zero(closures, found)
   found
 }
 
@@ -230,6 +228,7 @@ fn suspects_in_order(closures: [Closure], link_count: Size) -> List<Suspect> {
     if errors[link] is none and has_explanation[first] { continue }
 
     failed_loops = through.map(at => failed[at].number)
+    proof exact_range_leaves_out_zero(closures, link, errors[link])
     suspect = Suspect { link, failed_loops, error: errors[link] }
     proof numbers_are_its_failed_loops(closures, failed, crossings, suspect)
     found.push(suspect)

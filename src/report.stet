@@ -22,24 +22,17 @@ pub fn Report.of(compared: Comparison, tolerance: Tolerance) -> Report {
     }
   }
 
-  // The readings to repeat come from the short loops, and each set is listed under its own title.
-  claim before repeats_section(_, listed, _) {
+  // The readings to repeat and the benchmarks to check come from the short loops.
+  claim before suspect_sections(_, listed, _) {
     any blunders.suspects(judged, _) returned found {
       listed == found and closures.is_judged(judged, compared.short, tolerance)
     }
   }
 
-  // So do the benchmarks to check, and they're listed if there are any.
-  claim after blunders.suspects(_, _) returned found {
-    benchmarks_among(compared.survey, found).is_empty()
-      or any checks_section(_, listed) returned listing {
-        listed == benchmarks_among(compared.survey, found) and result.text.contains(listing)
-      }
-  }
-
   // A lone blunder is looked for in every reading and every benchmark.
   claim before blunders.suspects(_, count) { count == compared.survey.links().size }
 
+  // Each set is listed under its own title.
   claim before loops_section(_, method, judged) {
     closures.is_judged(
       judged,
@@ -64,7 +57,10 @@ pub fn Report.of(compared: Comparison, tolerance: Tolerance) -> Report {
     or any heights_section returned listing { result.text.contains(listing) }
 
   // No list is left out of the text.
-  claim any repeats_section returned listing { result.text.contains(listing) }
+  claim any suspect_sections returned listings {
+    every listing in listings { result.text.contains(listing) }
+  }
+
   claim any unchecked_section returned listing { result.text.contains(listing) }
   claim compared.survey.set_aside.is_empty()
     or any aside_section returned listing { result.text.contains(listing) }
@@ -82,13 +78,9 @@ pub fn Report.of(compared: Comparison, tolerance: Tolerance) -> Report {
   tree = closures.judge(compared.tree, tolerance)
   short = closures.judge(compared.short, tolerance)
   suspects = blunders.suspects(short, survey.links().size)
-  to_check = benchmarks_among(survey, suspects)
 
-  var sections: List<Text> = [
-    summary(survey, tolerance, tree, short),
-    repeats_section(survey, suspects, tree),
-  ]
-  if not to_check.is_empty() { sections.push(checks_section(survey, to_check)) }
+  var sections: List<Text> = [summary(survey, tolerance, tree, short)]
+  sections.append(suspect_sections(survey, suspects, tree))
   sections.push(unchecked_section(survey, compared.unchecked()))
   if not survey.set_aside.is_empty() { sections.push(aside_section(survey)) }
   if not survey.copies.is_empty() { sections.push(copies_section(survey)) }
@@ -140,6 +132,9 @@ fn failed_count(set: [Closure]) -> Size { set.count(closure => closure.is_failed
 const one_bad_reading =
   "A likely error assumes one bad reading. If the repeats agree, level their failed loops again.\n"
 
+const only_tree_fails =
+  "No short loop fails, but small errors add up along a tree loop. Check the level.\n"
+
 fn readings_among(survey: Survey, suspects: [Suspect]) -> List<Suspect> {
   suspects.filter(suspect => not survey.is_benchmark_link(suspect.link))
 }
@@ -150,49 +145,60 @@ fn benchmarks_among(survey: Survey, suspects: [Suspect]) -> List<Suspect> {
 
 fn has_range(suspects: [Suspect]) -> Bool { suspects.any(suspect => suspect.error is not none) }
 
-fn repeats_section(survey: Survey, suspects: [Suspect], tree: [Closure]) -> Text {
-  proved require every suspect in suspects {
-    if suspect.error is some(range) { 0 < range.low <= range.high or range.low <= range.high < 0 }
+// The readings to repeat, and then the benchmarks to check if there are any.
+fn suspect_sections(survey: Survey, suspects: [Suspect], tree: [Closure]) -> List<Text> {
+  claim result.size == if benchmarks_among(survey, suspects).is_empty() { 1 } else { 2 }
+  claim any repeats_section(_, listed) returned listing {
+    listed == readings_among(survey, suspects) and result[0].starts_with(listing)
   }
 
+  claim result.size == 1 or any checks_section(_, listed) returned listing {
+    listed == benchmarks_among(survey, suspects) and result[1].starts_with(listing)
+  }
+
+  // No range is given without saying what it assumes, under the last list that has one.
+  claim if has_range(suspects) {
+    result[if has_range(benchmarks_among(survey, suspects)) { 1 } else { 0 }].ends_with(
+      one_bad_reading
+    )
+  }
+
+  to_repeat = readings_among(survey, suspects)
+  to_check = benchmarks_among(survey, suspects)
+  var sections: List<Text> = [repeats_section(survey, to_repeat)]
+  if not to_check.is_empty() { sections.push(checks_section(survey, to_check)) }
+
+  if has_range(to_check) {
+    sections[1].add(one_bad_reading)
+  } else if has_range(to_repeat) {
+    sections[0].add(one_bad_reading)
+  } else if suspects.is_empty() and failed_count(tree) > 0 {
+    sections[0].add(only_tree_fails)
+  }
+
+  sections
+}
+
+fn repeats_section(survey: Survey, suspects: [Suspect]) -> Text {
   claim before section(_, rows, _) {
-    listed = readings_among(survey, suspects)
-    rows.size == listed.size + 1 and every at, suspect in listed {
-      names(survey, suspect.link, rows[at + 1])
+    rows.size == suspects.size + 1 and every at, suspect in suspects {
+      begins_with_reading(survey, suspect.link, rows[at + 1])
         and rows[at + 1].size == 5
         and says_which_way(suspect, rows[at + 1][3])
     }
   }
 
-  // No range is given without saying what it assumes, here or under the benchmarks' ranges.
-  claim if has_range(suspects) and not has_range(benchmarks_among(survey, suspects)) {
-    result.ends_with(one_bad_reading)
-  }
-
   // The list of loops has no limit on its width, so it goes last, where it pads no other row.
   var rows: List<List<Text>> = [["line", "from", "to", "likely error", "failed loops"]]
-  for suspect in readings_among(survey, suspects) {
+  for suspect in suspects {
     error = likely_error("rise", suspect)
     rows.push(reading_cells(survey, suspect.link) + [error, failed_loops(suspect)])
   }
 
-  var text = section("Readings to repeat", rows, [:right])
-  if has_range(suspects) and not has_range(benchmarks_among(survey, suspects)) {
-    text.add(one_bad_reading)
-  }
-
-  if suspects.is_empty() and failed_count(tree) > 0 {
-    text.add("No short loop fails, but small errors add up along a tree loop. Check the level.\n")
-  }
-
-  text
+  section("Readings to repeat", rows, [:right])
 }
 
 fn checks_section(survey: Survey, suspects: [Suspect]) -> Text {
-  proved require every suspect in suspects {
-    if suspect.error is some(range) { 0 < range.low <= range.high or range.low <= range.high < 0 }
-  }
-
   claim before section(_, rows, _) {
     rows.size == suspects.size + 1 and every at, suspect in suspects {
       survey.benchmark_of(suspect.link) is some(benchmark)
@@ -203,8 +209,6 @@ fn checks_section(survey: Survey, suspects: [Suspect]) -> Text {
     }
   }
 
-  claim if has_range(suspects) { result.ends_with(one_bad_reading) }
-
   var rows: List<List<Text>> = [["line", "mark", "likely error", "failed loops"]]
   for suspect in suspects {
     benchmark = survey.benchmark_of(suspect.link) else panic("only benchmarks are checked")
@@ -212,9 +216,7 @@ fn checks_section(survey: Survey, suspects: [Suspect]) -> Text {
     rows.push(["{benchmark.line}", survey.marks[benchmark.mark], error, failed_loops(suspect)])
   }
 
-  var text = section("Benchmarks to check", rows, [:right])
-  if has_range(suspects) { text.add(one_bad_reading) }
-  text
+  section("Benchmarks to check", rows, [:right])
 }
 
 fn failed_loops(suspect: Suspect) -> Text {
@@ -229,10 +231,6 @@ spec fn says_which_way(suspect: Suspect, cell: Str) -> Bool {
 }
 
 fn likely_error(quantity: Str, suspect: Suspect) -> Text {
-  proved require if suspect.error is some(range) {
-    0 < range.low <= range.high or range.low <= range.high < 0
-  }
-
   claim says_which_way(suspect, result)
 
   range = suspect.error else return "unknown, as several may be wrong"
@@ -252,7 +250,7 @@ fn unchecked_section(survey: Survey, unchecked_links: [Size]) -> Text {
   claim before section(_, rows, _) {
     unchecked = unchecked_links.filter(link => survey.reading_of(link) is not none)
     rows.size == unchecked.size + 1
-      and every at, link in unchecked { names(survey, link, rows[at + 1]) }
+      and every at, link in unchecked { begins_with_reading(survey, link, rows[at + 1]) }
   }
 
   var rows: List<List<Text>> = [["line", "from", "to"]]
@@ -324,7 +322,7 @@ fn absent_section(survey: Survey) -> Text {
 }
 
 // The row begins with the reading's line in the file, and its marks.
-spec fn names(survey: Survey, link: Size, row: [Text]) -> Bool {
+spec fn begins_with_reading(survey: Survey, link: Size, row: [Text]) -> Bool {
   reading = survey.reading_of(link) else return false
   row.size >= 3
     and row[0].bytes == signed_decimal(reading.line)

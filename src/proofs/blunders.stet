@@ -176,9 +176,7 @@ proof fn no_failed_loop_is_passed_over(closures: [Closure], found: [Suspect]) {
   }
 }
 
-proof fn ranges_leave_out_zero(closures: [Closure], found: [Suspect]) {
-  require are_the_suspects(closures, found)
-  claim every suspect in found {
-    if suspect.error is some(range) { 0 < range.low <= range.high or range.low <= range.high < 0 }
-  }
+proof fn exact_range_leaves_out_zero(closures: [Closure], link: Size, errors: ErrorRange?) {
+  require is_exact_range(closures, link, errors)
+  claim if errors is some(range) { range.leaves_out_zero() }
 }
