@@ -41,21 +41,6 @@ spec fn closes(closure: Closure, legs: [Leg], link: Int, error: Height) -> Bool 
   }
 }
 
-// Some loop fails, and none would if `error` were taken off this one link.
-spec fn is_only_blunder(closures: [Closure], link: Int, error: Height) -> Bool {
-  (any closure in closures { closure.is_failed() })
-    and (every closure in closures {
-      if closure.is_failed() { closure.path.has_link(link) }
-    })
-    and would_close(closures, link, error)
-}
-
-spec fn is_named(found: [Suspect], link: Int, error: Height) -> Bool {
-  any suspect in found {
-    suspect.link == link and suspect.error is some(range) and range.holds(error)
-  }
-}
-
 spec fn fails_on(closure: Closure, link: Int) -> Bool {
   closure.is_failed() and closure.path.has_link(link)
 }
@@ -123,92 +108,27 @@ spec fn is_listed(found: [Suspect], link: Int) -> Bool {
   any suspect in found { suspect.link == link }
 }
 
-// No failed loop through one of the links shares a link with a failed loop through the other.
-spec fn are_far_apart(closures: [Closure], a: Int, b: Int) -> Bool {
-  every between: Size {
-    not (share_failed_loop(closures, a, between) and share_failed_loop(closures, b, between))
-  }
+// Just the suspects are named, once each, and each with its exact range and its failed loops.
+pub spec fn are_the_suspects(closures: [Closure], found: [Suspect]) -> Bool {
+  (every link: Size { is_listed(found, link) == is_suspect(closures, link) })
+    and found.all_distinct(suspect => suspect.link)
+    and every suspect in found { is_described(closures, suspect) }
 }
 
-// Each failed loop has one of these links. They're all far apart, and correcting any one would
-// close its own loops.
-spec fn are_scattered_blunders(closures: [Closure], blunders: [(Size, Height)]) -> Bool {
-  (every closure in closures {
-    not closure.is_failed() or any blunder in blunders { fails_on(closure, blunder.0) }
-  })
-    and (every blunder in blunders {
-      is_on_failed_loop(closures, blunder.0) and would_close(closures, blunder.0, blunder.1)
-    })
-    and every a in blunders {
-      every b in blunders { a.0 == b.0 or are_far_apart(closures, a.0, b.0) }
-    }
-}
-
-spec fn have_same_failed_loops(closures: [Closure], a: Int, b: Int) -> Bool {
-  every closure in closures { fails_on(closure, a) == fails_on(closure, b) }
-}
-
-// Each blunder is named, with a range that holds its error. So is no other link, unless it's on
-// just the same failed loops as one of them.
-spec fn are_cornered(closures: [Closure], blunders: [(Size, Height)], found: [Suspect]) -> Bool {
-  (every blunder in blunders { is_named(found, blunder.0, blunder.1) }) and every suspect in found {
-    suspect.error is not none
-      and any blunder in blunders { have_same_failed_loops(closures, suspect.link, blunder.0) }
-  }
-}
-
-// Those on the most failed loops come first.
+// The lemmas at the end of this file say what follows for a surveyor.
 pub fn suspects(closures: [Closure], link_count: Size) -> List<Suspect> {
-  // A lone blunder is always named, with a range that holds its error.
-  claim every link in 0..link_count {
-    every error: Height {
-      if is_only_blunder(closures, link, error) { is_named(result, link, error) }
-    }
-  }
+  claim are_the_suspects(closures, result)
 
-  // No link is a suspect if all its loops close.
-  claim every suspect in result {
-    any closure in closures { closure.is_failed() and closure.path.has_link(suspect.link) }
-  }
-
-  // Blunders that lie far apart are each cornered, however many there are.
-  claim every blunders: List<(Size, Height)> {
-    if are_scattered_blunders(closures, blunders) { are_cornered(closures, blunders, result) }
-  }
-
-  // No failed loop is passed over, however many links are bad.
-  claim every closure in closures {
-    not closure.is_failed() or any suspect in result { closure.path.has_link(suspect.link) }
-  }
-
-  // Just the suspects are named, once each.
-  claim every link: Size { is_listed(result, link) == is_suspect(closures, link) }
-
-  claim result.all_distinct(suspect => suspect.link)
-  claim every suspect in result { is_described(closures, suspect) }
-
+  // Those on the most failed loops come first.
   claim every at in 1..result.size {
     result[at - 1].failed_loops.size >= result[at].failed_loops.size
   }
 
-  // A lone blunder is on every failed loop, so it explains the only group.
-  prove every link in 0..link_count {
-    every error: Height {
-      not is_only_blunder(closures, link, error) or explains(closures, link)
-    }
-  }
-
-  found = suspects_in_order(closures, link_count).sorted_by(suspect => -suspect.failed_loops.size)
-  proof scattered_blunders_are_cornered(closures, found)
-  proof no_failed_loop_is_passed_over(closures, found)
-  found
+  suspects_in_order(closures, link_count).sorted_by(suspect => -suspect.failed_loops.size)
 }
 
 fn suspects_in_order(closures: [Closure], link_count: Size) -> List<Suspect> {
-  claim every link: Size { is_listed(result, link) == is_suspect(closures, link) }
-
-  claim result.all_distinct(suspect => suspect.link)
-  claim every suspect in result { is_described(closures, suspect) }
+  claim are_the_suspects(closures, result)
 
   failed = closures.filter(closure => closure.is_failed())
   crossings = loops_through(failed, link_count)
@@ -351,5 +271,110 @@ pub proof fn closing_is_lowering_the_rise(
       leg => loops.rise_along(links, leg),
       leg => loops.rise_along(corrected, leg),
     )
+  }
+}
+
+// No link is a suspect if all its loops close.
+pub proof fn each_suspect_is_on_a_failed_loop(closures: [Closure], found: [Suspect]) {
+  require are_the_suspects(closures, found)
+  claim every suspect in found {
+    any closure in closures { closure.is_failed() and closure.path.has_link(suspect.link) }
+  }
+}
+
+// No failed loop is passed over, however many links are bad.
+pub proof fn no_failed_loop_is_passed_over(closures: [Closure], found: [Suspect]) {
+  require are_the_suspects(closures, found)
+  claim every closure in closures {
+    not closure.is_failed() or any suspect in found { closure.path.has_link(suspect.link) }
+  } by {
+    if closure.is_failed() {
+      first = closure.path.legs[0].link
+      any_failed_loop_tells(closures, closure, first)
+    }
+  }
+}
+
+// Some loop fails, and none would if `error` were taken off this one link.
+spec fn is_only_blunder(closures: [Closure], link: Int, error: Height) -> Bool {
+  (any closure in closures { closure.is_failed() })
+    and (every closure in closures {
+      if closure.is_failed() { closure.path.has_link(link) }
+    })
+    and would_close(closures, link, error)
+}
+
+spec fn is_named(found: [Suspect], link: Int, error: Height) -> Bool {
+  any suspect in found {
+    suspect.link == link and suspect.error is some(range) and range.holds(error)
+  }
+}
+
+// A lone blunder is always named, with a range that holds its error.
+pub proof fn lone_blunder_is_named(
+  closures: [Closure],
+  found: [Suspect],
+  link: Size,
+  error: Height,
+) {
+  require are_the_suspects(closures, found), is_only_blunder(closures, link, error)
+  claim is_named(found, link, error)
+
+  // It's on every failed loop, so it explains the only group.
+  prove explains(closures, link)
+}
+
+// No failed loop through one of the links shares a link with a failed loop through the other.
+spec fn are_far_apart(closures: [Closure], a: Int, b: Int) -> Bool {
+  every between: Size {
+    not (share_failed_loop(closures, a, between) and share_failed_loop(closures, b, between))
+  }
+}
+
+// Each failed loop has one of these links. They're all far apart, and correcting any one would
+// close its own loops.
+spec fn are_scattered_blunders(closures: [Closure], blunders: [(Size, Height)]) -> Bool {
+  (every closure in closures {
+    not closure.is_failed() or any blunder in blunders { fails_on(closure, blunder.0) }
+  })
+    and (every blunder in blunders {
+      is_on_failed_loop(closures, blunder.0) and would_close(closures, blunder.0, blunder.1)
+    })
+    and every a in blunders {
+      every b in blunders { a.0 == b.0 or are_far_apart(closures, a.0, b.0) }
+    }
+}
+
+spec fn have_same_failed_loops(closures: [Closure], a: Int, b: Int) -> Bool {
+  every closure in closures { fails_on(closure, a) == fails_on(closure, b) }
+}
+
+// Each blunder is named, with a range that holds its error. So is no other link, unless it's on
+// just the same failed loops as one of them.
+spec fn are_cornered(closures: [Closure], blunders: [(Size, Height)], found: [Suspect]) -> Bool {
+  (every blunder in blunders { is_named(found, blunder.0, blunder.1) }) and every suspect in found {
+    suspect.error is not none
+      and any blunder in blunders { have_same_failed_loops(closures, suspect.link, blunder.0) }
+  }
+}
+
+// Blunders that lie far apart are each cornered, however many there are.
+pub proof fn scattered_blunders_are_cornered(closures: [Closure], found: [Suspect]) {
+  require are_the_suspects(closures, found)
+  claim every blunders: List<(Size, Height)> {
+    if are_scattered_blunders(closures, blunders) { are_cornered(closures, blunders, found) }
+  } by {
+    if are_scattered_blunders(closures, blunders) {
+      prove every blunder in blunders { explains(closures, blunder.0) } by {
+        scattered_blunder_explains(closures, blunders, blunder)
+      }
+
+      prove every suspect in found {
+        explains(closures, suspect.link)
+          and any blunder in blunders { have_same_failed_loops(closures, suspect.link, blunder.0) }
+      } by {
+        only_its_twins_are_named(closures, blunders, suspect.link)
+      }
+    }
   }
 }

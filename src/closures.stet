@@ -64,13 +64,11 @@ pub spec fn is_judged(judged: [Closure], set: [Loop], tolerance: Tolerance) -> B
 }
 
 pub fn judge(set: [Loop], tolerance: Tolerance) -> List<Closure> {
-  claim result.size == set.size
-  claim every at, closure in result {
-    closure.path == set[at]
-      and closure.is_failed() == not is_within(set[at].misclosure.units, set[at].length, tolerance)
-  }
-
   claim is_judged(result, set, tolerance)
+  claim every closure in result {
+    closure.is_failed()
+      == not is_within(closure.path.misclosure.units, closure.path.length, tolerance)
+  }
 
   List.filled_by(set.size, at => Closure(at + 1, set[at], tolerance))
 }

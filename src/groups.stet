@@ -11,7 +11,7 @@ pub spec fn stands_apart(crossings: [List<Size>], some_loops: [Size]) -> Bool {
   }
 }
 
-spec fn are_below(crossings: [List<Size>], loop_count: Int) -> Bool {
+pub spec fn are_below(crossings: [List<Size>], loop_count: Int) -> Bool {
   every through in crossings {
     every at in through { at < loop_count }
   }
@@ -19,10 +19,7 @@ spec fn are_below(crossings: [List<Size>], loop_count: Int) -> Bool {
 
 // For each link, whether it lies on every loop of some group.
 pub fn covering_links(loop_count: Size, crossings: [List<Size>]) -> List<Bool> {
-  proved require every through in crossings {
-    every at in through { at < loop_count }
-  }
-
+  proved require are_below(crossings, loop_count)
   claim result.size == crossings.size
   claim every link, through in crossings {
     result[link] == (not through.is_empty() and stands_apart(crossings, through))

@@ -78,6 +78,8 @@ pub fn Report.of(compared: Comparison, tolerance: Tolerance) -> Report {
   tree = closures.judge(compared.tree, tolerance)
   short = closures.judge(compared.short, tolerance)
   suspects = blunders.suspects(short, survey.links().size)
+  proof blunders.each_suspect_is_on_a_failed_loop(short, suspects)
+  proof blunders.no_failed_loop_is_passed_over(short, suspects)
 
   var sections: List<Text> = [summary(survey, tolerance, tree, short)]
   sections.append(suspect_sections(survey, suspects, tree))

@@ -104,31 +104,6 @@ proof fn numbers_are_its_failed_loops(
   }
 }
 
-spec fn are_the_suspects(closures: [Closure], found: [Suspect]) -> Bool {
-  (every link: Size { is_listed(found, link) == is_suspect(closures, link) })
-    and every suspect in found { is_exact_range(closures, suspect.link, suspect.error) }
-}
-
-proof fn scattered_blunders_are_cornered(closures: [Closure], found: [Suspect]) {
-  require are_the_suspects(closures, found)
-  claim every blunders: List<(Size, Height)> {
-    if are_scattered_blunders(closures, blunders) { are_cornered(closures, blunders, found) }
-  } by {
-    if are_scattered_blunders(closures, blunders) {
-      prove every blunder in blunders { explains(closures, blunder.0) } by {
-        scattered_blunder_explains(closures, blunders, blunder)
-      }
-
-      prove every suspect in found {
-        explains(closures, suspect.link)
-          and any blunder in blunders { have_same_failed_loops(closures, suspect.link, blunder.0) }
-      } by {
-        only_its_twins_are_named(closures, blunders, suspect.link)
-      }
-    }
-  }
-}
-
 proof fn scattered_blunder_explains(
   closures: [Closure],
   blunders: [(Size, Height)],
@@ -161,18 +136,6 @@ proof fn only_its_twins_are_named(closures: [Closure], blunders: [(Size, Height)
     prove share_failed_loop(closures, link, cause.0) and share_failed_loop(closures, cause.0, link)
     unfold explains(closures, cause.0)
     unfold covers_its_group(closures, link)
-  }
-}
-
-proof fn no_failed_loop_is_passed_over(closures: [Closure], found: [Suspect]) {
-  require are_the_suspects(closures, found)
-  claim every closure in closures {
-    not closure.is_failed() or any suspect in found { closure.path.has_link(suspect.link) }
-  } by {
-    if closure.is_failed() {
-      first = closure.path.legs[0].link
-      any_failed_loop_tells(closures, closure, first)
-    }
   }
 }
 
