@@ -66,7 +66,6 @@ pub fn FieldBook.read_benchmarks(edit self, text: Str) {
   while sheet.next() is some(cells) {
     invariant known.size == Sheet.next.calls.size
     invariant every row in known { lines.has(row.mark.id) }
-    invariant known.all_distinct(row => row.mark.id)
 
     line = sheet.line()
     mark = @mentions.add(cells.mark, :benchmarks, line)

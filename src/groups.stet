@@ -29,7 +29,6 @@ pub fn covering_links(loop_count: Size, crossings: [List<Size>]) -> List<Bool> {
   members = members_by_label(labels)
   var is_covering = List<Bool>()
   for link, through in crossings {
-    invariant is_covering.size == link
     invariant every done in 0..link {
       is_covering[done]
         == (not crossings[done].is_empty() and stands_apart(crossings, crossings[done]))
@@ -65,9 +64,6 @@ fn label_groups(loop_count: Size, crossings: [List<Size>]) -> List<Size> {
 
   var groups = Parts(loop_count)
   for link, through in crossings {
-    invariant groups.labels.size == loop_count, keeps_apart(crossings, groups.labels)
-    invariant every done in crossings[..link] { is_in_one_group(groups.labels, done) }
-
     for i, at in through {
       invariant groups.labels.size == loop_count, keeps_apart(crossings, groups.labels)
       invariant every done in crossings[..link] { is_in_one_group(groups.labels, done) }

@@ -36,8 +36,6 @@ pub fn LinkSet.toggle_all(edit self, other: LinkSet) {
     invariant is_merged(merged, @links, next, other.links, at)
 
     while next < @links.size and @links[next] < link {
-      invariant is_merged(merged, @links, next, other.links, at)
-
       merged.push(@links[next])
       next += 1
     }

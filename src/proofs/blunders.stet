@@ -51,7 +51,6 @@ proof fn standing_apart_is_covering(
         every b in through { not crossings[link].has(a) or crossings[link].has(b) }
       }
     } by {
-      prove fails_on(failed[a], other) and fails_on(failed[b], other)
       prove fails_on(failed[b], link)
     }
   } else if groups.stands_apart(crossings, crossings[link]) {

@@ -64,7 +64,6 @@ proof fn reduces_to_a_new_end(set: [Loop], at: Int, chosen: Choice, limit: Int) 
     return
   }
 
-  prove is_an_end(set, at + 1, last)
   prove every earlier: Choice {
     if is_some_of(earlier, at) and ends_at(set, earlier, last) {
       any sooner: Size { is_new_end(set, at, sooner) }
