@@ -50,7 +50,6 @@ None.
 - Column names may be in any case and order, and only those that are read have to be unique.
   Blank rows are skipped, even above the header, and every other row has as many cells as the
   header. The header alone decides whether commas, semicolons, tabs or bars separate the cells.
-  Decimal commas are read only with semicolons.
 - A line ends with LF or CR LF. A quote in the middle of a cell, as in `5" pipe`, is refused.
 - Spaces around a cell are dropped, even no-break and zero-width ones.
 - A rise or a height has at most 5 decimal places and is within 100 km of zero. A length has at
@@ -69,7 +68,6 @@ None.
 ### The options
 - A tolerance has at most 2 decimal places, after a point, and is from 0 to 10,000 mm. Anything else
   is refused, and never rounded.
-- If `--tolerance` is repeated, the last one counts.
 - A line number has no sign, spaces or leading zeros.
 
 ### Which fault is given

@@ -1,0 +1,2 @@
+mark,height
+BM1,512.000
