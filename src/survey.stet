@@ -75,14 +75,18 @@ pub fn Survey.is_benchmark_link(self, link: Size) -> Bool { link >= @readings.si
 
 pub fn Survey.reading_of(self, link: Size) -> Reading? {
   claim (result is none) == @is_benchmark_link(link)
-  claim if result is some(reading) { @links().get(link) == reading.link() }
+  claim if result is some(reading) {
+    @readings.has(reading) and @links().get(link) == reading.link()
+  }
 
   @readings.get(link)
 }
 
 pub fn Survey.benchmark_of(self, link: Size) -> Benchmark? {
   claim (result is not none) == (@is_benchmark_link(link) and link < @links().size)
-  claim if result is some(benchmark) { @links().get(link) == benchmark.link(@datum()) }
+  claim if result is some(benchmark) {
+    @benchmarks.has(benchmark) and @links().get(link) == benchmark.link(@datum())
+  }
 
   @benchmarks.get(link - @readings.size)
 }
